@@ -1,0 +1,4 @@
+# trees
+
+Reconstructs a branching network, hidden junctions included, from the distances between its leaves,
+and shows where the data fits no tree.
