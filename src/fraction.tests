@@ -1,0 +1,59 @@
+type Denominator = Int where -1000 <= it <= 1000 and it != 0
+
+test "equal values are equal fractions" {
+  expect Fraction(6, -4) == Fraction(-3, 2)
+  expect Fraction(0, -7) == Fraction(0)
+}
+
+test "decimals, exponents and ratios are read exactly" {
+  expect Fraction.parse("12") == Fraction(12)
+  expect Fraction.parse("-0.25") == Fraction(-1, 4)
+  expect Fraction.parse("-.5") == Fraction(-1, 2)
+  expect Fraction.parse("+3.") == Fraction(3)
+  expect Fraction.parse("1.5e-3") == Fraction(3, 2000)
+  expect Fraction.parse("1.5E+3") == Fraction(1500)
+  expect Fraction.parse("-4/6") == Fraction(-2, 3)
+  expect Fraction.parse("1e5000")?.numerator == power_of_ten(5000)
+}
+
+test "other text is refused" {
+  text = each("", ".", "-", "e5", "1e", ".-5", "1.2.3", "1/0", "1/-2", "1.5/2", " 1", "1e5001")
+  expect Fraction.parse(text) is none
+}
+
+test "a float becomes the decimal that it prints as" {
+  expect Fraction.from_float(0.1) == Fraction(1, 10)
+  expect Fraction.from_float(each(F64.infinity(), 0.0 / 0.0)) is none
+}
+
+test "every finite float comes back unchanged" (number: F64) {
+  if number.is_finite() { expect Fraction.from_float(number)?.to_float() == number }
+}
+
+test "a fraction prints as a decimal if that's exact" {
+  expect "{Fraction(100)} {Fraction(201, 2)} {Fraction(-1, 80)}" == "100 100.5 -0.0125"
+  expect "{Fraction(0)} {Fraction(-1, 6)}" == "0 -1/6"
+}
+
+test "rounding sends a tie to the even digit" {
+  expect Fraction(2, 3).to_fixed(3) == "0.667"
+  expect Fraction(-1, 8).to_fixed(2) == "-0.12"
+  expect Fraction(5, 2).to_fixed(0) == "2"
+  expect Fraction(-1, 1000).to_fixed(1) == "0.0"
+}
+
+test "what's printed reads back" (numerator: Int, denominator: Denominator) {
+  fraction = Fraction(numerator, denominator)
+  expect Fraction.parse("{fraction}") == fraction
+}
+
+test "arithmetic follows the school rules" (a: i32, b: Denominator, c: i32, d: Denominator) {
+  left = Fraction(a, b)
+  right = Fraction(c, d)
+  expect left.add(right) == Fraction(a * d + c * b, b * d)
+  expect left.sub(right) == Fraction(a * d - c * b, b * d)
+  expect left.mul(right) == Fraction(Int(a) * c, b * d)
+  expect left.compare(right) == (a * d - c * b).sign() * (b * d).sign()
+  expect left.abs() == Fraction(Int(a).abs(), b.abs())
+  if c != 0 { expect left.div(right) == Fraction(a * d, b * c) }
+}
