@@ -4,5 +4,10 @@
 pub module
 
 import ./src/fraction
+import ./src/naming
+import ./src/tables
 
 pub type Fraction = fraction.Fraction
+pub type Table = tables.Table
+pub type TableError = tables.TableError
+pub type NameError = naming.NameError

@@ -1,0 +1,24 @@
+// The names of a table's items or a tree's leaves.
+
+pub type NameError = no_names | empty_name | repeated_name(Text)
+
+NameError is Shown {
+  fn text(self) -> Text {
+    match self {
+      :no_names => "there are no items"
+      :empty_name => "an item has no name"
+      :repeated_name(name) => "two items are named {name}"
+    }
+  }
+}
+
+// Results refer to items by name, so each needs one of its own.
+pub fn check(names: [Text]) fails NameError {
+  if names.is_empty() { fail :no_names }
+
+  var seen = Set<Text>()
+  for name in names {
+    if name.is_empty() { fail :empty_name }
+    if not seen.add(name) { fail :repeated_name(name) }
+  }
+}

@@ -1,0 +1,100 @@
+// A table of the distances between named items.
+
+import big { Integer }
+import ./fraction { Fraction }
+import ./grid { Grid }
+import ./naming { NameError }
+
+// A distance is its number in `units`, divided by `scale`.
+pub type Table {
+  pub readonly names: List<Text>,
+  internal readonly units: Grid,
+  internal readonly scale: Integer,
+}
+
+Table is Equal
+
+// Each case holds the names of the items at fault.
+pub type TableError =
+  | not_square
+  | not_zero_to_itself(Text)
+  | not_symmetric(Text, Text)
+  | negative(Text, Text)
+
+TableError is Shown {
+  fn text(self) -> Text {
+    match self {
+      :not_square => "the table needs one row and one column for each item"
+      :not_zero_to_itself(name) => "the distance from {name} to itself isn't zero"
+      :not_symmetric(a, b) => "the distance from {a} to {b} isn't the same as the distance back"
+      :negative(a, b) => "the distance from {a} to {b} is negative"
+    }
+  }
+}
+
+// Makes a table by calling `distance` once for each pair, with the positions of its two names. The
+// lower position is first.
+pub fn Table.measure<E>(
+  take names: List<Text>,
+  distance: fn(Size, Size) -> Fraction fails E,
+) -> Table fails E | NameError | TableError {
+  var rows = List<List<Fraction>>()
+  for later in 0..names.size {
+    var row = List<Fraction>()
+    for earlier in 0..later { row.push(distance(earlier, later)) }
+    rows.push(row)
+  }
+
+  from_triangle(names, rows)
+}
+
+// Makes a table from a square of distances, whose rows and columns are in the order of `names`.
+pub fn Table.from_rows(take names: List<Text>, rows: [List<Fraction>]) -> Table
+    fails NameError | TableError {
+  if rows.size != names.size or rows.any(row => row.size != names.size) {
+    fail TableError.not_square
+  }
+
+  for later, name in names {
+    if not rows[later][later].is_zero() { fail TableError.not_zero_to_itself(name) }
+    for earlier in 0..later {
+      if rows[earlier][later] != rows[later][earlier] {
+        fail TableError.not_symmetric(names[earlier], name)
+      }
+    }
+  }
+
+  from_triangle(names, rows)
+}
+
+// Reads just the cells below the diagonal.
+fn from_triangle(take names: List<Text>, rows: [List<Fraction>]) -> Table {
+  naming.check(names)
+
+  var scale = Integer.from_int(1)
+  for later, name in names {
+    for earlier, distance in rows[later][..later] {
+      if distance.is_negative() { fail TableError.negative(names[earlier], name) }
+      scale = distance.widen_scale(scale)
+    }
+  }
+
+  var units = Grid { rows: [] }
+  for later in 0..names.size {
+    units.rows.push(rows[later][..later].map(distance => distance.to_units(scale)))
+  }
+
+  Table { names, units, scale }
+}
+
+// Returns the distance between two items, or none if either isn't in the table.
+pub fn Table.distance(self, from: Str, to: Str) -> Fraction? {
+  @between(try @names.find(from), try @names.find(to))
+}
+
+// Returns the distance between the items at two positions in `names`.
+pub fn Table.between(self, a: Size, b: Size) -> Fraction {
+  require a < @names.size, b < @names.size
+
+  Fraction.from_big(@units.get(a, b), @scale)
+}

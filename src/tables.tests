@@ -1,0 +1,45 @@
+fn two_by_two(cells: [Int; 4]) -> Table {
+  distances = cells.map(cell => Fraction(cell))
+  Table.from_rows(["a", "b"], [copy distances[..2], copy distances[2..]])
+}
+
+test "a table gives each distance in both directions" {
+  pair = two_by_two([0, 7, 7, 0])
+  expect pair.distance("a", "b") == Fraction(7) and pair.distance("b", "a") == Fraction(7)
+  expect pair.distance("a", "a") == Fraction(0)
+  expect pair.distance("a", "c") is none
+}
+
+test "distances with different denominators are kept exactly" {
+  mixed = Table.measure(["a", "b", "c", "d"], (a, b) => Fraction(a + 1, 4 * a + b))
+  b = each(1..4)
+  for a in 0..b { expect mixed.between(a, b) == Fraction(a + 1, 4 * a + b) }
+}
+
+test "what can't be a distance is refused, with the items at fault" {
+  expect two_by_two([0, 7, 7, 1]) fails TableError.not_zero_to_itself("b")
+  expect two_by_two([0, 7, 8, 0]) fails TableError.not_symmetric("a", "b")
+  expect two_by_two([0, -7, -7, 0]) fails TableError.negative("a", "b")
+}
+
+test "a table has to be square" {
+  zero = Fraction(0)
+  expect Table.from_rows(["a", "b"], [[zero, zero]]) fails TableError.not_square
+  expect Table.from_rows(["a", "b"], [[zero, zero], [zero]]) fails TableError.not_square
+}
+
+test "each item needs a name of its own" {
+  expect Table.from_rows([], []) fails NameError.no_names
+  expect Table.measure(["a", ""], (_, _) => Fraction(1)) fails NameError.empty_name
+  expect Table.measure(["a", "b", "a"], (_, _) => Fraction(1)) fails NameError.repeated_name("a")
+}
+
+data Unreachable {}
+
+test "a failure to measure is passed on" {
+  expect Table.measure(["a", "b"], (a, _) => if a == 0 {
+    fail Unreachable {}
+  } else {
+    Fraction(1)
+  }) fails Unreachable {}
+}
