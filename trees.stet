@@ -11,3 +11,4 @@ pub type Fraction = fraction.Fraction
 pub type Table = tables.Table
 pub type TableError = tables.TableError
 pub type NameError = naming.NameError
+pub type CsvError = tables.CsvError

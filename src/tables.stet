@@ -1,5 +1,7 @@
 // A table of the distances between named items.
 
+part table_csv
+
 import big { Integer }
 import ./fraction { Fraction }
 import ./grid { Grid }

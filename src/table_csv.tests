@@ -1,0 +1,36 @@
+test "a square and either triangle give the same table" {
+  text = each(
+    ",a,b,c\na,0,0.5,1/3\nb,1/2,0,2\nc,1/3,2,0\n",
+    ",a,b,c\na,,0.5,1/3\nb,,,2\nc,,,",
+    ",a,b,c\na\nb,0.5\nc,1/3,2\n\n",
+    "\u{feff}name, a, b, c\r\n a, 0\r\n b, 0.5, 0\r\n c, 1/3, 2, 0\r\n",
+  )
+
+  loaded = Table.from_csv(text)
+  expect loaded.names == ["a", "b", "c"]
+  expect loaded.distance("a", "b") == Fraction(1, 2)
+  expect loaded.distance("a", "c") == Fraction(1, 3)
+  expect loaded.distance("b", "c") == Fraction(2)
+}
+
+test "names may be quoted, and the separator may differ" {
+  expect Table.from_csv(",\"Paris, 12\"\n\"Paris, 12\",0").names == ["Paris, 12"]
+  expect Table.from_csv("\ta\tb\na\t0\t4\nb\t4\t0", '\t').distance("a", "b") == Fraction(4)
+}
+
+test "a mistake is reported with the items that it's about" {
+  expect Table.from_csv(",a,b\nb,1,0\na,0,1") fails CsvError.wrong_row("a", "b")
+  expect Table.from_csv(",a,b\na,0,1\nb,far,0") fails CsvError.not_a_number("b", "a")
+  expect Table.from_csv(",a,b\na,0,\nb,,0") fails CsvError.missing("a", "b")
+  expect Table.from_csv(",a,b\na,0,1\nb,2,0") fails TableError.not_symmetric("a", "b")
+}
+
+test "text of the wrong shape is refused" {
+  expect Table.from_csv(each("", "corner")) fails NameError.no_names
+  expect Table.from_csv(each(",a,b\na,0,1", ",a\na,0,1")) fails TableError.not_square
+  expect Table.from_csv(",\"a") fails CsvError.malformed(_)
+}
+
+test "no text causes a panic" (text: Text) {
+  _ = Table.from_csv(text) catch _ { return }
+}
