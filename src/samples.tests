@@ -1,0 +1,49 @@
+// Trees and tables for the tests, and a plain way to measure a tree.
+
+import random
+import ./fraction { Fraction }
+import ./tree { Branch, Tree }
+
+pub type LeafCount = Int where 1 <= it <= 12
+
+pub fn names(count: Size) -> List<Text> { List.filled_by(count, at => "n{at}") }
+
+// Junctions have two to four children. A length is from `lowest` to 6, over 1, 2 or 3, so there are
+// many ties.
+pub fn random_branches(seed: Int, leaf_count: Size, lowest: Int) -> List<Branch> {
+  var rng = random.new(seed)
+  var loose = List.filled_by(leaf_count, leaf => leaf), parents = List.filled(leaf_count, 0)
+  while loose.size > 1 {
+    rng.shuffle(edit loose)
+    child_count = min(loose.size, max(2, rng.below(5)))
+    for child in loose.split_off(loose.size - child_count) { parents[child] = parents.size }
+    loose.push(parents.size)
+    parents.push(0)
+  }
+
+  _ = parents.pop()
+  parents.map(parent => Branch {
+    parent,
+    length: Fraction(lowest + rng.below(7 - lowest), 1 + rng.below(3)),
+  })
+}
+
+pub fn random_tree(seed: Int, leaf_count: Size, lowest: Int) -> Tree {
+  Tree.from_branches(names(leaf_count), random_branches(seed, leaf_count, lowest))
+}
+
+pub fn is_under(branches: [Branch], node: Size, top: Size) -> Bool {
+  node == top or (node < branches.size and is_under(branches, branches[node].parent, top))
+}
+
+// Adds up the branches that separate two nodes.
+pub fn plain_distance(branches: [Branch], a: Size, b: Size) -> Fraction {
+  var total = Fraction(0)
+  for node, branch in branches {
+    if is_under(branches, a, node) != is_under(branches, b, node) {
+      total = total.add(branch.length)
+    }
+  }
+
+  total
+}

@@ -1,0 +1,135 @@
+// A tree with named leaves and exact branch lengths.
+//
+// Nodes are numbered. The leaves come first, in the order of their names, each junction comes after
+// its children, and the root is last. So nothing needs recursion, however deep a tree is.
+
+part merging
+
+import big { Integer }
+import ./fraction { Fraction }
+import ./naming { NameError }
+
+// The branch from a node up to its parent. A list of them is indexed by that node.
+pub data Branch { parent: Size, length: Fraction }
+
+// A branch's length is its number in `units`, divided by `scale`.
+pub type Tree {
+  pub readonly names: List<Text>,
+  internal readonly parents: List<Size>,
+  internal readonly units: List<Integer>,
+  internal readonly scale: Integer,
+}
+
+// Each case holds the number of the node at fault.
+pub type ShapeError = missing_branch(Size) | bad_parent(Size) | too_few_children(Size)
+
+ShapeError is Shown {
+  fn text(self) -> Text {
+    match self {
+      :missing_branch(node) => "leaf {node} has no branch"
+      :bad_parent(node) => "the parent of node {node} isn't a junction that comes after it"
+      :too_few_children(node) => "junction {node} has fewer than two children"
+    }
+  }
+}
+
+// Builds a tree from the branch above each node but the root. Junctions that are no distance apart
+// become one, and the later ones are then renumbered.
+pub fn Tree.from_branches(take names: List<Text>, branches: [Branch]) -> Tree
+    fails NameError | ShapeError {
+  naming.check(names)
+  check_shape(names.size, branches)
+  assemble(names, branches)
+}
+
+fn check_shape(leaf_count: Size, branches: [Branch]) fails ShapeError {
+  root = branches.size
+  if leaf_count > 1 and root < leaf_count { fail :missing_branch(root) }
+
+  var child_counts = List.filled(root + 1, 0)
+  for node, branch in branches {
+    if not max(node + 1, leaf_count) <= branch.parent <= root { fail :bad_parent(node) }
+    child_counts[branch.parent] += 1
+  }
+
+  for junction in leaf_count..root + 1 {
+    if child_counts[junction] < 2 { fail :too_few_children(junction) }
+  }
+}
+
+// Builds a tree whose names and shape are known to be sound.
+internal fn assemble(take names: List<Text>, branches: [Branch]) -> Tree {
+  merged = merge_junctions(names.size, branches)
+  var scale = Integer.from_int(1)
+  for branch in merged { scale = branch.length.widen_scale(scale) }
+
+  parents: List<Size> = merged.map(branch => branch.parent)
+  units = merged.map(branch => branch.length.to_units(scale))
+  Tree { names, parents, units, scale }
+}
+
+pub fn Tree.root(self) -> Size { @parents.size }
+pub fn Tree.is_leaf(self, node: Size) -> Bool { node < @names.size }
+
+// Returns the branch above each node but the root.
+pub fn Tree.branches(self) -> List<Branch> {
+  List.filled_by(@root(), node => Branch { parent: @parents[node], length: @length(node) })
+}
+
+// Returns each node's children, in ascending order.
+pub fn Tree.children(self) -> List<List<Size>> {
+  var children = List.filled(@root() + 1, List<Size>())
+  for node, parent in @parents { children[parent].push(node) }
+  children
+}
+
+// Returns the length of the path between two leaves, or none if either isn't in the tree.
+pub fn Tree.distance(self, from: Str, to: Str) -> Fraction? {
+  @between(try @names.find(from), try @names.find(to))
+}
+
+// Returns the length of the path between two nodes.
+pub fn Tree.between(self, a: Size, b: Size) -> Fraction {
+  require a <= @root(), b <= @root()
+
+  // The lower of two nodes can't be the other's ancestor, so its branch is on the path.
+  var low = min(a, b), high = max(a, b), total = Integer.from_int(0)
+  while low != high {
+    total = total.add(@units[low])
+    parent = @parents[low]
+    (low, high) = (min(parent, high), max(parent, high))
+  }
+
+  Fraction.from_big(total, @scale)
+}
+
+// Returns the distance from one node to every node, in units.
+internal fn Tree.units_from(self, start: Size) -> List<Integer> {
+  var distances = List.filled(@root() + 1, Integer.from_int(0))
+  var is_done = List.filled(@root() + 1, false)
+  for node in @path_to_root(start) {
+    distances[@parents[node]] = distances[node].add(@units[node])
+    is_done[node] = true
+  }
+
+  for node in reverse 0..@root() {
+    if not is_done[node] {
+      distances[node] = distances[@parents[node]].add(@units[node])
+    }
+  }
+
+  distances
+}
+
+// Returns a node and its ancestors, but not the root.
+fn Tree.path_to_root(self, start: Size) -> List<Size> {
+  var path = List<Size>(), node = start
+  while node < @root() {
+    path.push(node)
+    node = @parents[node]
+  }
+
+  path
+}
+
+fn Tree.length(self, node: Size) -> Fraction { Fraction.from_big(@units[node], @scale) }
