@@ -1,0 +1,71 @@
+import ./samples { LeafCount }
+
+fn rewritten(text: Str) -> Text { Tree.from_newick(text).to_newick() }
+
+test "lengths are written exactly, unless rounding is asked for" {
+  tree = Tree.from_newick("((a:1,b:2):0.5,c:1/3);")
+  expect tree.names == ["a", "b", "c"] and tree.distance("a", "c") == Fraction(11, 6)
+  expect "{tree}" == "(c:1/3,(a:1,b:2):0.5);"
+  expect tree.to_newick(2) == "(c:0.33,(a:1.00,b:2.00):0.50);"
+}
+
+test "what other programs add to a tree is skipped" {
+  expect rewritten("[&R] ( a_1 : 1e-1 ,\n (b:2[rate=3], 'c d':3)95/100:4 )top:0.0 ;\n")
+    == "(a_1:0.1,(b:2,'c d':3):4);"
+}
+
+test "a tree with no lengths has branches of 1" {
+  expect rewritten("(a,(b,c))") == "(a:1,(b:1,c:1):1);"
+  expect rewritten("a;") == "a;"
+}
+
+test "a group of one is no junction" { expect rewritten("(((a:1):2,b:1):5);") == "(a:3,b:1);" }
+
+test "text that isn't one tree is refused" {
+  text = each(
+    "",
+    "(a,b",
+    "(a,b));",
+    "(a,,b);",
+    "(a b,c);",
+    "a,b;",
+    "a;b;",
+    "(a:x,b:1);",
+    "('a,b);",
+    "(a:1,b);",
+    "(a,b:1);",
+  )
+  expect Tree.from_newick(text) fails ParseError { .. }
+}
+
+test "a repeated name is refused" {
+  expect Tree.from_newick("(a,(b,a));") fails NameError.repeated_name("a")
+}
+
+test "a tree reads back with the same distances" (seed: Int, count: LeafCount) {
+  tree = samples.random_tree(seed, count, -2)
+  again = Tree.from_newick("{tree}")
+  expect again.root() == tree.root()
+  for a in tree.names {
+    for b in tree.names { expect again.distance(a, b) == tree.distance(a, b) }
+  }
+}
+
+test "any name reads back" (name: Text) {
+  if not name.is_empty() {
+    expect Tree.from_newick("{Tree.from_branches([name], [])}").names == [name]
+  }
+}
+
+test "a very deep tree is read and written" {
+  count = 5_000
+  text =
+    samples.names(count).map(name => "({name}:1,").join("") + "last" + ":1)".repeat(count) + ";"
+  expect rewritten(text) == text
+}
+
+test "no text causes a panic" (picks: List<u8>) {
+  tokens = ["(", "(", ")", ")", ",", ":1", ":", "a", "b", "'", ";", "[", "]"]
+  text = picks.map(pick => tokens[Int(pick) % tokens.size]).join("")
+  _ = Tree.from_newick(text) catch _ { return }
+}
