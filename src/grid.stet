@@ -11,3 +11,20 @@ pub data Grid { rows: List<List<Integer>> }
 pub fn Grid.get(self, a: Int, b: Int) -> read Integer {
   if a == b { zero } else { @rows[max(a, b)][min(a, b)] }
 }
+
+// Returns how much longer it is to go by way of `stop` than straight. In a tree, that's twice the
+// distance from `stop` to the straight path.
+pub fn Grid.detour(self, from: Int, stop: Int, to: Int) -> Integer {
+  @get(from, stop).add(@get(stop, to)).sub(@get(from, to))
+}
+
+// Returns the sum of the distances from a point to some others.
+pub fn Grid.total(self, point: Int, others: [Size]) -> Integer {
+  var total = zero
+  for other in others { total = total.add(@get(point, other)) }
+  total
+}
+
+pub fn Grid.times(self, factor: Int) -> Grid {
+  Grid { rows: @rows.map(row => row.map(distance => distance.mul_int(factor))) }
+}

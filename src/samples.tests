@@ -2,6 +2,7 @@
 
 import random
 import ./fraction { Fraction }
+import ./tables { Table }
 import ./tree { Branch, Tree }
 
 pub type LeafCount = Int where 1 <= it <= 12
@@ -46,4 +47,15 @@ pub fn plain_distance(branches: [Branch], a: Size, b: Size) -> Fraction {
   }
 
   total
+}
+
+pub fn table_of(source: Tree) -> Table {
+  branches = source.branches()
+  Table.measure(source.names, (a, b) => plain_distance(branches, a, b))
+}
+
+// These distances seldom fit a tree.
+pub fn random_table(seed: Int, count: Size) -> Table {
+  var rng = random.new(seed)
+  Table.measure(names(count), (_, _) => Fraction(rng.below(9), 1 + rng.below(2)))
 }
