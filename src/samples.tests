@@ -59,3 +59,14 @@ pub fn random_table(seed: Int, count: Size) -> Table {
   var rng = random.new(seed)
   Table.measure(names(count), (_, _) => Fraction(rng.below(9), 1 + rng.below(2)))
 }
+
+// Returns a tree's distances, with at most one of them changed.
+pub fn nearly_tree_table(seed: Int, count: Size) -> Table {
+  exact = table_of(random_tree(seed, count, 0))
+  var rng = random.stream(seed, 1)
+  changed = [rng.below(count), rng.below(count)].sorted()
+  change = Fraction(rng.below(9) - 4, 2)
+  Table.measure(exact.names, (a, b) => {
+    if changed == [a, b] { exact.between(a, b).add(change).abs() } else { exact.between(a, b) }
+  })
+}
