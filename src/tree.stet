@@ -3,7 +3,7 @@
 // Nodes are numbered. The leaves come first, in the order of their names, each junction comes after
 // its children, and the root is last. So nothing needs recursion, however deep a tree is.
 
-part merging, newick
+part merging, midpoint, newick
 
 import big { Integer }
 import ./fraction { Fraction }
