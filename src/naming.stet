@@ -22,3 +22,17 @@ pub fn check(names: [Text]) fails NameError {
     if not seen.add(name) { fail :repeated_name(name) }
   }
 }
+
+// Two things were to be compared, but only one of them has an item of this name.
+pub data Unmatched { name: Text }
+
+Unmatched is Shown {
+  fn text(self) -> Text { "only one of the two has an item named {@name}" }
+}
+
+pub fn check_same(first: [Text], second: [Text]) fails Unmatched {
+  common = Set.of(first).intersection(Set.of(second))
+  for name in first + second {
+    if not common.has(name) { fail Unmatched { name } }
+  }
+}
