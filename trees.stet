@@ -1,18 +1,66 @@
 // Reconstructs a branching network, hidden junctions included, from the distances between its
 // leaves, and shows where the data fits no tree. All arithmetic is exact.
+//
+//     found = trees.reconstruct(trees.Table.from_csv(text))
+//     Console.print(found.rooted.to_newick())
+//     if found.evidence is some(evidence) { Console.print("no tree fits: {evidence}") }
 
 pub module
 
+import ./src/evidence as four_point
 import ./src/fraction
+import ./src/joining
+import ./src/misfits
 import ./src/naming
+import ./src/splits
 import ./src/tables
-import ./src/tree
+import ./src/tree as shape
 
 pub type Fraction = fraction.Fraction
 pub type Table = tables.Table
-pub type TableError = tables.TableError
+pub type Tree = shape.Tree
+pub type Branch = shape.Branch
+
+pub type Evidence = four_point.Evidence
+pub type Triangle = four_point.Triangle
+pub type Quartet = four_point.Quartet
+pub type Misfit = misfits.Misfit
+pub type Comparison = splits.Comparison
+pub type Split = splits.Split
+
 pub type NameError = naming.NameError
+pub type Unmatched = naming.Unmatched
+pub type TableError = tables.TableError
 pub type CsvError = tables.CsvError
-pub type Tree = tree.Tree
-pub type Branch = tree.Branch
-pub type ShapeError = tree.ShapeError
+pub type ShapeError = shape.ShapeError
+
+pub data Reconstruction {
+  tree: Tree,    // The root of this one means nothing. It's just the last junction to be found.
+  rooted: Tree,  // The same tree, hung from its midpoint.
+  worst_pairs: List<Misfit>,
+  evidence: Evidence?,  // This is none exactly when the table fits a tree.
+}
+
+// Finds a tree by neighbor joining, and says how well it fits. `pair_limit` is the most pairs to
+// list. The time grows as the cube of the number of items.
+pub fn reconstruct(given: Table, pair_limit: Size = 10) -> Reconstruction {
+  tree = joining.join_neighbors(given)
+  worst = worst_pairs(given, tree, pair_limit) catch _ { panic("each item is a leaf") }
+  Reconstruction {
+    rooted: tree.rooted_at_midpoint(),
+    tree,
+    worst_pairs: worst,
+    evidence: four_point.find_evidence(given),
+  }
+}
+
+// Returns up to `limit` pairs whose distance in a tree, such as one of your own, differs from the
+// table's. The largest absolute difference is first.
+pub fn worst_pairs(given: Table, tree: Tree, limit: Size = 10) -> List<Misfit> fails Unmatched {
+  misfits.worst_pairs(given, tree, limit)
+}
+
+// Compares two trees by the ways that their edges divide the leaves, which are matched by name.
+pub fn compare(first: Tree, second: Tree) -> Comparison fails Unmatched {
+  splits.compare(first, second)
+}
