@@ -12,6 +12,11 @@ pub type Fraction { pub readonly numerator: Integer, pub readonly denominator: I
 
 Fraction is Equal
 
+// Whether this fraction is exactly `top` divided by `bottom`.
+pub spec fn Fraction.is_ratio(self, top: Int, bottom: Int) -> Bool {
+  bottom != 0 and @numerator.value() * bottom == top * @denominator.value()
+}
+
 pub fn Fraction.new(numerator: Int, denominator: Int = 1) -> Fraction {
   require denominator != 0
 
@@ -20,6 +25,7 @@ pub fn Fraction.new(numerator: Int, denominator: Int = 1) -> Fraction {
 
 pub fn Fraction.from_big(numerator: Integer, denominator: Integer) -> Fraction {
   require not denominator.is_zero()
+  claim result.is_ratio(numerator.value(), denominator.value())
 
   common = gcd(numerator, denominator)
   divisor = if denominator.negative { common.neg() } else { common }
@@ -120,11 +126,16 @@ pub Fraction is Shown {
 
 // Returns the least multiple of `scale` that makes this fraction whole when it's multiplied by it.
 internal fn Fraction.widen_scale(self, scale: Integer) -> Integer {
+  claim if scale.value() > 0 { result.value() > 0 }
+
   scale.mul(Fraction.from_big(scale, @denominator).denominator)
 }
 
 // Returns this fraction times `scale`, which has to be a multiple of its denominator.
 internal fn Fraction.to_units(self, scale: Integer) -> Integer {
+  require not scale.is_zero()
+  claim @is_ratio(result.value(), scale.value())
+
   @numerator.mul(exact_quotient(scale, @denominator))
 }
 
@@ -134,6 +145,8 @@ fn quotient_if_whole(dividend: Integer, divisor: Integer) -> Integer? {
 }
 
 fn exact_quotient(dividend: Integer, divisor: Integer) -> Integer {
+  claim divisor.value() != 0 and result.value() * divisor.value() == dividend.value()
+
   quotient_if_whole(dividend, divisor) else panic("the divisor is a factor of the dividend")
 }
 

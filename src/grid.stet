@@ -8,7 +8,17 @@ const zero = Integer.from_int(0)
 // Each point's row has its distances to the points before it.
 pub data Grid { rows: List<List<Integer>> }
 
+pub spec fn Grid.at(self, a: Int, b: Int) -> Int {
+  if a != b and @rows.get(max(a, b)) is some(row) and row.get(min(a, b)) is some(distance) {
+    distance.value()
+  } else {
+    0
+  }
+}
+
 pub fn Grid.get(self, a: Int, b: Int) -> read Integer {
+  claim result.value() == @at(a, b)
+
   if a == b { zero } else { @rows[max(a, b)][min(a, b)] }
 }
 

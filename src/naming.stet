@@ -13,7 +13,13 @@ NameError is Shown {
 }
 
 // Results refer to items by name, so each needs one of its own.
+pub spec fn are_sound(names: [Text]) -> Bool {
+  names.size > 0 and every at, name in names { not name.is_empty() and not names[..at].has(name) }
+}
+
 pub fn check(names: [Text]) fails NameError {
+  claim succeeds == are_sound(names)
+
   if names.is_empty() { fail :no_names }
 
   var seen = Set<Text>()

@@ -13,8 +13,14 @@ pub type Table {
   internal readonly units: Grid,
   internal readonly scale: Integer,
 }
+  claim naming.are_sound(@names) and @scale.value() > 0
 
 Table is Equal
+
+// Whether this is exactly the distance between the items at two positions.
+pub spec fn Table.has_distance(self, a: Int, b: Int, distance: Fraction) -> Bool {
+  distance.is_ratio(@units.at(a, b), @scale.value())
+}
 
 // Each case holds the names of the items at fault.
 pub type TableError =
@@ -53,13 +59,27 @@ pub fn Table.measure<E>(
 // Makes a table from a square of distances, whose rows and columns are in the order of `names`.
 pub fn Table.from_rows(take names: List<Text>, rows: [List<Fraction>]) -> Table
     fails NameError | TableError {
+  claim if succeeds { result.names == old names }
+  claim if succeeds {
+    every a, row in rows {
+      every b, distance in row { result.has_distance(a, b, distance) }
+    }
+  }
+
   if rows.size != names.size or rows.any(row => row.size != names.size) {
     fail TableError.not_square
   }
 
   for later, name in names {
+    invariant every a in 0..later { rows[a][a].numerator.value() == 0 }
+    invariant every a in 0..later {
+      every b in 0..a { rows[b][a] == rows[a][b] }
+    }
+
     if not rows[later][later].is_zero() { fail TableError.not_zero_to_itself(name) }
     for earlier in 0..later {
+      invariant every b in 0..earlier { rows[b][later] == rows[later][b] }
+
       if rows[earlier][later] != rows[later][earlier] {
         fail TableError.not_symmetric(names[earlier], name)
       }
@@ -71,6 +91,13 @@ pub fn Table.from_rows(take names: List<Text>, rows: [List<Fraction>]) -> Table
 
 // Reads just the cells below the diagonal.
 fn from_triangle(take names: List<Text>, rows: [List<Fraction>]) -> Table {
+  claim if succeeds { result.names == old names }
+  claim if succeeds {
+    every later in 0..result.names.size {
+      every earlier in 0..later { result.has_distance(later, earlier, rows[later][earlier]) }
+    }
+  }
+
   naming.check(names)
 
   var scale = Integer.from_int(1)
@@ -97,6 +124,7 @@ pub fn Table.distance(self, from: Str, to: Str) -> Fraction? {
 // Returns the distance between the items at two positions in `names`.
 pub fn Table.between(self, a: Size, b: Size) -> Fraction {
   require a < @names.size, b < @names.size
+  claim @has_distance(a, b, result)
 
   Fraction.from_big(@units.get(a, b), @scale)
 }
