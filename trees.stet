@@ -44,6 +44,9 @@ pub data Reconstruction {
 // Finds a tree by neighbor joining, and says how well it fits. `pair_limit` is the most pairs to
 // list. The time grows as the cube of the number of items.
 pub fn reconstruct(given: Table, pair_limit: Size = 10) -> Reconstruction {
+  // Each item is exactly one leaf, since a Tree has one for each of its names.
+  claim result.tree.names == given.names and result.rooted.names == given.names
+
   tree = joining.join_neighbors(given)
   worst = worst_pairs(given, tree, pair_limit) catch _ { panic("each item is a leaf") }
   Reconstruction {

@@ -17,6 +17,28 @@ pub spec fn Fraction.is_ratio(self, top: Int, bottom: Int) -> Bool {
   bottom != 0 and @numerator.value() * bottom == top * @denominator.value()
 }
 
+// This fraction times `scale`. That's exact where `is_whole_in` holds.
+pub spec fn Fraction.in_units(self, scale: Int) -> Int {
+  opaque
+
+  claim if @numerator.value() == 0 { result == 0 }
+
+  @numerator.value() * scale / @denominator.value()
+}
+
+pub spec fn Fraction.is_whole_in(self, scale: Int) -> Bool { @is_ratio(@in_units(scale), scale) }
+
+pub proof fn Fraction.ratio_is_units(self, top: Int, scale: Int) {
+  require @is_ratio(top, scale)
+  claim @in_units(scale) == top
+}
+
+// A fraction's numbers of two different units are in proportion to their scales.
+pub proof fn Fraction.units_convert(self, ours: Int, theirs: Int) {
+  require @is_whole_in(ours), @is_whole_in(theirs)
+  claim @in_units(ours) * theirs == @in_units(theirs) * ours
+}
+
 pub fn Fraction.new(numerator: Int, denominator: Int = 1) -> Fraction {
   require denominator != 0
 
@@ -135,6 +157,9 @@ internal fn Fraction.widen_scale(self, scale: Integer) -> Integer {
 internal fn Fraction.to_units(self, scale: Integer) -> Integer {
   require not scale.is_zero()
   claim @is_ratio(result.value(), scale.value())
+  claim result.value() == @in_units(scale.value()) by {
+    @ratio_is_units(result.value(), scale.value())
+  }
 
   @numerator.mul(exact_quotient(scale, @denominator))
 }

@@ -8,6 +8,8 @@ type Reach { leaf: Size, depth: Integer }
 // Returns the same tree, hung from the middle of its longest path between two leaves. If that isn't
 // at a junction, the root is a new one with two children.
 pub fn Tree.rooted_at_midpoint(self) -> Tree {
+  claim result.names == @names
+
   (one, other) = @longest_path() else return self
 
   // The midpoint is on the longer arm. A branch may be negative, so it may be passed from either

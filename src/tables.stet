@@ -13,7 +13,7 @@ pub type Table {
   internal readonly units: Grid,
   internal readonly scale: Integer,
 }
-  claim naming.are_sound(@names) and @scale.value() > 0
+  claim naming.are_sound(@names) and @units.rows.size == @names.size and @scale.value() > 0
 
 Table is Equal
 

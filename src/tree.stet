@@ -3,11 +3,12 @@
 // Nodes are numbered. The leaves come first, in the order of their names, each junction comes after
 // its children, and the root is last. So nothing needs recursion, however deep a tree is.
 
-part merging, midpoint, newick
+part merging, midpoint, newick, proofs/merging
 
 import big { Integer }
 import ./fraction { Fraction }
 import ./naming { NameError }
+import ./paths { is_tree, path_length }
 
 // The branch from a node up to its parent. A list of them is indexed by that node.
 pub data Branch { parent: Size, length: Fraction }
@@ -18,6 +19,24 @@ pub type Tree {
   internal readonly parents: List<Size>,
   internal readonly units: List<Integer>,
   internal readonly scale: Integer,
+}
+  // Each name is on exactly one leaf, and each leaf has a name.
+  claim naming.are_sound(@names) and is_tree(@names.size, @parents)
+  claim @units.size == @parents.size and @scale.value() > 0
+
+pub spec fn Tree.lengths(self) -> [Int] { @units.map(length => length.value()) }
+
+// The length of the path between two nodes, times `scale`.
+pub spec fn Tree.path(self, a: Int, b: Int) -> Int { path_length(@parents, @lengths(), a, b) }
+
+pub spec fn parents_of(branches: [Branch]) -> [Int] { branches.map(branch => Int(branch.parent)) }
+
+pub spec fn lengths_of(branches: [Branch], scale: Int) -> [Int] {
+  branches.map(branch => branch.length.in_units(scale))
+}
+
+pub spec fn path_along(branches: [Branch], scale: Int, a: Int, b: Int) -> Int {
+  path_length(parents_of(branches), lengths_of(branches, scale), a, b)
 }
 
 // Each case holds the number of the node at fault.
@@ -37,17 +56,25 @@ ShapeError is Shown {
 // become one, and the later ones are then renumbered.
 pub fn Tree.from_branches(take names: List<Text>, branches: [Branch]) -> Tree
     fails NameError | ShapeError {
+  claim if succeeds { result.names == old names }
+
   naming.check(names)
   check_shape(names.size, branches)
   assemble(names, branches)
 }
 
 fn check_shape(leaf_count: Size, branches: [Branch]) fails ShapeError {
+  claim if succeeds and leaf_count > 0 { is_tree(leaf_count, parents_of(branches)) }
+
   root = branches.size
   if leaf_count > 1 and root < leaf_count { fail :missing_branch(root) }
 
   var child_counts = List.filled(root + 1, 0)
   for node, branch in branches {
+    invariant every junction, count in child_counts {
+      count == 0 or parents_of(branches).has(junction)
+    }
+
     if not max(node + 1, leaf_count) <= branch.parent <= root { fail :bad_parent(node) }
     child_counts[branch.parent] += 1
   }
@@ -59,12 +86,23 @@ fn check_shape(leaf_count: Size, branches: [Branch]) fails ShapeError {
 
 // Builds a tree whose names and shape are known to be sound.
 internal fn assemble(take names: List<Text>, branches: [Branch]) -> Tree {
+  proved require naming.are_sound(names) and is_tree(names.size, parents_of(branches))
+  claim result.names == old names
+  claim every branch in branches { branch.length.is_whole_in(result.scale.value()) }
+  claim every a in 0..result.names.size {
+    every b in 0..result.names.size {
+      result.path(a, b) == path_along(branches, result.scale.value(), a, b)
+    }
+  }
+
   merged = merge_junctions(names.size, branches)
   var scale = Integer.from_int(1)
   for branch in merged { scale = branch.length.widen_scale(scale) }
 
   parents: List<Size> = merged.map(branch => branch.parent)
   units = merged.map(branch => branch.length.to_units(scale))
+  prove parents == parents_of(merged)
+  prove units.map(length => length.value()) == lengths_of(merged, scale.value())
   Tree { names, parents, units, scale }
 }
 
@@ -91,10 +129,13 @@ pub fn Tree.distance(self, from: Str, to: Str) -> Fraction? {
 // Returns the length of the path between two nodes.
 pub fn Tree.between(self, a: Size, b: Size) -> Fraction {
   require a <= @root(), b <= @root()
+  claim result.is_ratio(@path(a, b), @scale.value())
 
   // The lower of two nodes can't be the other's ancestor, so its branch is on the path.
   var low = min(a, b), high = max(a, b), total = Integer.from_int(0)
   while low != high {
+    invariant 0 <= low <= high <= @root() and total.value() + @path(low, high) == @path(a, b)
+
     total = total.add(@units[low])
     parent = @parents[low]
     (low, high) = (min(parent, high), max(parent, high))

@@ -1,0 +1,54 @@
+// What claims mean by a tree and by the length of a path in it. Nothing here is ever compiled.
+
+// Each node but the last has a parent that's a later junction, so they all lead to that one root,
+// and no item has a child. Each junction has a child, so the items are the only leaves.
+pub spec fn is_tree(leaf_count: Int, parents: [Int]) -> Bool {
+  1 <= leaf_count <= parents.size + 1
+    and leads_to_root(parents)
+    and (every parent in parents { parent >= leaf_count })
+    and every junction in leaf_count..parents.size + 1 { parents.has(junction) }
+}
+
+pub spec fn leads_to_root(parents: [Int]) -> Bool {
+  every node, parent in parents { node < parent <= parents.size }
+}
+
+// The sum of the branches between two nodes. The lower can't be the other's ancestor, so its branch
+// is one of them.
+pub spec fn path_length(parents: [Int], lengths: [Int], a: Int, b: Int) -> Int {
+  decreases 2 * parents.size - a - b
+
+  low = min(a, b)
+  high = max(a, b)
+  if 0 <= low < high <= parents.size and low < lengths.size and low < parents[low] <= parents.size {
+    lengths[low] + path_length(parents, lengths, parents[low], high)
+  } else {
+    0
+  }
+}
+
+pub proof fn path_is_symmetric(parents: [Int], lengths: [Int], a: Int, b: Int) {
+  claim path_length(parents, lengths, a, b) == path_length(parents, lengths, b, a)
+}
+
+// If each branch is the same in two different units, then so is each path.
+pub proof fn path_converts(
+  parents: [Int],
+  ours: [Int],
+  our_scale: Int,
+  theirs: [Int],
+  their_scale: Int,
+  a: Int,
+  b: Int,
+) {
+  require leads_to_root(parents), ours.size == parents.size, theirs.size == parents.size
+  require every node in 0..parents.size { ours[node] * their_scale == theirs[node] * our_scale }
+  require 0 <= a <= parents.size, 0 <= b <= parents.size
+  decreases 2 * parents.size - a - b
+  claim path_length(parents, ours, a, b) * their_scale
+    == path_length(parents, theirs, a, b) * our_scale
+
+  if a != b {
+    path_converts(parents, ours, our_scale, theirs, their_scale, parents[min(a, b)], max(a, b))
+  }
+}
