@@ -7,7 +7,7 @@
 
 pub module
 
-import ./src/evidence as four_point
+import ./src/evidence as checking
 import ./src/fraction
 import ./src/joining
 import ./src/misfits
@@ -21,9 +21,9 @@ pub type Table = tables.Table
 pub type Tree = shape.Tree
 pub type Branch = shape.Branch
 
-pub type Evidence = four_point.Evidence
-pub type Triangle = four_point.Triangle
-pub type Quartet = four_point.Quartet
+pub type Evidence = checking.Evidence
+pub type Triangle = checking.Triangle
+pub type Quartet = checking.Quartet
 pub type Misfit = misfits.Misfit
 pub type Comparison = splits.Comparison
 pub type Split = splits.Split
@@ -47,13 +47,16 @@ pub fn reconstruct(given: Table, pair_limit: Size = 10) -> Reconstruction {
   // Each item is exactly one leaf, since a Tree has one for each of its names.
   claim result.tree.names == given.names and result.rooted.names == given.names
 
+  claim (result.evidence is none) == given.is_tree_like()
+  claim if result.evidence is some(evidence) { evidence.is_true_of(given) }
+
   tree = joining.join_neighbors(given)
   worst = worst_pairs(given, tree, pair_limit) catch _ { panic("each item is a leaf") }
   Reconstruction {
     rooted: tree.rooted_at_midpoint(),
     tree,
     worst_pairs: worst,
-    evidence: four_point.find_evidence(given),
+    evidence: checking.find_evidence(given),
   }
 }
 

@@ -9,11 +9,21 @@ const zero = Integer.from_int(0)
 pub data Grid { rows: List<List<Integer>> }
 
 pub spec fn Grid.at(self, a: Int, b: Int) -> Int {
-  if a != b and @rows.get(max(a, b)) is some(row) and row.get(min(a, b)) is some(distance) {
+  if a == b { 0 } else { @cell(max(a, b), min(a, b)) }
+}
+
+pub spec fn Grid.cell(self, row: Int, column: Int) -> Int {
+  opaque
+
+  if @rows.get(row) is some(cells) and cells.get(column) is some(distance) {
     distance.value()
   } else {
     0
   }
+}
+
+pub spec fn Grid.extra(self, from: Int, stop: Int, to: Int) -> Int {
+  @at(from, stop) + @at(stop, to) - @at(from, to)
 }
 
 pub fn Grid.get(self, a: Int, b: Int) -> read Integer {
@@ -25,6 +35,8 @@ pub fn Grid.get(self, a: Int, b: Int) -> read Integer {
 // Returns how much longer it is to go by way of `stop` than straight. In a tree, that's twice the
 // distance from `stop` to the straight path.
 pub fn Grid.detour(self, from: Int, stop: Int, to: Int) -> Integer {
+  claim result.value() == @extra(from, stop, to)
+
   @get(from, stop).add(@get(stop, to)).sub(@get(from, to))
 }
 

@@ -3,6 +3,7 @@
 part table_csv
 
 import big { Integer }
+import ./four_point
 import ./fraction { Fraction }
 import ./grid { Grid }
 import ./naming { NameError }
@@ -20,6 +21,16 @@ Table is Equal
 // Whether this is exactly the distance between the items at two positions.
 pub spec fn Table.has_distance(self, a: Int, b: Int, distance: Fraction) -> Bool {
   distance.is_ratio(@units.at(a, b), @scale.value())
+}
+
+// Whether every four items, which needn't differ, meet the four-point condition.
+pub spec fn Table.is_tree_like(self) -> Bool {
+  four_point.is_tree_like(@units, range_list(0, @names.size))
+}
+
+// The distance between two items, times `scale`.
+pub spec fn Table.units_between(self, from: Text, to: Text) -> Int {
+  if @names.find(from) is some(a) and @names.find(to) is some(b) { @units.at(a, b) } else { 0 }
 }
 
 // Each case holds the names of the items at fault.
@@ -91,6 +102,7 @@ pub fn Table.from_rows(take names: List<Text>, rows: [List<Fraction>]) -> Table
 
 // Reads just the cells below the diagonal.
 fn from_triangle(take names: List<Text>, rows: [List<Fraction>]) -> Table {
+  require rows.size == names.size
   claim if succeeds { result.names == old names }
   claim if succeeds {
     every later in 0..result.names.size {
@@ -110,7 +122,21 @@ fn from_triangle(take names: List<Text>, rows: [List<Fraction>]) -> Table {
 
   var units = Grid { rows: [] }
   for later in 0..names.size {
+    invariant units.rows.size == later
+    invariant every at, row in units.rows {
+      row.size == at <= rows[at].size
+        and every earlier, cell in row { rows[at][earlier].is_ratio(cell.value(), scale.value()) }
+    }
+
     units.rows.push(rows[later][..later].map(distance => distance.to_units(scale)))
+  }
+
+  prove every later in 0..names.size {
+    every earlier in 0..later {
+      units.at(later, earlier) == units.rows[later][earlier].value()
+    }
+  } by {
+    unfold units.cell(later, earlier)
   }
 
   Table { names, units, scale }

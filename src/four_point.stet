@@ -1,0 +1,76 @@
+// The four-point condition, and why every tree meets it. Nothing here is ever compiled.
+
+import ./grid { Grid }
+import ./paths { leads_to_root, path_length }
+
+// Pairing a with b and c with d doesn't give a greater sum than both of the other pairings do.
+pub spec fn fits(units: Grid, a: Int, b: Int, c: Int, d: Int) -> Bool {
+  units.at(a, b) + units.at(c, d)
+    <= max(units.at(a, c) + units.at(b, d), units.at(a, d) + units.at(b, c))
+}
+
+pub spec fn fits_each_way(units: Grid, a: Int, b: Int, c: Int, d: Int) -> Bool {
+  fits(units, a, b, c, d) and fits(units, a, c, b, d) and fits(units, a, d, b, c)
+}
+
+pub spec fn is_tree_like(units: Grid, points: [Int]) -> Bool {
+  opaque
+
+  every a in points {
+    every b in points {
+      every c in points {
+        every d in points { fits(units, a, b, c, d) }
+      }
+    }
+  }
+}
+
+pub proof fn these_fit(units: Grid, points: [Int], a: Int, b: Int, c: Int, d: Int) {
+  require is_tree_like(units, points), points.has(a), points.has(b), points.has(c), points.has(d)
+  claim fits_each_way(units, a, b, c, d)
+
+  unfold is_tree_like(units, points)
+}
+
+// Moving the lowest of the four nodes up to its parent takes the same from each sum. Where some are
+// the same node, they move together, which takes at least as much from the other two sums.
+pub proof fn paths_fit(parents: [Int], lengths: [Int], a: Int, b: Int, c: Int, d: Int) {
+  require leads_to_root(parents),
+    lengths.size == parents.size,
+    every length in lengths { length >= 0 }
+  require 0 <= min(min(a, b), min(c, d)), max(max(a, b), max(c, d)) <= parents.size
+  decreases 4 * parents.size - a - b - c - d
+  claim path_length(parents, lengths, a, b) + path_length(parents, lengths, c, d) <= max(
+    path_length(parents, lengths, a, c) + path_length(parents, lengths, b, d),
+    path_length(parents, lengths, a, d) + path_length(parents, lengths, b, c),
+  )
+
+  low = min(min(a, b), min(c, d))
+  if low == parents.size { return }
+  paths_fit(
+    parents,
+    lengths,
+    raised(parents, low, a),
+    raised(parents, low, b),
+    raised(parents, low, c),
+    raised(parents, low, d),
+  )
+  raising(parents, lengths, low, a, b)
+  raising(parents, lengths, low, c, d)
+  raising(parents, lengths, low, a, c)
+  raising(parents, lengths, low, b, d)
+  raising(parents, lengths, low, a, d)
+  raising(parents, lengths, low, b, c)
+}
+
+spec fn raised(parents: [Int], low: Int, node: Int) -> Int {
+  if node == low and 0 <= low < parents.size { parents[low] } else { node }
+}
+
+proof fn raising(parents: [Int], lengths: [Int], low: Int, a: Int, b: Int) {
+  require leads_to_root(parents), lengths.size == parents.size, 0 <= low < parents.size
+  require low <= a <= parents.size, low <= b <= parents.size
+  claim path_length(parents, lengths, a, b)
+    == path_length(parents, lengths, raised(parents, low, a), raised(parents, low, b))
+      + if (a == low) != (b == low) { lengths[low] } else { 0 }
+}
