@@ -49,6 +49,9 @@ pub fn reconstruct(given: Table, pair_limit: Size = 10) -> Reconstruction {
 
   claim (result.evidence is none) == given.is_tree_like()
   claim if result.evidence is some(evidence) { evidence.is_true_of(given) }
+  claim if result.evidence is none {
+    joining.reproduces(result.tree, given) and result.tree.has_no_negative_length()
+  }
 
   tree = joining.join_neighbors(given)
   worst = worst_pairs(given, tree, pair_limit) catch _ { panic("each item is a leaf") }

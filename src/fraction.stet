@@ -31,6 +31,12 @@ pub spec fn Fraction.is_whole_in(self, scale: Int) -> Bool { @is_ratio(@in_units
 pub proof fn Fraction.ratio_is_units(self, top: Int, scale: Int) {
   require @is_ratio(top, scale)
   claim @in_units(scale) == top
+  claim if top >= 0 and scale > 0 { @numerator.value() >= 0 }
+}
+
+pub proof fn Fraction.factor_cancels(self, top: Int, bottom: Int, factor: Int) {
+  require @is_ratio(top * factor, bottom * factor)
+  claim @is_ratio(top, bottom)
 }
 
 // A fraction's numbers of two different units are in proportion to their scales.

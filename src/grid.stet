@@ -42,11 +42,21 @@ pub fn Grid.detour(self, from: Int, stop: Int, to: Int) -> Integer {
 
 // Returns the sum of the distances from a point to some others.
 pub fn Grid.total(self, point: Int, others: [Size]) -> Integer {
+  claim result.value() == others.sum(other => @at(point, other))
+
   var total = zero
   for other in others { total = total.add(@get(point, other)) }
   total
 }
 
 pub fn Grid.times(self, factor: Int) -> Grid {
+  claim result.rows.size == @rows.size
+  claim every a: Int {
+    every b: Int { result.cell(a, b) == @cell(a, b) * factor }
+  } by {
+    unfold result.cell(a, b)
+    unfold @cell(a, b)
+  }
+
   Grid { rows: @rows.map(row => row.map(distance => distance.mul_int(factor))) }
 }

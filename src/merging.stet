@@ -6,6 +6,7 @@ part of tree
 fn merge_junctions(leaf_count: Size, branches: [Branch]) -> List<Branch> {
   proved require is_tree(leaf_count, parents_of(branches))
   claim is_tree(leaf_count, parents_of(result))
+  claim if none_is_negative(branches) { none_is_negative(result) }
   claim every branch in branches {
     branch.length.numerator.value() == 0 or any kept in result { kept.length == branch.length }
   }
@@ -22,6 +23,7 @@ fn merge_junctions(leaf_count: Size, branches: [Branch]) -> List<Branch> {
   numbers = merged_numbers(leaf_count, branches)
   var merged = List<Branch>()
   for node, branch in branches {
+    invariant if none_is_negative(branches) { none_is_negative(merged) }
     invariant merged.size == kept_before(leaf_count, branches, node)
     invariant every done in 0..node { is_copied(leaf_count, branches, merged, done) }
 

@@ -29,6 +29,14 @@ pub spec fn Tree.lengths(self) -> [Int] { @units.map(length => length.value()) }
 // The length of the path between two nodes, times `scale`.
 pub spec fn Tree.path(self, a: Int, b: Int) -> Int { path_length(@parents, @lengths(), a, b) }
 
+pub spec fn Tree.has_no_negative_length(self) -> Bool {
+  every length in @lengths() { length >= 0 }
+}
+
+pub spec fn none_is_negative(branches: [Branch]) -> Bool {
+  every branch in branches { branch.length.numerator.value() >= 0 }
+}
+
 pub spec fn parents_of(branches: [Branch]) -> [Int] { branches.map(branch => Int(branch.parent)) }
 
 pub spec fn lengths_of(branches: [Branch], scale: Int) -> [Int] {
@@ -88,6 +96,7 @@ fn check_shape(leaf_count: Size, branches: [Branch]) fails ShapeError {
 internal fn assemble(take names: List<Text>, branches: [Branch]) -> Tree {
   proved require naming.are_sound(names) and is_tree(names.size, parents_of(branches))
   claim result.names == old names
+  claim if none_is_negative(branches) { result.has_no_negative_length() }
   claim every branch in branches { branch.length.is_whole_in(result.scale.value()) }
   claim every a in 0..result.names.size {
     every b in 0..result.names.size {
