@@ -1,0 +1,48 @@
+// The promises of SPEC.md, as laws about the package's calls. Nothing here is ever compiled.
+
+import ./src/origins { came_from, names_fit, source_is_tree_like }
+import ./trees { Evidence, Table, Tree }
+
+// If the distances came from a tree, the result reproduces every one exactly, and the data isn't
+// called unlike a tree.
+pub proof fn distances_are_reproduced(
+  given: Table,
+  source: Tree,
+  places: [Size],
+  a: Size,
+  b: Size,
+) {
+  require came_from(given, source, places), a < given.names.size, b < given.names.size
+  claim if trees.reconstruct(given) returns found { found.evidence is none }
+  claim if trees.reconstruct(given) returns found
+      and found.tree.between(a, b) returns in_tree
+      and given.between(a, b) returns in_table {
+    in_tree.is_ratio(in_table.numerator.value(), in_table.denominator.value())
+  }
+
+  source_is_tree_like(given, source, places)
+  if trees.reconstruct(given) returns found
+      and found.tree.between(a, b) returns in_tree
+      and given.between(a, b) returns in_table {
+    origins.fractions_agree(found.tree, given, a, b, in_tree, in_table)
+  }
+}
+
+// Evidence proves what it says: no tree at all has the table's distances.
+pub proof fn evidence_rules_out_every_tree(
+  given: Table,
+  evidence: Evidence,
+  source: Tree,
+  places: [Size],
+) {
+  require evidence.is_true_of(given)
+  claim evidence.items().size <= 4 and not came_from(given, source, places)
+
+  if came_from(given, source, places) {
+    match evidence {
+      :triangle(found) =>
+        names_fit(given, source, places, found.from, found.to, found.stop, found.stop)
+      :quartet(found) => names_fit(given, source, places, found.a, found.b, found.c, found.d)
+    }
+  }
+}

@@ -1,0 +1,129 @@
+// What it means for a table to come from a tree, and why such a table meets the four-point
+// condition. Nothing here is ever compiled.
+
+import ./four_point
+import ./fraction { Fraction }
+import ./joining
+import ./tables { Table }
+import ./tree { Tree }
+
+// The table's distances are those between some nodes of a tree that has no negative length.
+// `places` has each item's node, which needn't be a leaf.
+pub spec fn came_from(given: Table, source: Tree, places: [Size]) -> Bool {
+  source.has_no_negative_length()
+    and places.size == given.names.size
+    and (every place in places { place <= source.root() })
+    and every a in 0..places.size {
+      every b in 0..places.size {
+        source.path(places[a], places[b]) * given.scale.value()
+          == given.units.at(a, b) * source.scale.value()
+      }
+    }
+}
+
+pub proof fn names_fit(
+  given: Table,
+  source: Tree,
+  places: [Size],
+  a: Text,
+  b: Text,
+  c: Text,
+  d: Text,
+) {
+  require came_from(given, source, places)
+  require given.names.has(a), given.names.has(b), given.names.has(c), given.names.has(d)
+  claim given.units_between(a, b) + given.units_between(c, d) <= max(
+    given.units_between(a, c) + given.units_between(b, d),
+    given.units_between(a, d) + given.units_between(b, c),
+  )
+
+  names = given.names
+  if (names.find(a), names.find(b), names.find(c), names.find(d))
+      is (some(w), some(x), some(y), some(z)) {
+    items_fit(given, source, places, w, x, y, z)
+  }
+}
+
+pub proof fn source_is_tree_like(given: Table, source: Tree, places: [Size]) {
+  require came_from(given, source, places)
+  claim given.is_tree_like()
+
+  count = given.names.size
+  unfold four_point.is_tree_like(given.units, range_list(0, count))
+  prove every a in 0..count {
+    every b in 0..count {
+      every c in 0..count {
+        every d in 0..count { four_point.fits(given.units, a, b, c, d) }
+      }
+    }
+  } by {
+    items_fit(given, source, places, a, b, c, d)
+  }
+}
+
+proof fn items_fit(given: Table, source: Tree, places: [Size], a: Int, b: Int, c: Int, d: Int) {
+  require came_from(given, source, places)
+  require 0 <= min(min(a, b), min(c, d)), max(max(a, b), max(c, d)) < places.size
+  claim four_point.fits(given.units, a, b, c, d)
+
+  (w, x, y, z) = (places[a], places[b], places[c], places[d])
+  four_point.paths_fit(source.parents, source.lengths(), w, x, y, z)
+  order_carries_over(given, source, places, a, b, c, d)
+  order_carries_over(given, source, places, a, b, d, c)
+  prove source.path(y, z) == source.path(z, y)
+}
+
+// The table and the tree have different units, but agree on which of two sums is greater.
+proof fn order_carries_over(
+  given: Table,
+  source: Tree,
+  places: [Size],
+  a: Int,
+  b: Int,
+  c: Int,
+  d: Int,
+) {
+  require came_from(given, source, places)
+  require 0 <= min(min(a, b), min(c, d)), max(max(a, b), max(c, d)) < places.size
+
+  spec in_tree = source.path(places[a], places[b])
+    + source.path(places[c], places[d])
+    - source.path(places[a], places[c])
+    - source.path(places[b], places[d])
+  spec in_table =
+    given.units.at(a, b) + given.units.at(c, d) - given.units.at(a, c) - given.units.at(b, d)
+  claim (in_tree <= 0) == (in_table <= 0)
+
+  prove in_tree * given.scale.value() == in_table * source.scale.value()
+}
+
+// What `reproduces` says of units is what a caller sees in fractions.
+pub proof fn fractions_agree(
+  found: Tree,
+  given: Table,
+  a: Size,
+  b: Size,
+  in_tree: Fraction,
+  in_table: Fraction,
+) {
+  require joining.reproduces(found, given), a < given.names.size, b < given.names.size
+  require in_tree.is_ratio(found.path(a, b), found.scale.value()),
+    given.has_distance(a, b, in_table)
+  claim in_tree.is_ratio(in_table.numerator.value(), in_table.denominator.value())
+
+  same_ratio(
+    in_tree,
+    in_table,
+    found.path(a, b),
+    found.scale.value(),
+    given.units.at(a, b),
+    given.scale.value(),
+  )
+}
+
+proof fn same_ratio(left: Fraction, right: Fraction, a: Int, b: Int, c: Int, d: Int) {
+  require left.is_ratio(a, b), right.is_ratio(c, d), a * d == c * b
+  claim left.is_ratio(right.numerator.value(), right.denominator.value())
+
+  prove left.is_ratio(c, d)
+}
