@@ -174,7 +174,6 @@ fn describe(given: Table, violation: Pairing) -> Evidence {
   claim result.is_true_of(given)
 
   Pairing { a, b, c, d } = violation
-  prove every at, name in given.names { given.names.find(name) == at }
   if a == b { return :triangle(triangle(given, c, a, d)) }
   if c == d { return :triangle(triangle(given, a, c, b)) }
 

@@ -28,8 +28,6 @@ pub spec fn is_tree_like(units: Grid, points: [Int]) -> Bool {
 pub proof fn these_fit(units: Grid, points: [Int], a: Int, b: Int, c: Int, d: Int) {
   require is_tree_like(units, points), points.has(a), points.has(b), points.has(c), points.has(d)
   claim fits_each_way(units, a, b, c, d)
-
-  unfold is_tree_like(units, points)
 }
 
 // Moving the lowest of the four nodes up to its parent takes the same from each sum. Where some are
@@ -55,6 +53,8 @@ pub proof fn paths_fit(parents: [Int], lengths: [Int], a: Int, b: Int, c: Int, d
     raised(parents, low, c),
     raised(parents, low, d),
   )
+
+  // This is what the move takes from each of the six distances.
   raising(parents, lengths, low, a, b)
   raising(parents, lengths, low, c, d)
   raising(parents, lengths, low, a, c)

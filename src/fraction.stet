@@ -34,17 +34,6 @@ pub proof fn Fraction.ratio_is_units(self, top: Int, scale: Int) {
   claim if top >= 0 and scale > 0 { @numerator.value() >= 0 }
 }
 
-pub proof fn Fraction.factor_cancels(self, top: Int, bottom: Int, factor: Int) {
-  require @is_ratio(top * factor, bottom * factor)
-  claim @is_ratio(top, bottom)
-}
-
-// A fraction's numbers of two different units are in proportion to their scales.
-pub proof fn Fraction.units_convert(self, ours: Int, theirs: Int) {
-  require @is_whole_in(ours), @is_whole_in(theirs)
-  claim @in_units(ours) * theirs == @in_units(theirs) * ours
-}
-
 pub fn Fraction.new(numerator: Int, denominator: Int = 1) -> Fraction {
   require denominator != 0
 
@@ -163,9 +152,7 @@ internal fn Fraction.widen_scale(self, scale: Integer) -> Integer {
 internal fn Fraction.to_units(self, scale: Integer) -> Integer {
   require not scale.is_zero()
   claim @is_ratio(result.value(), scale.value())
-  claim result.value() == @in_units(scale.value()) by {
-    @ratio_is_units(result.value(), scale.value())
-  }
+  claim result.value() == @in_units(scale.value())
 
   @numerator.mul(exact_quotient(scale, @denominator))
 }

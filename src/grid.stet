@@ -53,9 +53,6 @@ pub fn Grid.times(self, factor: Int) -> Grid {
   claim result.rows.size == @rows.size
   claim every a: Int {
     every b: Int { result.cell(a, b) == @cell(a, b) * factor }
-  } by {
-    unfold result.cell(a, b)
-    unfold @cell(a, b)
   }
 
   Grid { rows: @rows.map(row => row.map(distance => distance.mul_int(factor))) }

@@ -83,8 +83,6 @@ fn find_branches(given: Table) -> List<Branch> {
     branches[b] = Branch { parent: junction, length: clusters.branch_length(b, a) }
     clusters.join(a, b)
 
-    prove parents_of(branches)
-      == parents_of(earlier).with_item_at(a, junction).with_item_at(b, junction)
     proof join_keeps_forest(
       given.names.size,
       parents_of(earlier),
@@ -126,7 +124,6 @@ fn Clusters.new(given: Table) -> Clusters {
   active = List<Size>.filled_by(given.names.size, leaf => leaf)
   units = given.units.times(2)
   totals = active.map(leaf => units.total(leaf, active))
-  prove active == range_list(0, given.names.size)
   proof if given.is_tree_like() { doubling_keeps_fit(given, units) }
   Clusters { active, units, totals, scale: given.scale.mul_int(2) }
 }
@@ -140,8 +137,6 @@ fn Clusters.closest_pair(self) -> (Size, Size) {
 
   var closest = (@active[0], @active[1]), lowest = @score(@active[0], @active[1])
   for at, b in @active {
-    invariant @is_lowest_so_far(closest.0, closest.1, lowest.value(), at, 0)
-
     for tried, a in @active[..at] {
       invariant @is_lowest_so_far(closest.0, closest.1, lowest.value(), at, tried)
 
@@ -157,8 +152,6 @@ fn Clusters.closest_pair(self) -> (Size, Size) {
 fn Clusters.score(self, a: Size, b: Size) -> Integer {
   claim if @has_true_totals() and @active.has(a) and @active.has(b) {
     result.value() == neighbors.score(@units, @active, a, b)
-  } by {
-    unfold neighbors.score(@units, @active, a, b)
   }
 
   @units.get(a, b).mul_int(@active.size - 2).sub(@totals[a]).sub(@totals[b])

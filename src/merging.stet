@@ -23,7 +23,6 @@ fn merge_junctions(leaf_count: Size, branches: [Branch]) -> List<Branch> {
   numbers = merged_numbers(leaf_count, branches)
   var merged = List<Branch>()
   for node, branch in branches {
-    invariant if none_is_negative(branches) { none_is_negative(merged) }
     invariant merged.size == kept_before(leaf_count, branches, node)
     invariant every done in 0..node { is_copied(leaf_count, branches, merged, done) }
 
@@ -54,7 +53,6 @@ fn merged_numbers(leaf_count: Size, branches: [Branch]) -> List<Size> {
 
   var numbers: List<Size> = [0]
   for node in 0..branches.size {
-    invariant numbers.size == node + 1
     invariant every at, number in numbers { number == kept_before(leaf_count, branches, at) }
 
     numbers.push(numbers[node] + Int(is_kept(leaf_count, branches, node)))

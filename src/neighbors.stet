@@ -133,13 +133,9 @@ proof fn scores_differ_by_gains(units: Grid, points: [Int], a: Int, b: Int, c: I
   claim score(units, points, a, b) - score(units, points, c, d)
     == points.sum(point => gain(units, a, b, c, d, point)) + 2 * units.at(c, d) - 2 * units.at(a, b)
 
-  unfold score(units, points, a, b)
-  unfold score(units, points, c, d)
   if points.size > 0 {
     earlier = points[..points.size - 1]
     scores_differ_by_gains(units, earlier, a, b, c, d)
-    unfold score(units, earlier, a, b)
-    unfold score(units, earlier, c, d)
   }
 }
 
@@ -168,9 +164,7 @@ proof fn outnumbered_end_scores_lower(units: Grid, points: [Int], a: Int, b: Int
 
   fork = place(units, a, b, member)
   group = points.filter(point => point != a and point != b and place(units, a, b, point) == fork)
-  prove group.has(member)
   if except(group, member).size == 0 {
-    prove every point in points { not except(group, member).has(point) }
     lone_point_scores_lower(units, points, a, b, member)
   } else {
     c = greatest(group, point => units.extra(point, a, partner(units, group, a, point)))

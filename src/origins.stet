@@ -49,7 +49,6 @@ pub proof fn source_is_tree_like(given: Table, source: Tree, places: [Size]) {
   claim given.is_tree_like()
 
   count = given.names.size
-  unfold four_point.is_tree_like(given.units, range_list(0, count))
   prove every a in 0..count {
     every b in 0..count {
       every c in 0..count {
@@ -70,7 +69,6 @@ proof fn items_fit(given: Table, source: Tree, places: [Size], a: Int, b: Int, c
   four_point.paths_fit(source.parents, source.lengths(), w, x, y, z)
   order_carries_over(given, source, places, a, b, c, d)
   order_carries_over(given, source, places, a, b, d, c)
-  prove source.path(y, z) == source.path(z, y)
 }
 
 // The table and the tree have different units, but agree on which of two sums is greater.
@@ -110,20 +108,4 @@ pub proof fn fractions_agree(
   require in_tree.is_ratio(found.path(a, b), found.scale.value()),
     given.has_distance(a, b, in_table)
   claim in_tree.is_ratio(in_table.numerator.value(), in_table.denominator.value())
-
-  same_ratio(
-    in_tree,
-    in_table,
-    found.path(a, b),
-    found.scale.value(),
-    given.units.at(a, b),
-    given.scale.value(),
-  )
-}
-
-proof fn same_ratio(left: Fraction, right: Fraction, a: Int, b: Int, c: Int, d: Int) {
-  require left.is_ratio(a, b), right.is_ratio(c, d), a * d == c * b
-  claim left.is_ratio(right.numerator.value(), right.denominator.value())
-
-  prove left.is_ratio(c, d)
 }

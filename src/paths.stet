@@ -27,10 +27,6 @@ pub spec fn path_length(parents: [Int], lengths: [Int], a: Int, b: Int) -> Int {
   }
 }
 
-pub proof fn path_is_symmetric(parents: [Int], lengths: [Int], a: Int, b: Int) {
-  claim path_length(parents, lengths, a, b) == path_length(parents, lengths, b, a)
-}
-
 // If each branch is the same in two different units, then so is each path.
 pub proof fn path_converts(
   parents: [Int],

@@ -135,8 +135,6 @@ fn from_triangle(take names: List<Text>, rows: [List<Fraction>]) -> Table {
     every earlier in 0..later {
       units.at(later, earlier) == units.rows[later][earlier].value()
     }
-  } by {
-    unfold units.cell(later, earlier)
   }
 
   Table { names, units, scale }

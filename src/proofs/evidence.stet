@@ -28,36 +28,13 @@ proof fn one_more_fits(units: Grid, item: Int, relative: Int) {
         and fits_each_way(units, 0, a, item, b)
         and fits_each_way(units, 0, item, a, b)
     }
-  } by {
-    fits_by_relative(units, item, relative, a, b)
   }
-}
-
-proof fn fits_by_relative(units: Grid, item: Int, relative: Int, a: Int, b: Int) {
-  require fits_with_first(units, item), is_nearest_relative(units, item, relative)
-  require every other in 0..item + 1 { fits_each_way(units, 0, relative, other, item) }
-  require 0 <= a <= item, 0 <= b <= item
-  claim fits_each_way(units, 0, a, b, item)
-
-  prove fits_each_way(units, 0, relative, a, item) and fits_each_way(units, 0, relative, b, item)
-  prove units.extra(item, 0, 0) <= units.extra(item, 0, relative)
-
-  if a < item {
-    prove units.extra(item, 0, a) <= units.extra(item, 0, relative)
-  }
-
-  if b < item {
-    prove units.extra(item, 0, b) <= units.extra(item, 0, relative)
-  }
-
-  if a < item and b < item { prove fits_each_way(units, 0, relative, a, b) }
 }
 
 proof fn first_item_is_enough(units: Grid, count: Int) {
   require fits_with_first(units, count)
   claim four_point.is_tree_like(units, range_list(0, count))
 
-  unfold four_point.is_tree_like(units, range_list(0, count))
   prove every a in 0..count {
     every b in 0..count {
       every c in 0..count {

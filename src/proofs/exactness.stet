@@ -77,8 +77,6 @@ spec fn has_even_detours(units: Grid, nodes: [Int]) -> Bool {
 proof fn detour_is_even(units: Grid, nodes: [Int], a: Int, b: Int, c: Int) {
   require has_even_detours(units, nodes), nodes.has(a), nodes.has(b), nodes.has(c)
   claim units.extra(a, b, c) % 2 == 0
-
-  unfold has_even_detours(units, nodes)
 }
 
 spec fn Clusters.has_true_totals(self) -> Bool {
@@ -137,18 +135,12 @@ proof fn Clusters.closest_are_neighbors(self, a: Size, b: Size, lowest: Int) {
     neighbors.score_is_symmetric(@units, @active, c, d)
   }
 
-  unfold @limb(a, b)
   unfold @limb(b, a)
-  prove without_pair(@active, a, b) == without_pair(@active, b, a)
   if without_pair(@active, a, b).first() is some(other) {
     neighbors.lowest_score_is_neighbors(@units, @active, a, b, other)
     these_fit(@units, @active, a, a, b, other)
     these_fit(@units, @active, b, b, a, other)
-    detour_is_even(@units, @active, a, b, other)
-    detour_is_even(@units, @active, b, a, other)
   } else {
-    prove not without_pair(@active, a, b).has(@totals.size - 1)
-    prove b == @totals.size - 1
     these_fit(@units, @active, a, a, b, b)
   }
 }
@@ -208,16 +200,7 @@ proof fn Clusters.length_is_limb(self, a: Size, b: Size, length: Fraction) {
 
   claim length.is_ratio(@limb(a, b), @scale.value())
 
-  dropping_pair(@active, a, b)
-  if others == 0 {
-    prove not without_pair(@active, a, b).has(@totals.size - 1)
-    unfold @limb(a, b)
-    prove @units.at(a, b) * last_share(a, b) == @limb(a, b) * 2
-    length.factor_cancels(@limb(a, b), @scale.value(), 2)
-  } else {
-    @average_is_limb(a, b)
-    length.factor_cancels(@limb(a, b), @scale.value(), 2 * others)
-  }
+  if others != 0 { @average_is_limb(a, b) }
 }
 
 // The junction stands in for node `a`, but is `limb` nearer to each of the others.
@@ -281,6 +264,7 @@ proof fn Clusters.join_keeps_fit(
   require after.active.has(w), after.active.has(x), after.active.has(y), after.active.has(z)
   claim four_point.fits(after.units, w, x, y, z) and after.units.extra(w, x, y) % 2 == 0
 
+  // Each of the six distances is an old one, less the limb if just one of its ends is the junction.
   @joined_distance(after, a, b, w, x)
   @joined_distance(after, a, b, y, z)
   @joined_distance(after, a, b, w, y)
@@ -308,7 +292,6 @@ proof fn Clusters.join_stays_exact(self, after: Clusters, a: Size, b: Size) {
 
   claim after.is_exact()
 
-  unfold is_tree_like(after.units, after.active)
   prove every w in after.active {
     every x in after.active {
       every y in after.active {
@@ -371,8 +354,6 @@ proof fn Clusters.join_keeps_reach(
     @join_keeps_reach(after, a, b, parents, lengths, low, parents[high])
     prove reach(new_parents, new_lengths, after.units, junction, high)
       == lengths[high] + reach(new_parents, new_lengths, after.units, parents[high], junction)
-    prove reach(new_parents, new_lengths, after.units, parents[high], junction)
-      == reach(new_parents, new_lengths, after.units, junction, parents[high])
   } else {
     prove low == a or low == b or without_pair(@active, a, b).has(low)
     prove high == a or high == b or without_pair(@active, a, b).has(high)
@@ -406,8 +387,6 @@ proof fn Clusters.join_stays_faithful(
   parents = parents_of(earlier)
   lengths = lengths_of(earlier, scale)
   prove parents_of(branches) == parents.with_item_at(a, junction).with_item_at(b, junction)
-  prove lengths_of(branches, scale)
-    == lengths.with_item_at(a, @limb(a, b)).with_item_at(b, @limb(b, a))
   prove every x in 0..given.names.size {
     every y in 0..given.names.size {
       reach(parents_of(branches), lengths_of(branches, scale), after.units, x, y)
@@ -428,8 +407,6 @@ proof fn doubling_keeps_fit(given: Table, units: Grid) {
 
   claim is_tree_like(units, items) and has_even_detours(units, items)
 
-  unfold has_even_detours(units, items)
-  unfold is_tree_like(units, items)
   prove every a in items {
     every b in items {
       every c in items {
@@ -447,12 +424,6 @@ proof fn path_converts(branches: [Branch], ours: Int, theirs: Int, a: Int, b: In
     0 <= b <= branches.size
   require are_whole(branches, ours), are_whole(branches, theirs)
   claim path_along(branches, ours, a, b) * theirs == path_along(branches, theirs, a, b) * ours
-
-  prove every node in 0..branches.size {
-    lengths_of(branches, ours)[node] * theirs == lengths_of(branches, theirs)[node] * ours
-  } by {
-    branches[node].length.units_convert(ours, theirs)
-  }
 
   paths.path_converts(
     parents_of(branches),

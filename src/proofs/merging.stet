@@ -39,14 +39,6 @@ spec fn is_merged(leaf_count: Int, branches: [Branch], merged: [Branch]) -> Bool
     and every node in 0..branches.size { is_copied(leaf_count, branches, merged, node) }
 }
 
-proof fn kept_count_grows(leaf_count: Int, branches: [Branch], low: Int, high: Int) {
-  require 0 <= low <= high
-  decreases high
-  claim kept_before(leaf_count, branches, low) <= kept_before(leaf_count, branches, high)
-
-  if low < high { kept_count_grows(leaf_count, branches, low, high - 1) }
-}
-
 // A node's new number is after those of all the nodes that stay before `start`.
 proof fn new_number_bounds(leaf_count: Int, branches: [Branch], start: Int, node: Int) {
   require 0 <= start <= node <= branches.size
@@ -54,8 +46,6 @@ proof fn new_number_bounds(leaf_count: Int, branches: [Branch], start: Int, node
   claim kept_before(leaf_count, branches, start) <= new_number(leaf_count, branches, node)
   claim new_number(leaf_count, branches, node) <= kept_before(leaf_count, branches, branches.size)
 
-  kept_count_grows(leaf_count, branches, start, node)
-  kept_count_grows(leaf_count, branches, node, branches.size)
   if node < branches.size and node < branches[node].parent <= branches.size {
     new_number_bounds(leaf_count, branches, start, branches[node].parent)
   }
@@ -86,12 +76,6 @@ proof fn merging_keeps_path(
   merging_keeps_path(leaf_count, branches, merged, scale, parent, high)
   new_number_bounds(leaf_count, branches, low + 1, high)
   new_number_bounds(leaf_count, branches, low + 1, parent)
-  paths.path_is_symmetric(
-    parents_of(merged),
-    lengths_of(merged, scale),
-    new_number(leaf_count, branches, a),
-    new_number(leaf_count, branches, b),
-  )
 }
 
 // A junction has a child, which either stays or hands over a child of its own.
@@ -103,13 +87,7 @@ proof fn keeps_a_child(leaf_count: Int, branches: [Branch], merged: [Branch], ju
   prove parents_of(branches).has(junction)
 
   if parents_of(branches).find(junction) is some(child) {
-    prove is_copied(leaf_count, branches, merged, child)
-    if stays(leaf_count, branches, child) {
-      prove parents_of(merged)[kept_before(leaf_count, branches, child)]
-        == new_number(leaf_count, branches, junction)
-    } else {
-      keeps_a_child(leaf_count, branches, merged, child)
-    }
+    if not stays(leaf_count, branches, child) { keeps_a_child(leaf_count, branches, merged, child) }
   }
 }
 
@@ -134,10 +112,8 @@ proof fn merged_node_is_sound(leaf_count: Int, branches: [Branch], merged: [Bran
   claim if number >= leaf_count { parents_of(merged).has(number) }
 
   node = old_node(leaf_count, branches, branches.size + 1, number)
-  prove 0 <= node <= branches.size and new_number(leaf_count, branches, node) == number
   if number >= leaf_count { keeps_a_child(leaf_count, branches, merged, node) }
   if number < merged.size {
-    prove is_copied(leaf_count, branches, merged, node)
     new_number_bounds(leaf_count, branches, node + 1, parents_of(branches)[node])
     new_number_bounds(leaf_count, branches, leaf_count, parents_of(branches)[node])
   }
