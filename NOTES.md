@@ -15,3 +15,22 @@
 6. No pair that's left off the list of worst-fitting pairs fits worse than one that's on it.
 7. Two trees compare as the same exactly when their edges divide the leaves in the same ways,
    wherever they're rooted and however their leaves are ordered.
+
+## Other rules
+- A table is refused if it has no items, a negative distance, a distance that differs from the one
+  back, or an item that's not at zero from itself. Two different items may be at zero.
+- Names can't be empty or repeated, and are compared exactly. CSV cells are trimmed first.
+- When pairs tie to be joined, the pair whose later member comes first wins, and then the one whose
+  earlier member does. Junctions come after the items. So for data that fits no tree, the order of
+  the items can change the tree.
+- Junctions that are no distance apart are one junction, which may have many branches. An item is
+  never merged, even if its branch has length zero.
+- One item gives a tree of one leaf. Two items hang from a root halfway between them.
+- The evidence is the widest violation among those tried, which may not be the table's widest.
+- Worst pairs are ranked by absolute error, with ties in the table's order. Exact pairs aren't listed.
+- A comparison ignores edges of length zero and edges that cut off one leaf. It gives each split as
+  its smaller side, and is refused unless both trees have the same names.
+- A fraction prints as a decimal if that's exact, and otherwise as a ratio. An exponent beyond
+  ±5,000 isn't read. A float is taken as the decimal that it prints as.
+- Newick needs a length on every branch or on none, and then each is 1. Comments, junction labels
+  and a length above the root are skipped, a group of one is no junction, and underscores are kept.
