@@ -1,4 +1,7 @@
+import random
+import ./fraction { Fraction }
 import ./samples { LeafCount }
+import ./tree { Branch }
 
 fn compared(first: Str, second: Str) -> Comparison {
   compare(Tree.from_newick(first), Tree.from_newick(second))
@@ -61,4 +64,78 @@ test "a comparison agrees with trying every group of leaves" (first_seed: Int, s
   }
 
   expect comparison.distance() == differences
+}
+
+test "of two equal halves, the one with the first name is given" {
+  text = each("((d,a),c,b);", "((c,b),d,a);", "((b,c),(a,d));", "(b,(c,(d,a)));")
+  expect compared(text, "((a,d),(b,c));").in_both == [Split { side: ["a", "d"] }]
+}
+
+// Tries each group that could be a split's side, and keeps it if the branches that cut it off add
+// up to anything. It reads the branches as they were given, before any junctions are merged.
+fn plain_splits(names: [Text], branches: [Branch]) -> List<Split> {
+  leaves = List.filled_by(names.size, leaf => leaf)
+  below = List.filled_by(
+    branches.size,
+    top => leaves.filter(leaf => samples.is_under(branches, leaf, top)).sum(leaf => 1 << leaf),
+  )
+
+  everything = (1 << names.size) - 1
+  var splits = List<Split>()
+  for group in 0..everything {
+    var length = Fraction(0)
+    for node, branch in branches {
+      if below[node] == group or below[node] == everything - group {
+        length = length.add(branch.length)
+      }
+    }
+
+    if length.is_zero() { continue }
+    side = leaves.filter(leaf => ((group >> leaf) & 1) == 1).map(leaf => names[leaf]).sorted()
+    rest = names.filter(name => not side.has(name)).sorted()
+    if side.size > 1 and (side.size, side) < (rest.size, rest) { splits.push(Split { side }) }
+  }
+
+  splits.sorted_by(split => (split.side.size, split.side[..]))
+}
+
+// With lengths of -1, 0 and 1, many are zero, and a root's two often cancel.
+fn short_branches(seed: Int, count: Size) -> List<Branch> {
+  var rng = random.stream(seed, 1)
+  samples.random_branches(seed, count, 0)
+    .map(branch => Branch { ..branch, length: Fraction(rng.below(3) - 1) })
+}
+
+test "a comparison agrees with a plain one, whatever the lengths and the order of the leaves" (
+  seed: Int,
+  other_seed: Int,
+  count: LeafCount,
+) {
+  var rng = random.stream(seed, 2), names = samples.names(count)
+  rng.shuffle(edit names)
+  branches = each(short_branches(seed, count), samples.random_branches(seed, count, -2))
+
+  // The other tree's leaves are in another order. Where it has the same shape, and just two of them
+  // change places, the two trees share most of their splits.
+  var other_names = copy names
+  var other_branches =
+    each(samples.random_branches(seed, count, 0), short_branches(other_seed, count))
+  other_names.swap(rng.below(count), rng.below(count))
+  for leaf in 0..count {
+    other = rng.below(count)
+    if other != leaf {
+      other_names.swap(leaf, other)
+      other_branches.swap(leaf, other)
+    }
+  }
+
+  ours = plain_splits(names, branches)
+  theirs = plain_splits(other_names, other_branches)
+  first = Tree.from_branches(names, branches)
+  second = Tree.from_branches(other_names, other_branches)
+  expect compare(first, each(second, second.rooted_at_midpoint())) == Comparison {
+    in_both: ours.filter(split => theirs.has(split)),
+    only_in_first: ours.filter(split => not theirs.has(split)),
+    only_in_second: theirs.filter(split => not ours.has(split)),
+  }
 }
