@@ -1,7 +1,7 @@
 import ./src/samples { LeafCount }
 
 test "a tree is recovered from its distances" (seed: Int, count: LeafCount) {
-  source = samples.random_tree(seed, count, each(0, 1))
+  source = each(samples.random_tree(seed, count, each(0, 1)), samples.measured_tree(seed, count))
   given = samples.table_of(source)
   found = reconstruct(given)
   expect found.evidence is none and found.worst_pairs.is_empty()
@@ -15,8 +15,13 @@ test "there's evidence exactly when the tree misfits or has a negative length" (
   seed: Int,
   count: LeafCount,
 ) {
-  found =
-    reconstruct(each(samples.nearly_tree_table(seed, count), samples.random_table(seed, count)))
+  found = reconstruct(
+    each(
+      samples.nearly_tree_table(seed, count),
+      samples.random_table(seed, count),
+      samples.noisy_table(seed, count),
+    )
+  )
   has_negative = found.tree.branches().any(branch => branch.length.is_negative())
   expect (found.evidence is not none) == (has_negative or not found.worst_pairs.is_empty())
 }

@@ -38,7 +38,11 @@ fn distance(given: Table, a: Str, b: Str) -> Fraction {
 }
 
 test "evidence is found whenever there is any, and is true" (seed: Int, count: LeafCount) {
-  given = each(samples.nearly_tree_table(seed, count), samples.random_table(seed, count))
+  given = each(
+    samples.nearly_tree_table(seed, count),
+    samples.random_table(seed, count),
+    samples.noisy_table(seed, count),
+  )
   found = find_evidence(given)
   expect (found is none) == every_four_fit(given)
 

@@ -81,7 +81,7 @@ fn textbook_tree(given: Table) -> Tree {
 }
 
 test "any table gives the same tree as the textbook method" (seed: Int, count: LeafCount) {
-  given = samples.random_table(seed, count + 2)
+  given = each(samples.random_table(seed, count + 2), samples.noisy_table(seed, count + 2))
   expect join_neighbors(given).branches() == textbook_tree(given).branches()
 }
 
@@ -93,4 +93,10 @@ test "a long, noisy chain gives the same tree as the textbook method" {
   found = join_neighbors(given)
   expect found.branches() == textbook_tree(given).branches()
   expect found.scale.magnitude.trailing_zeros() is some(halvings) and halvings > 34
+}
+
+test "a hundred noisy items give the same tree as the textbook method" {
+  set_time_limit(120s)
+  given = samples.noisy_table(1, 100)
+  expect join_neighbors(given).branches() == textbook_tree(given).branches()
 }

@@ -22,7 +22,8 @@ test "a tree with no extent has a root" {
 }
 
 test "rooting changes no distance" (seed: Int, count: LeafCount) {
-  tree = samples.random_tree(seed, count, each(-30, -3, 0, 1))
+  tree =
+    each(samples.random_tree(seed, count, each(-30, -3, 0, 1)), samples.measured_tree(seed, count))
   moved = tree.rooted_at_midpoint()
   expect moved.names == tree.names
   for b in 0..count {
@@ -31,7 +32,11 @@ test "rooting changes no distance" (seed: Int, count: LeafCount) {
 }
 
 test "the root is halfway along a longest path" (seed: Int, count: LeafCount) {
-  tree = samples.random_tree(seed, count + 1, each(-30, -3, 0, 1)).rooted_at_midpoint()
+  source = each(
+    samples.random_tree(seed, count + 1, each(-30, -3, 0, 1)),
+    samples.measured_tree(seed, count + 1),
+  )
+  tree = source.rooted_at_midpoint()
   branches = tree.branches()
   var paths = List<(Int, Int, Fraction)>()
   for b in 0..tree.names.size {

@@ -15,7 +15,7 @@ test "a tree with other items is refused" {
 }
 
 test "the list is the start of all the misfits, sorted" (seed: Int, count: LeafCount, limit: u8) {
-  given = samples.random_table(seed, count)
+  given = each(samples.random_table(seed, count), samples.noisy_table(seed, count))
   tree = Tree.from_branches(given.names.reversed(), samples.random_branches(seed, count, -1))
   var all = List<Misfit>()
   for a, first in given.names {

@@ -1,5 +1,6 @@
 // Trees and tables for the tests, and a plain way to measure a tree.
 
+import big { Integer }
 import random
 import ./fraction { Fraction }
 import ./tables { Table }
@@ -69,4 +70,27 @@ pub fn nearly_tree_table(seed: Int, count: Size) -> Table {
   Table.measure(exact.names, (a, b) => {
     if changed == [a, b] { exact.between(a, b).add(change).abs() } else { exact.between(a, b) }
   })
+}
+
+// Returns a number below 1 with up to 40 decimal places, which is more than two words can hold.
+fn long_decimal(edit rng: random.Rng) -> Fraction {
+  places = 1 + rng.below(40)
+  var digits = Integer.from_int(0)
+  for _ in 0..places { digits = digits.mul_int(10).add_int(rng.below(10)) }
+  Fraction.from_big(digits, Integer.from_int(10).pow(places))
+}
+
+// Returns a tree whose lengths have many decimal places.
+pub fn measured_tree(seed: Int, leaf_count: Size) -> Tree {
+  var rng = random.stream(seed, 2)
+  branches = random_branches(seed, leaf_count, 0)
+    .map(branch => Branch { ..branch, length: branch.length.add(long_decimal(edit rng)) })
+  Tree.from_branches(names(leaf_count), branches)
+}
+
+// Returns a tree's distances, each with an error of its own, as real measurements have.
+pub fn noisy_table(seed: Int, count: Size) -> Table {
+  source = measured_tree(seed, count)
+  var rng = random.stream(seed, 3)
+  Table.measure(source.names, (a, b) => source.between(a, b).add(long_decimal(edit rng)))
 }
