@@ -12,9 +12,18 @@ pub type Fraction { pub readonly numerator: Integer, pub readonly denominator: I
 
 Fraction is Equal
 
+pub spec fn Fraction.top(self) -> Int { @numerator.value() }
+pub spec fn Fraction.bottom(self) -> Int { @denominator.value() }
+
 // Whether this fraction is exactly `top` divided by `bottom`.
 pub spec fn Fraction.is_ratio(self, top: Int, bottom: Int) -> Bool {
   bottom != 0 and @numerator.value() * bottom == top * @denominator.value()
+}
+
+// Whether two fractions are the same number. `==` says so too, but only because they're in lowest
+// terms, which isn't proved.
+pub spec fn Fraction.has_value_of(self, other: Fraction) -> Bool {
+  @is_ratio(other.top(), other.bottom())
 }
 
 // This fraction times `scale`. That's exact where `is_whole_in` holds.
@@ -36,6 +45,7 @@ pub proof fn Fraction.ratio_is_units(self, top: Int, scale: Int) {
 
 pub fn Fraction.new(numerator: Int, denominator: Int = 1) -> Fraction {
   require denominator != 0
+  claim result.is_ratio(numerator, denominator)
 
   Fraction.from_big(Integer.from_int(numerator), Integer.from_int(denominator))
 }
@@ -43,14 +53,18 @@ pub fn Fraction.new(numerator: Int, denominator: Int = 1) -> Fraction {
 pub fn Fraction.from_big(numerator: Integer, denominator: Integer) -> Fraction {
   require not denominator.is_zero()
   claim result.is_ratio(numerator.value(), denominator.value())
+  claim never panics except [gcd_is_no_factor, "deep recursion"]
 
   common = gcd(numerator, denominator)
   divisor = if denominator.negative { common.neg() } else { common }
   Fraction {
-    numerator: exact_quotient(numerator, divisor),
-    denominator: exact_quotient(denominator, divisor),
+    numerator: quotient_if_whole(numerator, divisor) else gcd_is_no_factor(),
+    denominator: quotient_if_whole(denominator, divisor) else gcd_is_no_factor(),
   }
 }
+
+// The big package's `gcd` is only tested, so this is the one panic that no proof here rules out.
+pub fn gcd_is_no_factor() -> never { panic("a greatest common divisor divides both numbers") }
 
 // Returns the decimal that `number` prints as, so 0.1 is one tenth. Returns none for an infinity or
 // NaN.
@@ -81,20 +95,35 @@ fn parse_decimal(text: Str) -> Fraction? {
 }
 
 pub fn Fraction.add(self, other: Fraction) -> Fraction {
+  claim result.is_ratio(
+    @top() * other.bottom() + other.top() * @bottom(),
+    @bottom() * other.bottom(),
+  )
+
   Fraction.from_big(
     @numerator.mul(other.denominator).add(other.numerator.mul(@denominator)),
     @denominator.mul(other.denominator),
   )
 }
 
-pub fn Fraction.sub(self, other: Fraction) -> Fraction { @add(other.neg()) }
+pub fn Fraction.sub(self, other: Fraction) -> Fraction {
+  claim result.is_ratio(
+    @top() * other.bottom() - other.top() * @bottom(),
+    @bottom() * other.bottom(),
+  )
+
+  @add(other.neg())
+}
 
 pub fn Fraction.mul(self, other: Fraction) -> Fraction {
+  claim result.is_ratio(@top() * other.top(), @bottom() * other.bottom())
+
   Fraction.from_big(@numerator.mul(other.numerator), @denominator.mul(other.denominator))
 }
 
 pub fn Fraction.div(self, divisor: Fraction) -> Fraction {
   require not divisor.is_zero()
+  claim result.is_ratio(@top() * divisor.bottom(), @bottom() * divisor.top())
 
   Fraction.from_big(@numerator.mul(divisor.denominator), @denominator.mul(divisor.numerator))
 }
@@ -106,6 +135,8 @@ pub fn Fraction.is_negative(self) -> Bool { @numerator.negative }
 
 // Returns -1, 0 or 1, as this is less than, equal to or greater than `other`.
 pub fn Fraction.compare(self, other: Fraction) -> Int {
+  claim result == (@top() * other.bottom() - other.top() * @bottom()).sign()
+
   @numerator.mul(other.denominator).compare(other.numerator.mul(@denominator))
 }
 
@@ -141,31 +172,64 @@ pub Fraction is Shown {
   }
 }
 
-// Returns the least multiple of `scale` that makes this fraction whole when it's multiplied by it.
-internal fn Fraction.widen_scale(self, scale: Integer) -> Integer {
-  claim if scale.value() > 0 { result.value() > 0 }
+// Whether `scale` is a positive multiple of this fraction's denominator.
+pub spec fn Fraction.fits_scale(self, scale: Int) -> Bool {
+  opaque
 
-  scale.mul(Fraction.from_big(scale, @denominator).denominator)
+  scale > 0 and scale % @bottom() == 0
 }
 
-// Returns this fraction times `scale`, which has to be a multiple of its denominator.
+// Returns the least multiple of `scale` that makes this fraction whole when it's multiplied by it.
+internal fn Fraction.widen_scale(self, scale: Integer) -> Integer {
+  proved require scale.value() > 0
+  claim result.value() > 0 and @fits_scale(result.value())
+  claim every other: Fraction {
+    if other.fits_scale(scale.value()) { other.fits_scale(result.value()) }
+  }
+
+  ratio = Fraction.from_big(scale, @denominator)
+  wider = scale.mul(ratio.denominator)
+  proof @multiple_fits(ratio.top(), wider.value())
+  prove every other: Fraction {
+    if other.fits_scale(scale.value()) { other.fits_scale(wider.value()) }
+  } by {
+    other.multiple_fits(scale.value() / other.bottom() * ratio.bottom(), wider.value())
+  }
+
+  wider
+}
+
+proof fn Fraction.multiple_fits(self, times: Int, scale: Int) {
+  require scale > 0, scale == times * @bottom()
+  claim @fits_scale(scale)
+
+  division_is_unique(scale, @bottom(), times, 0)
+}
+
+// Returns this fraction times `scale`.
 internal fn Fraction.to_units(self, scale: Integer) -> Integer {
-  require not scale.is_zero()
+  proved require @fits_scale(scale.value())
   claim @is_ratio(result.value(), scale.value())
   claim result.value() == @in_units(scale.value())
+  claim never panics except ["deep recursion"]
 
-  @numerator.mul(exact_quotient(scale, @denominator))
+  factor = quotient_if_whole(scale, @denominator) else panic("the denominator divides the scale")
+  @numerator.mul(factor)
 }
 
 fn quotient_if_whole(dividend: Integer, divisor: Integer) -> Integer? {
+  claim if result is some(quotient) {
+    divisor.value() != 0 and quotient.value() * divisor.value() == dividend.value()
+  }
+
+  claim if dividend.value() > 0
+      and divisor.value() > 0
+      and dividend.value() % divisor.value() == 0 {
+    result is not none
+  }
+
   division = try dividend.div_rem_truncated(divisor)
   if division.remainder.is_zero() { division.quotient } else { none }
-}
-
-fn exact_quotient(dividend: Integer, divisor: Integer) -> Integer {
-  claim divisor.value() != 0 and result.value() * divisor.value() == dividend.value()
-
-  quotient_if_whole(dividend, divisor) else panic("the divisor is a factor of the dividend")
 }
 
 fn gcd(a: Integer, b: Integer) -> Integer { a.magnitude.gcd(b.magnitude).to_integer() }

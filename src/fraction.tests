@@ -57,3 +57,32 @@ test "arithmetic follows the school rules" (a: i32, b: Denominator, c: i32, d: D
   expect left.abs() == Fraction(Int(a).abs(), b.abs())
   if c != 0 { expect left.div(right) == Fraction(a * d, b * c) }
 }
+
+// No proof says that a fraction is in lowest terms, and `==` relies on it.
+test "a common factor of any size is canceled" (top: List<u8>, bottom: List<u8>, factor: List<u8>) {
+  (a, b) = (Nat.from_bytes(top).to_integer(), Nat.from_bytes(bottom).to_integer().add_int(1))
+  common = Nat.from_bytes(factor).to_integer().add_int(1).pow(each(1, 9)).mul_int(each(1, -1))
+  expect Fraction.from_big(a.mul(common), b.mul(common)) == Fraction.from_big(a, b)
+
+  // Two numbers in a row have no common factor.
+  reduced = Fraction.from_big(b.add_int(1).mul(common), b.mul(common))
+  expect reduced.numerator == b.add_int(1) and reduced.denominator == b
+}
+
+type Digit = Int where 0 <= it <= 9
+
+test "a decimal of any length is read exactly" (
+  whole: List<Digit>,
+  places: List<Digit>,
+  exponent: i8,
+) {
+  var value = Fraction(0)
+  for digit in whole + places { value = value.mul(Fraction(10)).add(Fraction(digit)) }
+  for _ in 0..places.size + 128 { value = value.div(Fraction(10)) }
+  for _ in 0..Int(exponent) + 128 { value = value.mul(Fraction(10)) }
+
+  digits = [whole, places].map(part => part.map(digit => "{digit}").join(""))
+  sign = each("", "+", "-")
+  expect Fraction.parse("{sign}0{digits.join(".")}e{exponent}")
+    == if sign == "-" { value.neg() } else { value }
+}

@@ -114,7 +114,12 @@ fn from_triangle(take names: List<Text>, rows: [List<Fraction>]) -> Table {
 
   var scale = Integer.from_int(1)
   for later, name in names {
+    invariant scale.value() > 0 and fit_scale(rows, later, scale.value())
+
     for earlier, distance in rows[later][..later] {
+      invariant scale.value() > 0 and fit_scale(rows, later, scale.value())
+      invariant every done in 0..earlier { rows[later][done].fits_scale(scale.value()) }
+
       if distance.is_negative() { fail TableError.negative(names[earlier], name) }
       scale = distance.widen_scale(scale)
     }
@@ -138,6 +143,14 @@ fn from_triangle(take names: List<Text>, rows: [List<Fraction>]) -> Table {
   }
 
   Table { names, units, scale }
+}
+
+// The first `count` rows have their cells below the diagonal, which are whole in this scale.
+spec fn fit_scale(rows: [List<Fraction>], count: Int, scale: Int) -> Bool {
+  count <= rows.size and every later in 0..count {
+    later <= rows[later].size
+      and every earlier in 0..later { rows[later][earlier].fits_scale(scale) }
+  }
 }
 
 // Returns the distance between two items, or none if either isn't in the table.

@@ -106,7 +106,12 @@ internal fn assemble(take names: List<Text>, branches: [Branch]) -> Tree {
 
   merged = merge_junctions(names.size, branches)
   var scale = Integer.from_int(1)
-  for branch in merged { scale = branch.length.widen_scale(scale) }
+  for at, branch in merged {
+    invariant scale.value() > 0
+      and every done in 0..at { merged[done].length.fits_scale(scale.value()) }
+
+    scale = branch.length.widen_scale(scale)
+  }
 
   parents: List<Size> = merged.map(branch => branch.parent)
   units = merged.map(branch => branch.length.to_units(scale))
