@@ -15,6 +15,7 @@ pub type Table {
   internal readonly scale: Integer,
 }
   claim naming.are_sound(@names) and @units.rows.size == @names.size and @scale.value() > 0
+  claim every at, row in @units.rows { row.size == at }
 
 Table is Equal
 
@@ -31,6 +32,19 @@ pub spec fn Table.is_tree_like(self) -> Bool {
 // The distance between two items, times `scale`.
 pub spec fn Table.units_between(self, from: Text, to: Text) -> Int {
   if @names.find(from) is some(a) and @names.find(to) is some(b) { @units.at(a, b) } else { 0 }
+}
+
+// Whether rows are distances between `count` items: a square that's the same both ways, with zeros
+// on its diagonal and no negative number.
+pub spec fn are_distances(count: Int, rows: [List<Fraction>]) -> Bool {
+  is_square(count, rows) and every a in 0..count {
+    rows[a][a].top() == 0
+      and every b in 0..count { rows[a][b] == rows[b][a] and rows[a][b].top() >= 0 }
+  }
+}
+
+spec fn is_square<T: Exact>(count: Int, rows: [List<T>]) -> Bool {
+  rows.size == count and every row in rows { row.size == count }
 }
 
 // Each case holds the names of the items at fault.
@@ -57,10 +71,36 @@ pub fn Table.measure<E>(
   take names: List<Text>,
   distance: fn(Size, Size) -> Fraction fails E,
 ) -> Table fails E | NameError | TableError {
+  spec count = (old names).size
+  claim succeeds
+    == (naming.are_sound(old names) and every b in 0..count {
+      every a in 0..b { distance(a, b) returns measured and measured.top() >= 0 }
+    })
+
+  claim if succeeds { result.names == old names }
+  claim if succeeds {
+    every b in 0..count {
+      every a in 0..b {
+        distance(a, b) returns measured and result.has_distance(a, b, measured)
+      }
+    }
+  }
+
   var rows = List<List<Fraction>>()
   for later in 0..names.size {
+    invariant rows.size == later and every b, done in rows {
+      done.size == b
+        and every a, cell in done { distance(a, b) returns measured and measured == cell }
+    }
+
     var row = List<Fraction>()
-    for earlier in 0..later { row.push(distance(earlier, later)) }
+    for earlier in 0..later {
+      invariant row.size == earlier
+        and every a, cell in row { distance(a, later) returns measured and measured == cell }
+
+      row.push(distance(earlier, later))
+    }
+
     rows.push(row)
   }
 
@@ -70,6 +110,7 @@ pub fn Table.measure<E>(
 // Makes a table from a square of distances, whose rows and columns are in the order of `names`.
 pub fn Table.from_rows(take names: List<Text>, rows: [List<Fraction>]) -> Table
     fails NameError | TableError {
+  claim succeeds == (naming.are_sound(old names) and are_distances((old names).size, rows))
   claim if succeeds { result.names == old names }
   claim if succeeds {
     every a, row in rows {
@@ -103,6 +144,8 @@ pub fn Table.from_rows(take names: List<Text>, rows: [List<Fraction>]) -> Table
 // Reads just the cells below the diagonal.
 fn from_triangle(take names: List<Text>, rows: [List<Fraction>]) -> Table {
   require rows.size == names.size
+  proved require every later, row in rows { row.size >= later }
+  claim succeeds == (naming.are_sound(old names) and none_is_negative(rows, rows.size))
   claim if succeeds { result.names == old names }
   claim if succeeds {
     every later in 0..result.names.size {
@@ -115,10 +158,13 @@ fn from_triangle(take names: List<Text>, rows: [List<Fraction>]) -> Table {
   var scale = Integer.from_int(1)
   for later, name in names {
     invariant scale.value() > 0 and fit_scale(rows, later, scale.value())
+    invariant none_is_negative(rows, later)
 
     for earlier, distance in rows[later][..later] {
       invariant scale.value() > 0 and fit_scale(rows, later, scale.value())
-      invariant every done in 0..earlier { rows[later][done].fits_scale(scale.value()) }
+      invariant every done in 0..earlier {
+        rows[later][done].fits_scale(scale.value()) and rows[later][done].top() >= 0
+      }
 
       if distance.is_negative() { fail TableError.negative(names[earlier], name) }
       scale = distance.widen_scale(scale)
@@ -153,8 +199,21 @@ spec fn fit_scale(rows: [List<Fraction>], count: Int, scale: Int) -> Bool {
   }
 }
 
+spec fn none_is_negative(rows: [List<Fraction>], count: Int) -> Bool {
+  count <= rows.size and every later in 0..count {
+    later <= rows[later].size and every earlier in 0..later { rows[later][earlier].top() >= 0 }
+  }
+}
+
 // Returns the distance between two items, or none if either isn't in the table.
 pub fn Table.distance(self, from: Str, to: Str) -> Fraction? {
+  claim (result is not none) == (@names.has(from) and @names.has(to))
+  claim every a, first in @names {
+    every b, second in @names {
+      if first == from and second == to { result is some(found) and @has_distance(a, b, found) }
+    }
+  }
+
   @between(try @names.find(from), try @names.find(to))
 }
 
