@@ -21,40 +21,174 @@ CsvError is Shown {
   }
 }
 
+// The number in the cell for two items, or none if that's blank or has something else.
+pub spec fn number_at(lines: [List<Text>], a: Int, b: Int) -> Fraction? {
+  opaque
+
+  if lines.get(a + 1) is some(line) and line.get(b + 1) is some(cell) and not cell.is_blank() {
+    Fraction.parse(cell.trim())
+  } else {
+    none
+  }
+}
+
+pub spec fn is_filled(lines: [List<Text>], a: Int, b: Int) -> Bool {
+  lines.get(a + 1) is some(line) and line.get(b + 1) is some(cell) and not cell.is_blank()
+}
+
+// The first line and the first column both have these names, and no line is too long.
+pub spec fn are_headings(names: [Text], lines: [List<Text>]) -> Bool {
+  lines.size == names.size + 1 and lines[0].size == lines.size and every a, name in names {
+    1 <= lines[a + 1].size <= lines.size
+      and lines[0][a + 1].trim() == name
+      and lines[a + 1][0].trim() == name
+  }
+}
+
+// Each cell that's filled in is a distance, which its mirror image doesn't contradict, and each
+// pair of items has one.
+pub spec fn has_distances(lines: [List<Text>]) -> Bool {
+  every a in 0..lines.size - 1 {
+    every b in 0..lines.size - 1 {
+      if is_filled(lines, a, b) {
+        number_at(lines, a, b) is some(distance)
+          and (if a == b { distance.top() == 0 } else { distance.top() >= 0 })
+          and (not is_filled(lines, b, a) or number_at(lines, b, a) == distance)
+      } else {
+        a == b or is_filled(lines, b, a)
+      }
+    }
+  }
+}
+
+// Whether this table has the names and the numbers that are in these lines.
+pub spec fn Table.is_written_in(self, lines: [List<Text>]) -> Bool {
+  are_headings(@names, lines) and has_distances(lines) and every a in 0..@names.size {
+    every b in 0..@names.size {
+      if number_at(lines, a, b) is some(distance) { @has_distance(a, b, distance) }
+    }
+  }
+}
+
 // Reads a table whose first row and first column name the items, in the same order. A cell may be
 // blank if it's on the diagonal or its mirror image is filled in, so either triangle is enough.
 pub fn Table.from_csv(text: Str, separator: csv.Separator = ',') -> Table
     fails CsvError | NameError | TableError {
+  claim if succeeds {
+    csv.rows(text, separator) returns lines and result.is_written_in(lines)
+  }
+
+  claim every names: List<Text> {
+    if csv.rows(text, separator) returns lines
+        and naming.are_sound(names)
+        and are_headings(names, lines)
+        and has_distances(lines) {
+      never fails
+    }
+  }
+
   lines = csv.rows(text, separator) catch error { fail CsvError.malformed(error) }
   [[_, ..], ..] = lines else fail NameError.no_names
   names: List<Text> = lines[0][1..].map(name => name.trim())
+  prove every other: List<Text> {
+    if are_headings(other, lines) { other == names }
+  }
+
   if lines.size != names.size + 1 or lines.any(line => line.size > lines.size) {
     fail TableError.not_square
   }
 
-  var cells = List<List<Fraction?>>()
-  for at, name in names { cells.push(read_row(lines[at + 1], name, names)) }
-  Table.from_rows(names, fill_blanks(cells, names))
+  Table.from_rows(names, fill_blanks(read_cells(lines, names), names))
 }
 
-fn read_row(line: [Text], name: Str, columns: [Text]) -> List<Fraction?> {
+fn read_cells(lines: [List<Text>], names: [Text]) -> List<List<Fraction?>> {
+  proved require lines.size == names.size + 1 and every line in lines { line.size <= lines.size }
+  claim succeeds == every a, name in names { is_readable(lines, a, name) }
+  claim if succeeds {
+    result.size == names.size and every a, row in result { is_row_of(lines, a, row) }
+  }
+
+  var cells = List<List<Fraction?>>()
+  for at, name in names {
+    invariant cells.size == at
+      and every a, row in cells { is_readable(lines, a, names[a]) and is_row_of(lines, a, row) }
+
+    cells.push(read_row(lines, at, names))
+  }
+
+  cells
+}
+
+spec fn is_readable(lines: [List<Text>], a: Int, name: Text) -> Bool {
+  lines.get(a + 1) is some(line)
+    and line.size > 0
+    and line[0].trim() == name
+    and every b in 0..lines.size - 1 {
+      is_filled(lines, a, b) == (number_at(lines, a, b) is not none)
+    }
+}
+
+spec fn is_row_of(lines: [List<Text>], a: Int, row: [Fraction?]) -> Bool {
+  row.size == lines.size - 1 and every b, cell in row { cell == number_at(lines, a, b) }
+}
+
+fn read_row(lines: [List<Text>], item: Size, names: [Text]) -> List<Fraction?> {
+  proved require lines.size == names.size + 1
+    and item < names.size
+    and lines[item + 1].size <= lines.size
+  claim succeeds == is_readable(lines, item, names[item])
+  claim if succeeds { is_row_of(lines, item, result) }
+
+  line = lines[item + 1]
+  name = names[item]
   found = line[0].trim()
   if found != name { fail CsvError.wrong_row(name, found) }
 
-  var row = List<Fraction?>.filled(columns.size, none)
+  var row = List<Fraction?>.filled(names.size, none)
   for at, cell in line[1..] {
+    invariant row.size == names.size and every b in at..row.size { row[b] is none }
+    invariant every b in 0..at {
+      row[b] == number_at(lines, item, b) and is_filled(lines, item, b) == (row[b] is not none)
+    }
+
+    proof unfold number_at(lines, item, at)
     if cell.is_blank() { continue }
-    distance = Fraction.parse(cell.trim()) else fail CsvError.not_a_number(name, columns[at])
+    distance = Fraction.parse(cell.trim()) else fail CsvError.not_a_number(name, names[at])
     row[at] = distance
   }
 
   row
 }
 
+// A row has each item's cell, or else its mirror image, or else a zero on the diagonal.
+spec fn is_completed(cells: [List<Fraction?>], a: Int, b: Int, distance: Fraction) -> Bool {
+  if not (is_square(cells.size, cells) and 0 <= a < cells.size and 0 <= b < cells.size) {
+    return false
+  }
+
+  given = (cells[a][b] else cells[b][a]) else return a == b and distance.top() == 0
+  distance == given
+}
+
 fn fill_blanks(cells: [List<Fraction?>], names: [Text]) -> List<List<Fraction>> {
+  proved require is_square(names.size, cells)
+  claim succeeds == every a in 0..names.size {
+    every b in 0..names.size { a == b or cells[a][b] is not none or cells[b][a] is not none }
+  }
+
+  claim if succeeds {
+    is_square(names.size, result) and every a, row in result {
+      every b, distance in row { is_completed(cells, a, b, distance) }
+    }
+  }
+
   var rows = List.filled(names.size, List.filled(names.size, Fraction(0)))
   for a in 0..names.size {
+    invariant is_completed_before(cells, rows, a, 0)
+
     for b in 0..names.size {
+      invariant is_completed_before(cells, rows, a, b)
+
       if (cells[a][b] else cells[b][a]) is some(distance) {
         rows[a][b] = distance
       } else if a != b {
@@ -64,4 +198,21 @@ fn fill_blanks(cells: [List<Fraction?>], names: [Text]) -> List<List<Fraction>> 
   }
 
   rows
+}
+
+spec fn is_completed_before(
+  cells: [List<Fraction?>],
+  rows: [List<Fraction>],
+  row: Int,
+  column: Int,
+) -> Bool {
+  is_square(cells.size, rows) and every a in 0..rows.size {
+    every b in 0..rows.size {
+      if a < row or (a == row and b < column) {
+        is_completed(cells, a, b, rows[a][b])
+      } else {
+        rows[a][b].top() == 0
+      }
+    }
+  }
 }
