@@ -6,6 +6,7 @@ part of tree
 fn merge_junctions(leaf_count: Size, branches: [Branch]) -> List<Branch> {
   proved require is_tree(leaf_count, parents_of(branches))
   claim is_tree(leaf_count, parents_of(result))
+  claim every junction in leaf_count..result.size { result[junction].length.top() != 0 }
   claim if none_is_negative(branches) { none_is_negative(result) }
   claim every branch in branches {
     branch.length.numerator.value() == 0 or any kept in result { kept.length == branch.length }

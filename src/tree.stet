@@ -23,6 +23,8 @@ pub type Tree {
   // Each name is on exactly one leaf, and each leaf has a name.
   claim naming.are_sound(@names) and is_tree(@names.size, @parents)
   claim @units.size == @parents.size and @scale.value() > 0
+  // Junctions that are no distance apart are one junction.
+  claim every junction in @names.size..@units.size { @units[junction].value() != 0 }
 
 pub spec fn Tree.lengths(self) -> [Int] { @units.map(length => length.value()) }
 
@@ -47,6 +49,14 @@ pub spec fn path_along(branches: [Branch], scale: Int, a: Int, b: Int) -> Int {
   path_length(parents_of(branches), lengths_of(branches, scale), a, b)
 }
 
+// Whether each two leaves are exactly as far apart as they are along these branches.
+pub spec fn Tree.has_distances_of(self, branches: [Branch]) -> Bool {
+  (every branch in branches { branch.length.is_whole_in(@scale.value()) })
+    and every a in 0..@names.size {
+      every b in 0..@names.size { @path(a, b) == path_along(branches, @scale.value(), a, b) }
+    }
+}
+
 // Each case holds the number of the node at fault.
 pub type ShapeError = missing_branch(Size) | bad_parent(Size) | too_few_children(Size)
 
@@ -64,7 +74,11 @@ ShapeError is Shown {
 // become one, and the later ones are then renumbered.
 pub fn Tree.from_branches(take names: List<Text>, branches: [Branch]) -> Tree
     fails NameError | ShapeError {
-  claim if succeeds { result.names == old names }
+  claim succeeds
+    == (naming.are_sound(old names) and is_tree((old names).size, parents_of(branches)))
+  claim if succeeds {
+    result.names == old names and result.has_distances_of(branches)
+  }
 
   naming.check(names)
   check_shape(names.size, branches)
@@ -72,7 +86,7 @@ pub fn Tree.from_branches(take names: List<Text>, branches: [Branch]) -> Tree
 }
 
 fn check_shape(leaf_count: Size, branches: [Branch]) fails ShapeError {
-  claim if succeeds and leaf_count > 0 { is_tree(leaf_count, parents_of(branches)) }
+  claim if leaf_count > 0 { succeeds == is_tree(leaf_count, parents_of(branches)) }
 
   root = branches.size
   if leaf_count > 1 and root < leaf_count { fail :missing_branch(root) }
@@ -80,7 +94,7 @@ fn check_shape(leaf_count: Size, branches: [Branch]) fails ShapeError {
   var child_counts = List.filled(root + 1, 0)
   for node, branch in branches {
     invariant every junction, count in child_counts {
-      count == 0 or parents_of(branches).has(junction)
+      count == parents_of(branches)[..node].count_of(junction)
     }
 
     if not max(node + 1, leaf_count) <= branch.parent <= root { fail :bad_parent(node) }
@@ -97,12 +111,7 @@ internal fn assemble(take names: List<Text>, branches: [Branch]) -> Tree {
   proved require naming.are_sound(names) and is_tree(names.size, parents_of(branches))
   claim result.names == old names
   claim if none_is_negative(branches) { result.has_no_negative_length() }
-  claim every branch in branches { branch.length.is_whole_in(result.scale.value()) }
-  claim every a in 0..result.names.size {
-    every b in 0..result.names.size {
-      result.path(a, b) == path_along(branches, result.scale.value(), a, b)
-    }
-  }
+  claim result.has_distances_of(branches)
 
   merged = merge_junctions(names.size, branches)
   var scale = Integer.from_int(1)

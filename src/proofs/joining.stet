@@ -29,7 +29,7 @@ spec fn is_forest(leaf_count: Int, parents: [Int], active: [Int], next: Int) -> 
     } else {
       max(node + 1, leaf_count) <= parent < next
     }
-  }) and every junction in leaf_count..next { parents.has(junction) }
+  }) and every junction in leaf_count..next { parents.count_of(junction) >= 2 }
 }
 
 proof fn join_keeps_forest(

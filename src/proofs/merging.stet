@@ -78,17 +78,38 @@ proof fn merging_keeps_path(
   new_number_bounds(leaf_count, branches, low + 1, parent)
 }
 
-// A junction has a child, which either stays or hands over a child of its own.
-proof fn keeps_a_child(leaf_count: Int, branches: [Branch], merged: [Branch], junction: Int) {
+// The node that hangs where this one did. That's itself if it stays, and else one from below it.
+spec fn heir(leaf_count: Int, branches: [Branch], node: Int) -> Int {
+  opaque
+
+  require is_tree(leaf_count, parents_of(branches)), 0 <= node < branches.size
+  decreases node
+  claim 0 <= result <= node and stays(leaf_count, branches, result)
+  claim result == node or branches[result].parent <= node
+  claim new_number(leaf_count, branches, branches[result].parent)
+    == new_number(leaf_count, branches, branches[node].parent)
+
+  if stays(leaf_count, branches, node) { return node }
+  heir(leaf_count, branches, paths.other_child(parents_of(branches), node, node))
+}
+
+// A junction has a child, which has an heir, and so does that heir's sibling.
+proof fn keeps_two_children(leaf_count: Int, branches: [Branch], merged: [Branch], junction: Int) {
   require is_merged(leaf_count, branches, merged), leaf_count <= junction <= branches.size
-  decreases junction
-  claim parents_of(merged).has(new_number(leaf_count, branches, junction))
+  claim parents_of(merged).count_of(new_number(leaf_count, branches, junction)) >= 2
 
-  prove parents_of(branches).has(junction)
-
-  if parents_of(branches).find(junction) is some(child) {
-    if not stays(leaf_count, branches, child) { keeps_a_child(leaf_count, branches, merged, child) }
-  }
+  parents = parents_of(branches)
+  one = heir(leaf_count, branches, paths.other_child(parents, junction, junction))
+  other = heir(leaf_count, branches, paths.other_child(parents, parents[one], one))
+  prove one != other
+  prove is_copied(leaf_count, branches, merged, one)
+    and is_copied(leaf_count, branches, merged, other)
+  new_number_bounds(leaf_count, branches, min(one, other) + 1, max(one, other))
+  paths.two_children(
+    parents_of(merged),
+    kept_before(leaf_count, branches, one),
+    kept_before(leaf_count, branches, other),
+  )
 }
 
 // The node before `end` that stays and gets this number.
@@ -109,10 +130,11 @@ proof fn merged_node_is_sound(leaf_count: Int, branches: [Branch], merged: [Bran
     max(number + 1, leaf_count) <= merged[number].parent <= merged.size
   }
 
-  claim if number >= leaf_count { parents_of(merged).has(number) }
+  claim if number >= leaf_count { parents_of(merged).count_of(number) >= 2 }
+  claim if leaf_count <= number < merged.size { merged[number].length.top() != 0 }
 
   node = old_node(leaf_count, branches, branches.size + 1, number)
-  if number >= leaf_count { keeps_a_child(leaf_count, branches, merged, node) }
+  if number >= leaf_count { keeps_two_children(leaf_count, branches, merged, node) }
   if number < merged.size {
     new_number_bounds(leaf_count, branches, node + 1, parents_of(branches)[node])
     new_number_bounds(leaf_count, branches, leaf_count, parents_of(branches)[node])
@@ -122,6 +144,9 @@ proof fn merged_node_is_sound(leaf_count: Int, branches: [Branch], merged: [Bran
 proof fn merging_keeps_shape(leaf_count: Int, branches: [Branch], merged: [Branch]) {
   require is_merged(leaf_count, branches, merged)
   claim is_tree(leaf_count, parents_of(merged))
+  claim every number in leaf_count..merged.size { merged[number].length.top() != 0 } by {
+    merged_node_is_sound(leaf_count, branches, merged, number)
+  }
 
   prove every number, parent in parents_of(merged) {
     max(number + 1, leaf_count) <= parent <= merged.size
@@ -129,7 +154,9 @@ proof fn merging_keeps_shape(leaf_count: Int, branches: [Branch], merged: [Branc
     merged_node_is_sound(leaf_count, branches, merged, number)
   }
 
-  prove every number in leaf_count..merged.size + 1 { parents_of(merged).has(number) } by {
+  prove every number in leaf_count..merged.size + 1 {
+    parents_of(merged).count_of(number) >= 2
+  } by {
     merged_node_is_sound(leaf_count, branches, merged, number)
   }
 }
