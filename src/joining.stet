@@ -7,7 +7,7 @@ import ./four_point { is_tree_like, these_fit }
 import ./fraction { Fraction }
 import ./grid { Grid }
 import ./neighbors { total }
-import ./paths
+import ./paths { is_ascending }
 import ./tables { Table }
 import ./tree { Branch, Tree, lengths_of, parents_of, path_along }
 

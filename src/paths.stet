@@ -14,6 +14,12 @@ pub spec fn leads_to_root(parents: [Int]) -> Bool {
   every node, parent in parents { node < parent <= parents.size }
 }
 
+pub spec fn is_ascending(nodes: [Int]) -> Bool {
+  every j in 0..nodes.size {
+    every i in 0..j { nodes[i] < nodes[j] }
+  }
+}
+
 // A child of this junction that isn't `node`.
 pub spec fn other_child(parents: [Int], junction: Int, node: Int) -> Int {
   opaque
@@ -48,6 +54,78 @@ pub spec fn path_length(parents: [Int], lengths: [Int], a: Int, b: Int) -> Int {
   } else {
     0
   }
+}
+
+// Whether `node` is `top` or one of its descendants.
+pub spec fn is_under(parents: [Int], node: Int, top: Int) -> Bool {
+  decreases parents.size - node
+  claim not result or node <= top
+
+  if node == top { return true }
+  0 <= node < parents.size
+    and node < parents[node] <= parents.size
+    and is_under(parents, parents[node], top)
+}
+
+// Moving one end of a path up a branch adds it if the other end is below, and else takes it off.
+pub proof fn path_step(parents: [Int], lengths: [Int], node: Int, other: Int) {
+  require leads_to_root(parents), lengths.size == parents.size
+  require 0 <= node < parents.size, 0 <= other <= parents.size
+  decreases parents.size - other
+  claim path_length(parents, lengths, parents[node], other)
+    == path_length(parents, lengths, node, other)
+      + if is_under(parents, other, node) { lengths[node] } else { -lengths[node] }
+
+  if other < node { path_step(parents, lengths, node, parents[other]) }
+}
+
+// The total of the branches, from the one above `first` on, that have just one of two nodes below.
+pub spec fn separating_length(parents: [Int], lengths: [Int], a: Int, b: Int, first: Int) -> Int {
+  decreases lengths.size - first
+
+  if not 0 <= first < lengths.size { return 0 }
+  separates = is_under(parents, a, first) != is_under(parents, b, first)
+  (if separates { lengths[first] } else { 0 })
+    + separating_length(parents, lengths, a, b, first + 1)
+}
+
+// The first of a node and its ancestors whose number is at least `level`.
+pub spec fn lifted(parents: [Int], node: Int, level: Int) -> Int {
+  decreases parents.size - node
+
+  if 0 <= node < min(level, parents.size) and node < parents[node] <= parents.size {
+    lifted(parents, parents[node], level)
+  } else {
+    node
+  }
+}
+
+pub proof fn lifting_further(parents: [Int], node: Int, level: Int) {
+  spec top = lifted(parents, node, level)
+
+  require leads_to_root(parents), 0 <= node <= parents.size, 0 <= level <= parents.size
+  decreases parents.size - node
+
+  claim level <= top <= parents.size and is_under(parents, node, top)
+  claim (top == level) == is_under(parents, node, level)
+  claim if level < parents.size {
+    lifted(parents, node, level + 1) == if top == level { parents[level] } else { top }
+  }
+
+  if node < level { lifting_further(parents, parents[node], level) }
+}
+
+// `path_length` follows the same steps as the code. This says that it means what it should.
+pub proof fn path_is_what_separates(parents: [Int], lengths: [Int], a: Int, b: Int, first: Int) {
+  require leads_to_root(parents), lengths.size == parents.size
+  require 0 <= a <= parents.size, 0 <= b <= parents.size, 0 <= first <= parents.size
+  decreases parents.size - first
+  claim path_length(parents, lengths, lifted(parents, a, first), lifted(parents, b, first))
+    == separating_length(parents, lengths, a, b, first)
+
+  lifting_further(parents, a, first)
+  lifting_further(parents, b, first)
+  if first < parents.size { path_is_what_separates(parents, lengths, a, b, first + 1) }
 }
 
 // If each branch is the same in two different units, then so is each path.

@@ -8,7 +8,7 @@ part merging, midpoint, newick, proofs/merging
 import big { Integer }
 import ./fraction { Fraction }
 import ./naming { NameError }
-import ./paths { is_tree, path_length }
+import ./paths { is_tree, is_under, path_length }
 
 // The branch from a node up to its parent. A list of them is indexed by that node.
 pub data Branch { parent: Size, length: Fraction }
@@ -134,18 +134,42 @@ pub fn Tree.is_leaf(self, node: Size) -> Bool { node < @names.size }
 
 // Returns the branch above each node but the root.
 pub fn Tree.branches(self) -> List<Branch> {
+  claim parents_of(result) == @parents and lengths_of(result, @scale.value()) == @lengths()
+  claim every node, branch in result { branch.length.is_ratio(@lengths()[node], @scale.value()) }
+
   List.filled_by(@root(), node => Branch { parent: @parents[node], length: @length(node) })
 }
 
 // Returns each node's children, in ascending order.
 pub fn Tree.children(self) -> List<List<Size>> {
+  claim result.size == @root() + 1
+  claim every parent, children in result {
+    children == range_list(0, @root()).filter(node => @parents.get(node) == parent)
+  }
+
   var children = List.filled(@root() + 1, List<Size>())
-  for node, parent in @parents { children[parent].push(node) }
+  for node, parent in @parents {
+    invariant children.size == @root() + 1 and every at, found in children {
+      found == range_list(0, node).filter(child => @parents.get(child) == at)
+    }
+
+    children[parent].push(node)
+  }
+
   children
 }
 
 // Returns the length of the path between two leaves, or none if either isn't in the tree.
 pub fn Tree.distance(self, from: Str, to: Str) -> Fraction? {
+  claim (result is not none) == (@names.has(from) and @names.has(to))
+  claim every a, first in @names {
+    every b, second in @names {
+      if first == from and second == to {
+        result is some(found) and found.is_ratio(@path(a, b), @scale.value())
+      }
+    }
+  }
+
   @between(try @names.find(from), try @names.find(to))
 }
 
@@ -167,17 +191,52 @@ pub fn Tree.between(self, a: Size, b: Size) -> Fraction {
   Fraction.from_big(total, @scale)
 }
 
+// The distance between two nodes is the total of the branches that separate them, as `branches()`
+// gives those.
+pub proof fn Tree.distance_is_sum_of_branches(self, a: Size, b: Size) {
+  spec scale = @scale.value()
+
+  require a <= @root(), b <= @root()
+
+  claim if @branches() returns branches and @between(a, b) returns distance {
+    distance.is_ratio(
+      paths.separating_length(parents_of(branches), lengths_of(branches, scale), a, b, 0),
+      scale,
+    )
+  }
+
+  paths.path_is_what_separates(@parents, @lengths(), a, b, 0)
+}
+
 // Returns the distance from one node to every node, in units.
 internal fn Tree.units_from(self, start: Size) -> List<Integer> {
+  require start <= @root()
+  claim result.size == @root() + 1
+  claim every node, distance in result { distance.value() == @path(start, node) }
+
   var distances = List.filled(@root() + 1, Integer.from_int(0))
   var is_done = List.filled(@root() + 1, false)
-  for node in @path_to_root(start) {
+  path = @path_to_root(start)
+  for at, node in path {
+    spec reached = path.get(at) else @root()
+
+    invariant distances.size == @root() + 1 and is_done.size == @root() + 1
+    invariant distances[reached].value() == @path(start, reached)
+    invariant every other, was_done in is_done { was_done == path[..at].has(other) }
+    invariant every other in path[..at] { distances[other].value() == @path(start, other) }
+
+    proof paths.path_step(@parents, @lengths(), node, start)
     distances[@parents[node]] = distances[node].add(@units[node])
     is_done[node] = true
   }
 
   for node in reverse 0..@root() {
+    invariant distances.size == @root() + 1 and every other, distance in distances {
+      if other >= node or is_done[other] { distance.value() == @path(start, other) }
+    }
+
     if not is_done[node] {
+      proof paths.path_step(@parents, @lengths(), node, start)
       distances[node] = distances[@parents[node]].add(@units[node])
     }
   }
@@ -187,8 +246,16 @@ internal fn Tree.units_from(self, start: Size) -> List<Integer> {
 
 // Returns a node and its ancestors, but not the root.
 fn Tree.path_to_root(self, start: Size) -> List<Size> {
+  require start <= @root()
+  claim @leads_up(result, start, @root())
+
   var path = List<Size>(), node = start
   while node < @root() {
+    invariant node <= @root() and @leads_up(path, start, node)
+    invariant every top in node..@root() + 1 {
+      is_under(@parents, start, top) == is_under(@parents, node, top)
+    }
+
     path.push(node)
     node = @parents[node]
   }
@@ -196,4 +263,22 @@ fn Tree.path_to_root(self, start: Size) -> List<Size> {
   path
 }
 
-fn Tree.length(self, node: Size) -> Fraction { Fraction.from_big(@units[node], @scale) }
+// Whether `path` goes from `start` up to `end`, which it leaves out.
+spec fn Tree.leads_up(self, path: [Int], start: Int, end: Int) -> Bool {
+  (path.first() else end) == start
+    and (every at, node in path {
+      0 <= node < min(end, @root()) and @parents[node] == (path.get(at + 1) else end)
+    })
+    and paths.is_ascending(path)
+    and every node in 0..end { path.has(node) == is_under(@parents, start, node) }
+}
+
+fn Tree.length(self, node: Size) -> Fraction {
+  require node < @root()
+  claim result.is_ratio(@lengths()[node], @scale.value())
+  claim result.in_units(@scale.value()) == @lengths()[node] by {
+    result.ratio_is_units(@lengths()[node], @scale.value())
+  }
+
+  Fraction.from_big(@units[node], @scale)
+}

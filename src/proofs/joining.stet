@@ -2,12 +2,6 @@
 
 part of joining
 
-spec fn is_ascending(nodes: [Int]) -> Bool {
-  every j in 0..nodes.size {
-    every i in 0..j { nodes[i] < nodes[j] }
-  }
-}
-
 spec fn without_pair(nodes: [Int], a: Int, b: Int) -> [Int] {
   nodes.filter(node => node != a and node != b)
 }
