@@ -43,6 +43,32 @@ pub proof fn Fraction.ratio_is_units(self, top: Int, scale: Int) {
   claim if top >= 0 and scale > 0 { @numerator.value() >= 0 }
 }
 
+pub proof fn Fraction.ratio_converts(self, top: Int, bottom: Int, new_top: Int, new_bottom: Int) {
+  require @is_ratio(top, bottom), top * new_bottom == new_top * bottom, new_bottom != 0
+  claim @is_ratio(new_top, new_bottom)
+
+  prove @top() * new_bottom * bottom == new_top * @bottom() * bottom
+}
+
+pub spec fn Fraction.is_sum(self, a: Fraction, b: Fraction) -> Bool {
+  @is_ratio(a.top() * b.bottom() + b.top() * a.bottom(), a.bottom() * b.bottom())
+}
+
+pub proof fn Fraction.sum_in_units(self, a: Fraction, b: Fraction, scale: Int) {
+  require @is_sum(a, b), a.is_whole_in(scale), b.is_whole_in(scale)
+  claim @is_whole_in(scale) and @in_units(scale) == a.in_units(scale) + b.in_units(scale)
+
+  (x, y) = (a.in_units(scale), b.in_units(scale))
+  prove (a.top() * b.bottom() + b.top() * a.bottom()) * scale == (x + y) * (a.bottom() * b.bottom())
+  @ratio_converts(
+    a.top() * b.bottom() + b.top() * a.bottom(),
+    a.bottom() * b.bottom(),
+    x + y,
+    scale,
+  )
+  @ratio_is_units(a.in_units(scale) + b.in_units(scale), scale)
+}
+
 pub fn Fraction.new(numerator: Int, denominator: Int = 1) -> Fraction {
   require denominator != 0
   claim result.is_ratio(numerator, denominator)
@@ -95,10 +121,7 @@ fn parse_decimal(text: Str) -> Fraction? {
 }
 
 pub fn Fraction.add(self, other: Fraction) -> Fraction {
-  claim result.is_ratio(
-    @top() * other.bottom() + other.top() * @bottom(),
-    @bottom() * other.bottom(),
-  )
+  claim result.is_sum(self, other)
 
   Fraction.from_big(
     @numerator.mul(other.denominator).add(other.numerator.mul(@denominator)),

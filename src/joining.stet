@@ -51,7 +51,7 @@ pub fn join_neighbors(given: Table) -> Tree {
       }
     }
   } by {
-    path_converts(branches, found.scale.value(), 2 * given.scale.value(), a, b)
+    tree.path_converts(branches, found.scale.value(), 2 * given.scale.value(), a, b)
   }
 
   found

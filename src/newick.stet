@@ -139,8 +139,18 @@ fn with_leaves_first(nodes: [ReadNode]) -> List<Branch> {
   renumbered(nodes.map(node => node.branch), order)
 }
 
+spec fn is_renumbered(branches: [Branch], order: [Int], numbered: [Branch]) -> Bool {
+  numbered.size == order.size - 1 and every number, branch in numbered {
+    branches.get(order[number]) is some(before)
+      and branch.length == before.length
+      and order.get(branch.parent) == Int(before.parent)
+  }
+}
+
 // Numbers each node by its position in `order`, whose last node is the root.
 fn renumbered(branches: [Branch], order: [Size]) -> List<Branch> {
+  claim is_renumbered(branches, order, result)
+
   numbers = Map.of_pairs(List.filled_by(order.size, number => (order[number], number)))
   order[..order.size - 1].map(node => Branch {
     ..branches[node],

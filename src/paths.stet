@@ -42,6 +42,15 @@ pub proof fn two_children(parents: [Int], a: Int, b: Int) {
   prove parents.with_item_at(a, parents[a] + 1)[b] == parents[a]
 }
 
+pub proof fn children_are_counted(parents: [Int], junction: Int, end: Int) {
+  require 0 <= end <= parents.size
+  decreases end
+  claim range_list(0, end).filter(child => parents.get(child) == junction).size
+    == parents[..end].count_of(junction)
+
+  if end > 0 { children_are_counted(parents, junction, end - 1) }
+}
+
 // The sum of the branches between two nodes. The lower can't be the other's ancestor, so its branch
 // is one of them.
 pub spec fn path_length(parents: [Int], lengths: [Int], a: Int, b: Int) -> Int {
@@ -65,6 +74,40 @@ pub spec fn is_under(parents: [Int], node: Int, top: Int) -> Bool {
   0 <= node < parents.size
     and node < parents[node] <= parents.size
     and is_under(parents, parents[node], top)
+}
+
+// Of two nodes that are both above a third, the lower is under the higher.
+pub proof fn ancestors_line_up(parents: [Int], node: Int, low: Int, high: Int) {
+  require is_under(parents, node, low), low <= high
+  decreases parents.size - node
+  claim is_under(parents, node, high) == is_under(parents, low, high)
+
+  if node != low { ancestors_line_up(parents, parents[node], low, high) }
+}
+
+// The child of `top` that `node` is under.
+pub spec fn child_toward(parents: [Int], top: Int, node: Int) -> Int {
+  opaque
+
+  decreases parents.size - node
+  claim if node != top and is_under(parents, node, top) {
+    0 <= result < parents.size and parents[result] == top and is_under(parents, node, result)
+  }
+
+  if not (0 <= node < parents.size and node < parents[node] <= parents.size)
+      or parents[node] == top {
+    return node
+  }
+
+  child_toward(parents, top, parents[node])
+}
+
+pub proof fn all_are_under_root(parents: [Int], node: Int) {
+  require leads_to_root(parents), 0 <= node <= parents.size
+  decreases parents.size - node
+  claim is_under(parents, node, parents.size)
+
+  if node < parents.size { all_are_under_root(parents, parents[node]) }
 }
 
 // Moving one end of a path up a branch adds it if the other end is below, and else takes it off.

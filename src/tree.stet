@@ -3,7 +3,7 @@
 // Nodes are numbered. The leaves come first, in the order of their names, each junction comes after
 // its children, and the root is last. So nothing needs recursion, however deep a tree is.
 
-part merging, midpoint, newick, proofs/merging
+part merging, midpoint, newick, proofs/merging, proofs/rooting
 
 import big { Integer }
 import ./fraction { Fraction }
@@ -47,6 +47,27 @@ pub spec fn lengths_of(branches: [Branch], scale: Int) -> [Int] {
 
 pub spec fn path_along(branches: [Branch], scale: Int, a: Int, b: Int) -> Int {
   path_length(parents_of(branches), lengths_of(branches, scale), a, b)
+}
+
+pub proof fn path_converts(branches: [Branch], ours: Int, theirs: Int, a: Int, b: Int) {
+  require paths.leads_to_root(parents_of(branches)),
+    0 <= a <= branches.size,
+    0 <= b <= branches.size
+  require every branch in branches {
+    branch.length.is_whole_in(ours) and branch.length.is_whole_in(theirs)
+  }
+
+  claim path_along(branches, ours, a, b) * theirs == path_along(branches, theirs, a, b) * ours
+
+  paths.path_converts(
+    parents_of(branches),
+    lengths_of(branches, ours),
+    ours,
+    lengths_of(branches, theirs),
+    theirs,
+    a,
+    b,
+  )
 }
 
 // Whether each two leaves are exactly as far apart as they are along these branches.

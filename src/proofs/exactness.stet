@@ -417,21 +417,3 @@ proof fn doubling_keeps_fit(given: Table, units: Grid) {
     these_fit(given.units, items, a, b, c, d)
   }
 }
-
-proof fn path_converts(branches: [Branch], ours: Int, theirs: Int, a: Int, b: Int) {
-  require paths.leads_to_root(parents_of(branches)),
-    0 <= a <= branches.size,
-    0 <= b <= branches.size
-  require are_whole(branches, ours), are_whole(branches, theirs)
-  claim path_along(branches, ours, a, b) * theirs == path_along(branches, theirs, a, b) * ours
-
-  paths.path_converts(
-    parents_of(branches),
-    lengths_of(branches, ours),
-    ours,
-    lengths_of(branches, theirs),
-    theirs,
-    a,
-    b,
-  )
-}
