@@ -28,6 +28,30 @@ pub proof fn distances_are_reproduced(
   }
 }
 
+// The same goes for the rooted tree, and for distances that are looked up by name.
+pub proof fn distances_are_reproduced_by_name(
+  given: Table,
+  source: Tree,
+  places: [Size],
+  from: Text,
+  to: Text,
+) {
+  require came_from(given, source, places), given.names.has(from), given.names.has(to)
+  claim if trees.reconstruct(given) returns found and given.distance(from, to) returns in_table {
+    every tree in [found.tree, found.rooted] {
+      if tree.distance(from, to) returns in_tree {
+        in_tree is some(ours) and in_table is some(theirs) and ours.has_value_of(theirs)
+      }
+    }
+  }
+
+  source_is_tree_like(given, source, places)
+  if trees.reconstruct(given) returns found {
+    origins.lookups_agree(found.tree, given, from, to)
+    origins.lookups_agree(found.rooted, given, from, to)
+  }
+}
+
 // Evidence proves what it says: no tree at all has the table's distances.
 pub proof fn evidence_rules_out_every_tree(
   given: Table,

@@ -47,10 +47,18 @@ pub fn reconstruct(given: Table, pair_limit: Size = 10) -> Reconstruction {
   // Each item is exactly one leaf, since a Tree has one for each of its names.
   claim result.tree.names == given.names and result.rooted.names == given.names
 
+  claim result.rooted.has_same_distances(result.tree) and result.rooted.is_rooted_at_midpoint()
+
   claim (result.evidence is none) == given.is_tree_like()
   claim if result.evidence is some(evidence) { evidence.is_true_of(given) }
+  claim if result.evidence is none { joining.reproduces(result.rooted, given) } by {
+    joining.same_distances_reproduce(result.rooted, result.tree, given)
+  }
+
   claim if result.evidence is none {
-    joining.reproduces(result.tree, given) and result.tree.has_no_negative_length()
+    joining.reproduces(result.tree, given)
+      and result.tree.has_no_negative_length()
+      and result.rooted.has_no_negative_length()
   }
 
   tree = joining.join_neighbors(given)

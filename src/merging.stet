@@ -12,13 +12,22 @@ fn merge_junctions(leaf_count: Size, branches: [Branch]) -> List<Branch> {
     branch.length.numerator.value() == 0 or any kept in result { kept.length == branch.length }
   }
 
-  // No distance between two leaves changes.
+  // No distance between two leaves changes, nor any from a leaf to the root.
   claim every scale: Integer {
     every a in 0..leaf_count {
       every b in 0..leaf_count {
         path_along(result, scale.value(), a, b) == path_along(branches, scale.value(), a, b)
       }
     }
+  }
+
+  claim every scale: Integer {
+    every a in 0..leaf_count {
+      path_along(result, scale.value(), a, result.size)
+        == path_along(branches, scale.value(), a, branches.size)
+    }
+  } by {
+    merging_keeps_path(leaf_count, branches, result, scale.value(), a, branches.size)
   }
 
   numbers = merged_numbers(leaf_count, branches)

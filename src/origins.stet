@@ -109,3 +109,17 @@ pub proof fn fractions_agree(
     given.has_distance(a, b, in_table)
   claim in_tree.is_ratio(in_table.numerator.value(), in_table.denominator.value())
 }
+
+pub proof fn lookups_agree(found: Tree, given: Table, from: Text, to: Text) {
+  require joining.reproduces(found, given), given.names.has(from), given.names.has(to)
+  claim if found.distance(from, to) returns in_tree and given.distance(from, to) returns in_table {
+    in_tree is some(ours) and in_table is some(theirs) and ours.has_value_of(theirs)
+  }
+
+  if given.names.find(from) is some(a)
+      and given.names.find(to) is some(b)
+      and found.distance(from, to) returns some(ours)
+      and given.distance(from, to) returns some(theirs) {
+    fractions_agree(found, given, a, b, ours, theirs)
+  }
+}

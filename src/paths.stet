@@ -122,6 +122,24 @@ pub proof fn path_step(parents: [Int], lengths: [Int], node: Int, other: Int) {
   if other < node { path_step(parents, lengths, node, parents[other]) }
 }
 
+// A path from under a node to anywhere else passes through that node.
+pub proof fn path_passes_through(parents: [Int], lengths: [Int], start: Int, node: Int, end: Int) {
+  require leads_to_root(parents),
+    lengths.size == parents.size,
+    0 <= start,
+    node <= parents.size,
+    0 <= end <= parents.size
+  require is_under(parents, start, node), not is_under(parents, end, node)
+  decreases parents.size - start
+  claim path_length(parents, lengths, start, end)
+    == path_length(parents, lengths, start, node) + path_length(parents, lengths, node, end)
+
+  if start == node { return }
+  path_passes_through(parents, lengths, parents[start], node, end)
+  path_step(parents, lengths, start, end)
+  if is_under(parents, end, start) { ancestors_line_up(parents, end, start, node) }
+}
+
 // The total of the branches, from the one above `first` on, that have just one of two nodes below.
 pub spec fn separating_length(parents: [Int], lengths: [Int], a: Int, b: Int, first: Int) -> Int {
   decreases lengths.size - first
@@ -156,6 +174,57 @@ pub proof fn lifting_further(parents: [Int], node: Int, level: Int) {
   }
 
   if node < level { lifting_further(parents, parents[node], level) }
+}
+
+// The lowest node that two nodes are both under.
+pub spec fn meeting(parents: [Int], a: Int, b: Int) -> Int {
+  decreases 2 * parents.size - a - b
+
+  (low, high) = (min(a, b), max(a, b))
+  if 0 <= low < high <= parents.size and low < parents[low] <= parents.size {
+    meeting(parents, parents[low], high)
+  } else {
+    high
+  }
+}
+
+pub proof fn path_passes_meeting(parents: [Int], lengths: [Int], a: Int, b: Int) {
+  spec fork = meeting(parents, a, b)
+
+  require leads_to_root(parents),
+    lengths.size == parents.size,
+    0 <= a <= parents.size,
+    0 <= b <= parents.size
+  decreases 2 * parents.size - a - b
+
+  claim fork <= parents.size and is_under(parents, a, fork) and is_under(parents, b, fork)
+  claim a == b or parents.has(fork)
+  claim path_length(parents, lengths, a, b)
+    == path_length(parents, lengths, a, fork) + path_length(parents, lengths, b, fork)
+  claim every node in 0..fork {
+    not (is_under(parents, a, node) and is_under(parents, b, node))
+  }
+
+  if a != b {
+    path_passes_meeting(parents, lengths, parents[min(a, b)], max(a, b))
+  }
+}
+
+// Two nodes that are apart at one level and together at the next meet where that puts them.
+pub proof fn meeting_at_level(parents: [Int], a: Int, b: Int, level: Int) {
+  require leads_to_root(parents),
+    0 <= a <= parents.size,
+    0 <= b <= parents.size,
+    0 <= level < parents.size
+  require lifted(parents, a, level) == level, lifted(parents, b, level) == parents[level]
+  decreases 2 * parents.size - a - b
+  claim meeting(parents, a, b) == parents[level] and meeting(parents, b, a) == parents[level]
+
+  if a < b and a < level {
+    meeting_at_level(parents, parents[a], b, level)
+  } else if b < a and b < level {
+    meeting_at_level(parents, a, parents[b], level)
+  }
 }
 
 // `path_length` follows the same steps as the code. This says that it means what it should.

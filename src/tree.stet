@@ -3,9 +3,10 @@
 // Nodes are numbered. The leaves come first, in the order of their names, each junction comes after
 // its children, and the root is last. So nothing needs recursion, however deep a tree is.
 
-part merging, midpoint, newick, proofs/merging, proofs/rooting
+part merging, midpoint, newick, proofs/merging, proofs/midpoint, proofs/rooting
 
 import big { Integer }
+import ./four_point
 import ./fraction { Fraction }
 import ./naming { NameError }
 import ./paths { is_tree, is_under, path_length }
@@ -70,11 +71,12 @@ pub proof fn path_converts(branches: [Branch], ours: Int, theirs: Int, a: Int, b
   )
 }
 
-// Whether each two leaves are exactly as far apart as they are along these branches.
+// Whether each leaf is exactly as far from each other, and from the root, as along these branches.
 pub spec fn Tree.has_distances_of(self, branches: [Branch]) -> Bool {
   (every branch in branches { branch.length.is_whole_in(@scale.value()) })
     and every a in 0..@names.size {
-      every b in 0..@names.size { @path(a, b) == path_along(branches, @scale.value(), a, b) }
+      @path(a, @root()) == path_along(branches, @scale.value(), a, branches.size)
+        and every b in 0..@names.size { @path(a, b) == path_along(branches, @scale.value(), a, b) }
     }
 }
 

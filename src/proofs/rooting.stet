@@ -24,6 +24,14 @@ spec fn Tree.from_spot(self, spot: Spot, other: Int) -> Int {
     + if is_under(@parents, other, spot.node) { spot.offset } else { -spot.offset }
 }
 
+// Whether each leaf is as far from another tree's root as it is from this spot.
+spec fn Tree.has_root_at(self, spot: Spot, rooted: Tree) -> Bool {
+  every leaf in 0..@names.size {
+    rooted.path(leaf, rooted.root()) * (2 * @scale.value())
+      == @from_spot(spot, leaf) * rooted.scale.value()
+  }
+}
+
 // The distance between two nodes, either of which may be the new root.
 spec fn Tree.span(self, spot: Spot, a: Int, b: Int) -> Int {
   if a == b { return 0 }
@@ -485,9 +493,17 @@ proof fn Tree.renumbering_keeps_distances(
 ) {
   require @is_rehung(spot, branches, order), is_renumbered(branches, order, numbered)
   require rooted.names == @names, rooted.has_distances_of(numbered)
-  claim rooted.has_same_distances(self)
+  claim rooted.has_same_distances(self) and @has_root_at(spot, rooted)
 
   @renumbering_keeps_shape(spot, branches, order, numbered)
+  prove every a in 0..@names.size {
+    rooted.path(a, rooted.root()) * (2 * @scale.value())
+      == @from_spot(spot, a) * rooted.scale.value()
+  } by {
+    @renumbering_keeps_span(spot, branches, order, numbered, a, numbered.size)
+    path_converts(numbered, rooted.scale.value(), 2 * @scale.value(), a, numbered.size)
+  }
+
   prove every a in 0..@names.size {
     every b in 0..@names.size {
       rooted.path(a, b) * @scale.value() == @path(a, b) * rooted.scale.value()
