@@ -48,6 +48,7 @@ pub fn reconstruct(given: Table, pair_limit: Size = 10) -> Reconstruction {
   claim result.tree.names == given.names and result.rooted.names == given.names
 
   claim result.rooted.has_same_distances(result.tree) and result.rooted.is_rooted_at_midpoint()
+  claim misfits.are_worst(result.worst_pairs, given, result.tree, pair_limit)
 
   claim (result.evidence is none) == given.is_tree_like()
   claim if result.evidence is some(evidence) { evidence.is_true_of(given) }
@@ -74,6 +75,9 @@ pub fn reconstruct(given: Table, pair_limit: Size = 10) -> Reconstruction {
 // Returns up to `limit` pairs whose distance in a tree, such as one of your own, differs from the
 // table's. The largest absolute difference is first.
 pub fn worst_pairs(given: Table, tree: Tree, limit: Size = 10) -> List<Misfit> fails Unmatched {
+  claim succeeds == naming.are_same(given.names, tree.names)
+  claim if succeeds { misfits.are_worst(result, given, tree, limit) }
+
   misfits.worst_pairs(given, tree, limit)
 }
 

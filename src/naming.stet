@@ -36,7 +36,14 @@ Unmatched is Shown {
   fn text(self) -> Text { "only one of the two has an item named {@name}" }
 }
 
+pub spec fn are_same(first: [Text], second: [Text]) -> Bool {
+  (every name in first { second.has(name) }) and every name in second { first.has(name) }
+}
+
 pub fn check_same(first: [Text], second: [Text]) fails Unmatched {
+  claim succeeds == are_same(first, second)
+  claim if fails Unmatched { name } { first.has(name) != second.has(name) }
+
   common = Set.of(first).intersection(Set.of(second))
   for name in first + second {
     if not common.has(name) { fail Unmatched { name } }
