@@ -83,5 +83,11 @@ pub fn worst_pairs(given: Table, tree: Tree, limit: Size = 10) -> List<Misfit> f
 
 // Compares two trees by the ways that their edges divide the leaves, which are matched by name.
 pub fn compare(first: Tree, second: Tree) -> Comparison fails Unmatched {
+  claim succeeds == naming.are_same(first.names, second.names)
+  claim if succeeds { result.is_of(first, second) }
+  claim if succeeds {
+    (result.distance() == 0) == splits.divide_alike(first, second)
+  }
+
   splits.compare(first, second)
 }

@@ -36,7 +36,7 @@ test "the root and the order of the leaves make no difference" (seed: Int, count
 
 // With positive lengths, an edge cuts off a group exactly when each path between two of its leaves
 // is clear of each path between two others.
-fn cuts_off(tree: Tree, inside: [Int], outside: [Int]) -> Bool {
+fn is_cut_off(tree: Tree, inside: [Int], outside: [Int]) -> Bool {
   (a, c) = (inside[0], outside[0])
   inside.all(b => outside.all(d => {
     tree.between(a, b).add(tree.between(c, d)).compare(tree.between(a, c).add(tree.between(b, d)))
@@ -54,7 +54,8 @@ test "a comparison agrees with trying every group of leaves" (first_seed: Int, s
     inside = leaves.filter(leaf => ((group >> leaf) & 1) == 1)
     if not 2 <= inside.size <= 3 { continue }
     outside = leaves.filter(leaf => not inside.has(leaf))
-    (in_first, in_second) = (cuts_off(first, inside, outside), cuts_off(second, inside, outside))
+    (in_first, in_second) =
+      (is_cut_off(first, inside, outside), is_cut_off(second, inside, outside))
 
     split = Split { side: inside.map(leaf => first.names[leaf]) }
     expect comparison.in_both.has(split) == (in_first and in_second)

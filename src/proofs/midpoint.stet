@@ -65,7 +65,7 @@ proof fn Tree.leaves_are_deepest(self, deepest: [Reach?]) {
 }
 
 // Some leaf that's under a node.
-spec fn Tree.leaf_under(self, node: Int) -> Int {
+pub spec fn Tree.leaf_under(self, node: Int) -> Int {
   opaque
 
   require 0 <= node <= @root()
