@@ -44,6 +44,9 @@ pub data Reconstruction {
 // Finds a tree by neighbor joining, and says how well it fits. `pair_limit` is the most pairs to
 // list. The time grows as the cube of the number of items.
 pub fn reconstruct(given: Table, pair_limit: Size = 10) -> Reconstruction {
+  claim terminates
+  claim never panics except [fraction.gcd_is_no_factor, "deep recursion"]
+
   // Each item is exactly one leaf, since a Tree has one for each of its names.
   claim result.tree.names == given.names and result.rooted.names == given.names
 
@@ -75,6 +78,8 @@ pub fn reconstruct(given: Table, pair_limit: Size = 10) -> Reconstruction {
 // Returns up to `limit` pairs whose distance in a tree, such as one of your own, differs from the
 // table's. The largest absolute difference is first.
 pub fn worst_pairs(given: Table, tree: Tree, limit: Size = 10) -> List<Misfit> fails Unmatched {
+  claim terminates
+  claim never panics except [fraction.gcd_is_no_factor, "deep recursion"]
   claim succeeds == naming.are_same(given.names, tree.names)
   claim if succeeds { misfits.are_worst(result, given, tree, limit) }
 
@@ -83,6 +88,8 @@ pub fn worst_pairs(given: Table, tree: Tree, limit: Size = 10) -> List<Misfit> f
 
 // Compares two trees by the ways that their edges divide the leaves, which are matched by name.
 pub fn compare(first: Tree, second: Tree) -> Comparison fails Unmatched {
+  claim terminates
+  claim never panics except [fraction.gcd_is_no_factor, "deep recursion"]
   claim succeeds == naming.are_same(first.names, second.names)
   claim if succeeds { result.is_of(first, second) }
   claim if succeeds {

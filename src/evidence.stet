@@ -91,6 +91,7 @@ pub fn find_evidence(given: Table) -> Evidence? {
 // it's enough to try that one with the first item, its nearest relative and each other in turn.
 // Returns the widest violation among those that it tries.
 fn find_violation(units: Grid, count: Size) -> Pairing? {
+  proved require every item in 0..count { units.has(item) }
   claim (result is none) == four_point.is_tree_like(units, range_list(0, count))
   claim if result is some(found) { found.is_violation(units, count) }
 
@@ -130,6 +131,7 @@ fn find_violation(units: Grid, count: Size) -> Pairing? {
 
 // Returns the earlier item whose path from the first item shares the most with this one's.
 fn nearest_relative(units: Grid, item: Size) -> Size {
+  proved require every other in 0..item + 1 { units.has(other) }
   claim if item > 0 { is_nearest_relative(units, item, result) }
 
   var nearest: Size = 0, longest = units.detour(item, 0, 0)
@@ -145,6 +147,8 @@ fn nearest_relative(units: Grid, item: Size) -> Size {
 }
 
 fn longest_pairing(units: Grid, a: Size, b: Size, c: Size, d: Size) -> Pairing {
+  proved require units.has_all([a, b, c, d])
+  claim units.has_all([result.a, result.b, result.c, result.d])
   claim max(max(result.a, result.b), max(result.c, result.d)) == max(max(a, b), max(c, d))
   claim fits(units, result.a, result.b, result.c, result.d) == fits_each_way(units, a, b, c, d)
 
@@ -158,6 +162,7 @@ fn longest_pairing(units: Grid, a: Size, b: Size, c: Size, d: Size) -> Pairing {
 
 // Returns how much this pairing's sum is above the greater of the other two.
 fn Pairing.excess(self, units: Grid) -> Integer {
+  proved require units.has_all([@a, @b, @c, @d])
   claim (result.value() <= 0) == fits(units, @a, @b, @c, @d)
 
   with_c = pair_sum(units, @a, @c, @b, @d)
@@ -166,6 +171,8 @@ fn Pairing.excess(self, units: Grid) -> Integer {
 }
 
 fn pair_sum(units: Grid, a: Size, b: Size, c: Size, d: Size) -> Integer {
+  proved require units.has_all([a, b, c, d])
+
   units.get(a, b).add(units.get(c, d))
 }
 
@@ -189,6 +196,8 @@ fn describe(given: Table, violation: Pairing) -> Evidence {
 }
 
 fn triangle(given: Table, from: Size, stop: Size, to: Size) -> Triangle {
+  proved require max(max(from, stop), to) < given.names.size
+
   Triangle {
     from: given.names[from],
     stop: given.names[stop],

@@ -24,6 +24,8 @@ spec fn Clusters.is_sound(self) -> Bool {
     and @active.size > 0
     and @active[@active.size - 1] == @totals.size - 1
     and is_ascending(@active)
+    and @units.has_all(@active)
+    and @scale.value() > 0
 }
 
 // Whether each of a table's distances is exactly the length of the path between those two leaves.
@@ -164,6 +166,7 @@ fn Clusters.closest_pair(self) -> (Size, Size) {
 }
 
 fn Clusters.score(self, a: Size, b: Size) -> Integer {
+  proved require @is_sound() and @active.has(a) and @active.has(b)
   claim if @has_true_totals() and @active.has(a) and @active.has(b) {
     result.value() == neighbors.score(@units, @active, a, b)
   }
@@ -262,6 +265,12 @@ fn Clusters.join(edit self, a: Size, b: Size) {
 }
 
 fn Clusters.refine(edit self) {
+  claim @active == old @active
+    and @totals.size == old @totals.size
+    and @units.rows.size == old @units.rows.size
+  claim @scale.value() == old @scale.value() * refinement
+  claim every point in 0..@units.rows.size { @units.has(point) == (old @units).has(point) }
+
   @units = @units.times(refinement)
   @totals = @totals.map(sum => sum.mul_int(refinement))
   @scale = @scale.mul_int(refinement)

@@ -57,6 +57,8 @@ type Reach { leaf: Size, depth: Integer }
 // Returns the same tree, hung from the middle of its longest path between two leaves. If that isn't
 // at a junction, the root is a new one with two children.
 pub fn Tree.rooted_at_midpoint(self) -> Tree {
+  claim terminates
+  claim never panics except [fraction.gcd_is_no_factor, "deep recursion"]
   claim result.has_same_distances(self) and result.is_rooted_at_midpoint()
   claim if @has_no_negative_length() { result.has_no_negative_length() }
 
@@ -172,8 +174,8 @@ fn Tree.rooted_above(self, node: Size, offset: Integer) -> Tree {
 
   // If the old root is left with one child, it's no longer a junction.
   nodes = List<Size>.filled_by(old_root, at => at)
-  tops = nodes.filter(child => branches[child].parent == old_root)
   prove nodes == range_list(0, old_root)
+  tops = nodes.filter(child => branches[child].parent == old_root)
   prove tops == @tops(turned) by {
     filter_same(
       range_list(0, old_root),
@@ -183,6 +185,7 @@ fn Tree.rooted_above(self, node: Size, offset: Integer) -> Tree {
   }
 
   if tops is [child] {
+    prove tops.has(child) and child < old_root
     above = branches[old_root]
     branches[child] = Branch { ..above, length: above.length.add(branches[child].length) }
     proof @bypassing_root(spot, turned, branches, child)
@@ -193,6 +196,7 @@ fn Tree.rooted_above(self, node: Size, offset: Integer) -> Tree {
 
   order = @new_order(node, ancestors)
   prove @is_rehung(spot, branches, order)
+  proof @parents_are_in_order(spot, branches, order)
   numbered = renumbered(branches, order)
   proof @renumbering_keeps_shape(spot, branches, order, numbered)
   rooted = assemble(@names, numbered)

@@ -135,8 +135,25 @@ fn read_length(edit input: Scanner) -> Fraction? {
 
 // Returns the branches, with the nodes renumbered as a Tree has them.
 fn with_leaves_first(nodes: [ReadNode]) -> List<Branch> {
-  order = List<Size>.filled_by(nodes.size, at => at).sorted_by(at => nodes[at].name is none)
-  renumbered(nodes.map(node => node.branch), order)
+  require nodes.size > 0, nodes.all(node => node.branch.parent < nodes.size)
+
+  var order = List<Size>.filled_by(nodes.size, at => at)
+  spec unsorted = order
+  order.sort_by(at => nodes[at].name is none)
+  proof permutation_has_same_items(order, unsorted)
+  prove every at in 0..nodes.size { order.has(at) } by { prove unsorted[at] == at }
+  branches = nodes.map(node => node.branch)
+  prove every at, branch in branches { order.has(branch.parent) } by {
+    prove nodes[at].branch.parent < nodes.size
+  }
+
+  renumbered(branches, order)
+}
+
+spec fn can_renumber(branches: [Branch], order: [Int]) -> Bool {
+  order.size > 0 and every number in 0..order.size - 1 {
+    branches.get(order[number]) is some(branch) and order.has(branch.parent)
+  }
 }
 
 spec fn is_renumbered(branches: [Branch], order: [Int], numbered: [Branch]) -> Bool {
@@ -149,7 +166,9 @@ spec fn is_renumbered(branches: [Branch], order: [Int], numbered: [Branch]) -> B
 
 // Numbers each node by its position in `order`, whose last node is the root.
 fn renumbered(branches: [Branch], order: [Size]) -> List<Branch> {
+  proved require can_renumber(branches, order)
   claim is_renumbered(branches, order, result)
+  claim never panics
 
   numbers = Map.of_pairs(List.filled_by(order.size, number => (order[number], number)))
   order[..order.size - 1].map(node => Branch {

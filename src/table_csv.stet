@@ -74,6 +74,8 @@ pub spec fn Table.is_written_in(self, lines: [List<Text>]) -> Bool {
 // blank if it's on the diagonal or its mirror image is filled in, so either triangle is enough.
 pub fn Table.from_csv(text: Str, separator: csv.Separator = ',') -> Table
     fails CsvError | NameError | TableError {
+  claim terminates
+  claim never panics except [fraction.gcd_is_no_factor, "deep recursion"]
   claim if succeeds {
     csv.rows(text, separator) returns lines and result.is_written_in(lines)
   }
@@ -94,7 +96,7 @@ pub fn Table.from_csv(text: Str, separator: csv.Separator = ',') -> Table
     if are_headings(other, lines) { other == names }
   }
 
-  if lines.size != names.size + 1 or lines.any(line => line.size > lines.size) {
+  if lines.size != names.size + 1 or not lines.all(line => 1 <= line.size <= lines.size) {
     fail TableError.not_square
   }
 
@@ -102,7 +104,8 @@ pub fn Table.from_csv(text: Str, separator: csv.Separator = ',') -> Table
 }
 
 fn read_cells(lines: [List<Text>], names: [Text]) -> List<List<Fraction?>> {
-  proved require lines.size == names.size + 1 and every line in lines { line.size <= lines.size }
+  proved require lines.size == names.size + 1
+    and every line in lines { 1 <= line.size <= lines.size }
   claim succeeds == every a, name in names { is_readable(lines, a, name) }
   claim if succeeds {
     result.size == names.size and every a, row in result { is_row_of(lines, a, row) }
@@ -135,7 +138,7 @@ spec fn is_row_of(lines: [List<Text>], a: Int, row: [Fraction?]) -> Bool {
 fn read_row(lines: [List<Text>], item: Size, names: [Text]) -> List<Fraction?> {
   proved require lines.size == names.size + 1
     and item < names.size
-    and lines[item + 1].size <= lines.size
+    and 1 <= lines[item + 1].size <= lines.size
   claim succeeds == is_readable(lines, item, names[item])
   claim if succeeds { is_row_of(lines, item, result) }
 

@@ -72,6 +72,9 @@ pub fn Table.measure<E>(
   distance: fn(Size, Size) -> Fraction fails E,
 ) -> Table fails E | NameError | TableError {
   spec count = (old names).size
+
+  claim terminates
+  claim never panics except [fraction.gcd_is_no_factor, "deep recursion"]
   claim succeeds
     == (naming.are_sound(old names) and every b in 0..count {
       every a in 0..b { distance(a, b) returns measured and measured.top() >= 0 }
@@ -110,6 +113,8 @@ pub fn Table.measure<E>(
 // Makes a table from a square of distances, whose rows and columns are in the order of `names`.
 pub fn Table.from_rows(take names: List<Text>, rows: [List<Fraction>]) -> Table
     fails NameError | TableError {
+  claim terminates
+  claim never panics except [fraction.gcd_is_no_factor, "deep recursion"]
   claim succeeds == (naming.are_sound(old names) and are_distances((old names).size, rows))
   claim if succeeds { result.names == old names }
   claim if succeeds {
@@ -207,6 +212,8 @@ spec fn none_is_negative(rows: [List<Fraction>], count: Int) -> Bool {
 
 // Returns the distance between two items, or none if either isn't in the table.
 pub fn Table.distance(self, from: Str, to: Str) -> Fraction? {
+  claim terminates
+  claim never panics except [fraction.gcd_is_no_factor, "deep recursion"]
   claim (result is not none) == (@names.has(from) and @names.has(to))
   claim every a, first in @names {
     every b, second in @names {
@@ -220,6 +227,8 @@ pub fn Table.distance(self, from: Str, to: Str) -> Fraction? {
 // Returns the distance between the items at two positions in `names`.
 pub fn Table.between(self, a: Size, b: Size) -> Fraction {
   require a < @names.size, b < @names.size
+  claim terminates
+  claim never panics except [fraction.gcd_is_no_factor, "deep recursion"]
   claim @has_distance(a, b, result)
 
   Fraction.from_big(@units.get(a, b), @scale)

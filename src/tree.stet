@@ -97,6 +97,8 @@ ShapeError is Shown {
 // become one, and the later ones are then renumbered.
 pub fn Tree.from_branches(take names: List<Text>, branches: [Branch]) -> Tree
     fails NameError | ShapeError {
+  claim terminates
+  claim never panics except [fraction.gcd_is_no_factor, "deep recursion"]
   claim succeeds
     == (naming.are_sound(old names) and is_tree((old names).size, parents_of(branches)))
   claim if succeeds {
@@ -157,6 +159,8 @@ pub fn Tree.is_leaf(self, node: Size) -> Bool { node < @names.size }
 
 // Returns the branch above each node but the root.
 pub fn Tree.branches(self) -> List<Branch> {
+  claim terminates
+  claim never panics except [fraction.gcd_is_no_factor, "deep recursion"]
   claim parents_of(result) == @parents and lengths_of(result, @scale.value()) == @lengths()
   claim every node, branch in result { branch.length.is_ratio(@lengths()[node], @scale.value()) }
 
@@ -165,6 +169,8 @@ pub fn Tree.branches(self) -> List<Branch> {
 
 // Returns each node's children, in ascending order.
 pub fn Tree.children(self) -> List<List<Size>> {
+  claim terminates
+  claim never panics
   claim result.size == @root() + 1
   claim every parent, children in result {
     children == range_list(0, @root()).filter(node => @parents.get(node) == parent)
@@ -184,6 +190,8 @@ pub fn Tree.children(self) -> List<List<Size>> {
 
 // Returns the length of the path between two leaves, or none if either isn't in the tree.
 pub fn Tree.distance(self, from: Str, to: Str) -> Fraction? {
+  claim terminates
+  claim never panics except [fraction.gcd_is_no_factor, "deep recursion"]
   claim (result is not none) == (@names.has(from) and @names.has(to))
   claim every a, first in @names {
     every b, second in @names {
@@ -199,6 +207,8 @@ pub fn Tree.distance(self, from: Str, to: Str) -> Fraction? {
 // Returns the length of the path between two nodes.
 pub fn Tree.between(self, a: Size, b: Size) -> Fraction {
   require a <= @root(), b <= @root()
+  claim terminates
+  claim never panics except [fraction.gcd_is_no_factor, "deep recursion"]
   claim result.is_ratio(@path(a, b), @scale.value())
 
   // The lower of two nodes can't be the other's ancestor, so its branch is on the path.

@@ -383,6 +383,14 @@ proof fn Tree.bypassing_root(self, spot: Spot, turned: [Branch], branches: [Bran
   }
 }
 
+proof fn Tree.parents_are_in_order(self, spot: Spot, branches: [Branch], order: [Int]) {
+  require @is_rehung(spot, branches, order)
+  claim can_renumber(branches, order)
+
+  prove every number in 0..order.size - 1 { 0 <= order[number] < @root() + Int(order.has(@root())) }
+  prove every node in 0..@root() + 2 { order.has(node) == @is_used(order.has(@root()), node) }
+}
+
 proof fn Tree.renumbered_node_is_sound(
   self,
   spot: Spot,
