@@ -96,8 +96,28 @@ pub fn gcd_is_no_factor() -> never { panic("a greatest common divisor divides bo
 // NaN.
 pub fn Fraction.from_float(number: F64) -> Fraction? { Fraction.parse("{number}") }
 
+pub spec fn are_digits(text: [u8]) -> Bool {
+  every byte in text { '0' <= byte <= '9' }
+}
+
+// Whether a text is digits, with at most one point among them.
+pub spec fn is_plain_decimal(text: Str) -> Bool {
+  (whole, rest) = text.cut('.')
+  places = rest else ""
+  are_digits(whole) and are_digits(places) and whole.size + places.size > 0
+}
+
+// Whether this is the number that a plain decimal spells.
+pub spec fn Fraction.is_spelled(self, text: Str) -> Bool {
+  (whole, rest) = text.cut('.')
+  places = rest else ""
+  @is_ratio(value_of_digits(whole + places, 10), big.power(10, places.size))
+}
+
 // Reads a number such as 12, -0.25, 1.5e-3 or 2/3, without rounding it.
 pub fn Fraction.parse(text: Str) -> Fraction? {
+  claim if is_plain_decimal(text) { result is some(number) and number.is_spelled(text) }
+
   (above, rest) = text.cut('/')
   below = rest else return parse_decimal(text)
   numerator = try Integer.parse_decimal(above, above.size)
@@ -107,6 +127,8 @@ pub fn Fraction.parse(text: Str) -> Fraction? {
 }
 
 fn parse_decimal(text: Str) -> Fraction? {
+  claim if is_plain_decimal(text) { result is some(number) and number.is_spelled(text) }
+
   (mantissa, exponent_text) = if text.has('E') { text.cut('E') } else { text.cut('e') }
   exponent = try (exponent_text else "0").to_int()
   if not -max_exponent <= exponent <= max_exponent { return none }
