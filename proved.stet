@@ -47,6 +47,7 @@ pub proof fn distances_are_reproduced_by_name(
 
   source_is_tree_like(given, source, places)
   if trees.reconstruct(given) returns found {
+    // Both trees reproduce the table in units, and so in what a lookup returns.
     origins.lookups_agree(found.tree, given, from, to)
     origins.lookups_agree(found.rooted, given, from, to)
   }

@@ -56,6 +56,7 @@ pub fn reconstruct(given: Table, pair_limit: Size = 10) -> Reconstruction {
   claim (result.evidence is none) == given.is_tree_like()
   claim if result.evidence is some(evidence) { evidence.is_true_of(given) }
   claim if result.evidence is none { joining.reproduces(result.rooted, given) } by {
+    // The rooted tree has the distances of the other one, which has the table's.
     joining.same_distances_reproduce(result.rooted, result.tree, given)
   }
 

@@ -114,8 +114,6 @@ fn find_violation(units: Grid, count: Size) -> Pairing? {
           and every done in 0..other { fits_each_way(units, 0, relative, done, item) }
       }
 
-      invariant widest_excess.value() >= 0 and (widest is not none or widest_excess.value() == 0)
-
       pairing = longest_pairing(units, 0, relative, other, item)
       excess = pairing.excess(units)
       if excess.compare(widest_excess) > 0 { (widest, widest_excess) = (pairing, excess) }
@@ -125,7 +123,6 @@ fn find_violation(units: Grid, count: Size) -> Pairing? {
   }
 
   proof if widest is none { first_item_is_enough(units, count) }
-  proof unfold four_point.is_tree_like(units, range_list(0, count))
   widest
 }
 

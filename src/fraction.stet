@@ -46,8 +46,6 @@ pub proof fn Fraction.ratio_is_units(self, top: Int, scale: Int) {
 pub proof fn Fraction.ratio_converts(self, top: Int, bottom: Int, new_top: Int, new_bottom: Int) {
   require @is_ratio(top, bottom), top * new_bottom == new_top * bottom, new_bottom != 0
   claim @is_ratio(new_top, new_bottom)
-
-  prove @top() * new_bottom * bottom == new_top * @bottom() * bottom
 }
 
 pub spec fn Fraction.is_sum(self, a: Fraction, b: Fraction) -> Bool {
@@ -59,7 +57,6 @@ pub proof fn Fraction.sum_in_units(self, a: Fraction, b: Fraction, scale: Int) {
   claim @is_whole_in(scale) and @in_units(scale) == a.in_units(scale) + b.in_units(scale)
 
   (x, y) = (a.in_units(scale), b.in_units(scale))
-  prove (a.top() * b.bottom() + b.top() * a.bottom()) * scale == (x + y) * (a.bottom() * b.bottom())
   @ratio_converts(
     a.top() * b.bottom() + b.top() * a.bottom(),
     a.bottom() * b.bottom(),
@@ -238,23 +235,7 @@ internal fn Fraction.widen_scale(self, scale: Integer) -> Integer {
     if other.fits_scale(scale.value()) { other.fits_scale(result.value()) }
   }
 
-  ratio = Fraction.from_big(scale, @denominator)
-  wider = scale.mul(ratio.denominator)
-  proof @multiple_fits(ratio.top(), wider.value())
-  prove every other: Fraction {
-    if other.fits_scale(scale.value()) { other.fits_scale(wider.value()) }
-  } by {
-    other.multiple_fits(scale.value() / other.bottom() * ratio.bottom(), wider.value())
-  }
-
-  wider
-}
-
-proof fn Fraction.multiple_fits(self, times: Int, scale: Int) {
-  require scale > 0, scale == times * @bottom()
-  claim @fits_scale(scale)
-
-  division_is_unique(scale, @bottom(), times, 0)
+  scale.mul(Fraction.from_big(scale, @denominator).denominator)
 }
 
 // Returns this fraction times `scale`.

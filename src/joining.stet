@@ -40,15 +40,6 @@ pub spec fn reproduces(found: Tree, given: Table) -> Bool {
 pub proof fn same_distances_reproduce(moved: Tree, found: Tree, given: Table) {
   require moved.has_same_distances(found), reproduces(found, given)
   claim reproduces(moved, given)
-
-  prove every a in 0..given.names.size {
-    every b in 0..given.names.size {
-      moved.path(a, b) * given.scale.value() == given.units.at(a, b) * moved.scale.value()
-    }
-  } by {
-    prove moved.path(a, b) * given.scale.value() * found.scale.value()
-      == given.units.at(a, b) * moved.scale.value() * found.scale.value()
-  }
 }
 
 // Returns the tree that neighbor joining finds. Its root is just the last junction to be made.

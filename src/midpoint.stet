@@ -92,7 +92,6 @@ fn Tree.climb(self, start: Size, halves: Integer, top: ProofOnly<Int>) -> (Size,
     spec reached = path.get(at) else @root()
 
     invariant reached < top and is_under(@parents, start, reached)
-    invariant remaining.value() == halves.value() - 2 * @path(start, reached)
     invariant is_between(remaining.value(), 2 * (@path(start, top) - @path(start, reached)))
 
     proof paths.path_step(@parents, @lengths(), node, start)
@@ -132,7 +131,6 @@ fn Tree.longest_path(self) -> (Reach, Reach)? {
   }
 
   var longest: (Reach, Reach)? = none, longest_units = Integer.from_int(0)
-  proof @leaves_are_deepest(deepest)
   for node, parent in @parents {
     invariant @are_deepest(deepest, node) and @is_longest(longest, longest_units.value(), node)
 

@@ -152,7 +152,6 @@ fn offer(edit worst: Heap<Candidate>, take candidate: Candidate, limit: Size) ->
 
   spec pushed = worst.items()
   lowest = worst.pop(ranks_lower)
-  proof permutation_has_same_items(pushed, offered)
   proof if lowest is some(one) {
     permutation_transitive(worst.items() + [one], pushed, offered)
   }

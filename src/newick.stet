@@ -140,7 +140,6 @@ fn with_leaves_first(nodes: [ReadNode]) -> List<Branch> {
   var order = List<Size>.filled_by(nodes.size, at => at)
   spec unsorted = order
   order.sort_by(at => nodes[at].name is none)
-  proof permutation_has_same_items(order, unsorted)
   prove every at in 0..nodes.size { order.has(at) } by { prove unsorted[at] == at }
   branches = nodes.map(node => node.branch)
   prove every at, branch in branches { order.has(branch.parent) } by {

@@ -37,9 +37,6 @@ pub spec fn other_child(parents: [Int], junction: Int, node: Int) -> Int {
 pub proof fn two_children(parents: [Int], a: Int, b: Int) {
   require 0 <= a < parents.size, 0 <= b < parents.size, a != b, parents[a] == parents[b]
   claim parents.count_of(parents[a]) >= 2
-
-  count_of_with(parents, a, parents[a] + 1, parents[a])
-  prove parents.with_item_at(a, parents[a] + 1)[b] == parents[a]
 }
 
 pub proof fn children_are_counted(parents: [Int], junction: Int, end: Int) {

@@ -111,34 +111,24 @@ fn splits_of(tree: Tree) -> Set<Split> {
   leaves = leaves_by_name(tree)
   var splits = List<Split>()
   for junction in tree.names.size..tree.root() {
+    // Each earlier junction that makes a split has it in the list, which has nothing else.
     invariant are_splits_before(tree, splits, junction)
 
     if is_canceled_across_root(tree, junction) { continue }
     split = split_at(tree, leaves, junction)
     proof junction_divides(tree, junction, split)
-    if split.side.size > 1 {
-      spec (before, added) = (splits, split)
-      splits.push(split)
-      proof one_more_split(tree, before, added, junction)
-    }
+    if split.side.size > 1 { splits.push(split) }
   }
 
   proof splits_are_complete(tree, splits)
-  spec unsorted = splits
   splits.sort_by(split => (split.side.size, split.side[..]))
-  proof permutation_has_same_items(splits, unsorted)
   Set.of(splits)
 }
 
 fn leaves_by_name(tree: Tree) -> List<Size> {
   claim are_leaves_by_name(tree, result)
 
-  var leaves = List<Size>.filled_by(tree.names.size, leaf => leaf)
-  spec unsorted = leaves
-  leaves.sort_by(leaf => tree.names[leaf][..])
-  proof permutation_has_same_items(leaves, unsorted)
-  proof permutation_distinct(leaves, unsorted, leaf => leaf)
-  leaves
+  List<Size>.filled_by(tree.names.size, leaf => leaf).sorted_by(leaf => tree.names[leaf][..])
 }
 
 // Returns the split that the branch above a junction makes, even if a side has just one leaf.
@@ -181,13 +171,7 @@ fn nodes_below(tree: Tree, top: Size) -> List<Bool> {
 
   var is_below = List.filled(tree.root() + 1, false)
   is_below[top] = true
-  for node in reverse 0..top {
-    invariant is_below.size == tree.root() + 1 and every other in node..is_below.size {
-      is_below[other] == is_under(tree.parents, other, top)
-    }
-
-    is_below[node] = is_below[tree.parents[node]]
-  }
+  for node in reverse 0..top { is_below[node] = is_below[tree.parents[node]] }
 
   is_below
 }

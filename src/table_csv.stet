@@ -149,12 +149,10 @@ fn read_row(lines: [List<Text>], item: Size, names: [Text]) -> List<Fraction?> {
 
   var row = List<Fraction?>.filled(names.size, none)
   for at, cell in line[1..] {
-    invariant row.size == names.size and every b in at..row.size { row[b] is none }
     invariant every b in 0..at {
       row[b] == number_at(lines, item, b) and is_filled(lines, item, b) == (row[b] is not none)
     }
 
-    proof unfold number_at(lines, item, at)
     if cell.is_blank() { continue }
     distance = Fraction.parse(cell.trim()) else fail CsvError.not_a_number(name, names[at])
     row[at] = distance

@@ -128,15 +128,12 @@ pub fn Table.from_rows(take names: List<Text>, rows: [List<Fraction>]) -> Table
   }
 
   for later, name in names {
-    invariant every a in 0..later { rows[a][a].numerator.value() == 0 }
     invariant every a in 0..later {
       every b in 0..a { rows[b][a] == rows[a][b] }
     }
 
     if not rows[later][later].is_zero() { fail TableError.not_zero_to_itself(name) }
     for earlier in 0..later {
-      invariant every b in 0..earlier { rows[b][later] == rows[later][b] }
-
       if rows[earlier][later] != rows[later][earlier] {
         fail TableError.not_symmetric(names[earlier], name)
       }

@@ -309,9 +309,7 @@ spec fn Tree.leads_up(self, path: [Int], start: Int, end: Int) -> Bool {
 fn Tree.length(self, node: Size) -> Fraction {
   require node < @root()
   claim result.is_ratio(@lengths()[node], @scale.value())
-  claim result.in_units(@scale.value()) == @lengths()[node] by {
-    result.ratio_is_units(@lengths()[node], @scale.value())
-  }
+  claim result.in_units(@scale.value()) == @lengths()[node]
 
   Fraction.from_big(@units[node], @scale)
 }

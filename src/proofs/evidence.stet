@@ -42,6 +42,7 @@ proof fn first_item_is_enough(units: Grid, count: Int) {
       }
     }
   } by {
+    // Four items fit if each three of them fit with item 0.
     fits_without_first(units, a, b, c, d)
   }
 }

@@ -101,7 +101,6 @@ proof fn keeps_two_children(leaf_count: Int, branches: [Branch], merged: [Branch
   parents = parents_of(branches)
   one = heir(leaf_count, branches, paths.other_child(parents, junction, junction))
   other = heir(leaf_count, branches, paths.other_child(parents, parents[one], one))
-  prove one != other
   prove is_copied(leaf_count, branches, merged, one)
     and is_copied(leaf_count, branches, merged, other)
   new_number_bounds(leaf_count, branches, min(one, other) + 1, max(one, other))

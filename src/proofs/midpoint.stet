@@ -51,19 +51,6 @@ spec fn Tree.is_longest(self, longest: (Reach, Reach)?, units: Int, level: Int) 
     }
 }
 
-proof fn Tree.leaves_are_deepest(self, deepest: [Reach?]) {
-  require deepest.size == @root() + 1
-  require every node, reach in deepest {
-    if node < @names.size {
-      reach is some(found) and found.leaf == node and found.depth.value() == 0
-    } else {
-      reach is none
-    }
-  }
-
-  claim @are_deepest(deepest, 0)
-}
-
 // Some leaf that's under a node.
 pub spec fn Tree.leaf_under(self, node: Int) -> Int {
   opaque
@@ -84,7 +71,6 @@ proof fn Tree.has_a_deepest(self, deepest: [Reach?], node: Int) {
   claim deepest.size == @root() + 1 and deepest[node] is not none
 
   paths.lifting_further(@parents, @leaf_under(node), node)
-  prove @is_within_reach(deepest, node, @leaf_under(node))
 }
 
 // `arm` is the deepest leaf under `node`, measured from that node's parent.
@@ -119,18 +105,14 @@ proof fn Tree.deepest_stay_right(self, before: [Reach?], node: Int, arm: Reach) 
   spec after = if is_shallower { before } else { before.with_item_at(@parents[node], arm) }
   claim @are_deepest(after, node + 1)
 
-  prove @is_true_reach(before, node, node)
   @leaf_is_lifted(before, node, arm, arm.leaf)
   prove every other in node + 1..after.size { @is_true_reach(after, node + 1, other) } by {
-    prove @is_true_reach(before, node, other)
     if before[other] is some(reach) { @leaf_is_lifted(before, node, arm, reach.leaf) }
   }
 
   prove every leaf in 0..@names.size { @is_within_reach(after, node + 1, leaf) } by {
     @leaf_is_lifted(before, node, arm, leaf)
   }
-
-  unfold @are_deepest(after, node + 1)
 }
 
 proof fn Tree.path_crosses(self, node: Int, a: Int, b: Int) {
@@ -164,7 +146,6 @@ proof fn Tree.longest_stays_right(
   spec units = if is_longer { joined } else { units_before }
   claim @is_longest(after, units, node + 1)
 
-  prove @is_true_reach(deepest, node, node) and @is_true_reach(deepest, node, @parents[node])
   @leaf_is_lifted(deepest, node, arm, arm.leaf)
   @path_crosses(node, arm.leaf, rival.leaf)
   prove every a in 0..@names.size {
@@ -192,8 +173,6 @@ proof fn Tree.root_joins_all(self, longest: (Reach, Reach)?, units: Int) {
   prove every leaf in 0..@names.size { @lifted(leaf, @root()) == @root() } by {
     paths.lifting_further(@parents, leaf, @root())
   }
-
-  prove @names.size == 1 or @lifted(0, @root()) == @lifted(1, @root())
 }
 
 proof fn Tree.spot_is_midpoint(self, spot: Spot, start: Int, end: Int, rooted: Tree) {
@@ -230,14 +209,10 @@ proof fn Tree.spot_is_midpoint(self, spot: Spot, start: Int, end: Int, rooted: T
       @scale.value(),
     )
   }
-
-  prove rooted.are_farthest(start, end)
 }
 
 // Two distances compare in the same way in any unit.
 proof fn same_in_other_units(a: Int, b: Int, their_a: Int, their_b: Int, ours: Int, theirs: Int) {
   require ours > 0, theirs > 0, a * theirs == their_a * ours, b * theirs == their_b * ours
   claim (a - b).sign() == (their_a - their_b).sign()
-
-  prove (a - b) * theirs == (their_a - their_b) * ours
 }

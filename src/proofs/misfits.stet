@@ -122,16 +122,11 @@ proof fn dropping_keeps_worst(
   prove offered.all_distinct(one => one.pair())
   permutation_distinct(all, offered, one => one.pair())
   permutation_has_same_items(all, offered)
-  permutation_size(all, offered)
-  prove all[after.size] == lowest
   prove offered.has(lowest)
   prove every at, one in after {
     all[at] == one and offered.has(one) and is_below(lowest, one) and one.is_true_of(given, tree)
   }
 
-  prove every one in offered { one == lowest or after.has(one) }
-  prove after.all_distinct(one => one.pair())
-  prove is_accounted_for(after, given, tree, limit, candidate.first, candidate.second)
   prove every b in 0..given.names.size {
     every a in 0..b {
       if is_accounted_for(before, given, tree, limit, a, b) {
@@ -139,11 +134,9 @@ proof fn dropping_keeps_worst(
       }
     }
   } by {
-    if before.first_where(one => one.first == a and one.second == b) is some(one) {
-      prove offered.has(one)
-      prove one == lowest or after.has(one)
-    } else if error_between(given, tree, a, b) != 0 {
-      prove lowest == candidate or before.has(lowest)
+    // A pair that was already crowded out stays so, since the lowest rank can only rise.
+    if not before.any(one => one.first == a and one.second == b)
+        and error_between(given, tree, a, b) != 0 {
       prove every one in after { fit_worse(given, tree, one.first, one.second, a, b) }
     }
   }
@@ -159,10 +152,6 @@ proof fn reordering_keeps_worst(
   require is_permutation(after, before),
     are_worst_before(before, given, tree, limit, given.names.size, 0)
   claim are_worst_before(after, given, tree, limit, given.names.size, 0)
-
-  permutation_distinct(after, before, one => one.pair())
-  permutation_has_same_items(after, before)
-  permutation_size(after, before)
 }
 
 proof fn ranked_are_worst(

@@ -76,9 +76,6 @@ proof fn Tree.unmoved_are_in_order(self, node: Int, end: Int) {
   }
 
   if end > 0 { @unmoved_are_in_order(node, end - 1) }
-  if end - 1 != node and is_under(@parents, node, end - 1) {
-    prove @parents[paths.child_toward(@parents, end - 1, node)] >= @names.size
-  }
 }
 
 proof fn Tree.parts_are_ranked(self, node: Int, staying: [Int], moved: [Int]) {
@@ -153,7 +150,6 @@ proof fn Tree.turned_branch_hangs(self, spot: Spot, turned: [Branch], node: Int,
   claim @hangs(spot, node, turned[node], other)
 
   paths.all_are_under_root(@parents, spot.node)
-  unfold @hangs(spot, node, turned[node], other)
   if @is_moved(spot.node, node) {
     child = paths.child_toward(@parents, node, spot.node)
     @turned_branch_leads_down(spot, turned, child, other)
@@ -171,8 +167,6 @@ proof fn Tree.unturned_branch_leads_up(self, spot: Spot, turned: [Branch], node:
     @span(spot, node, other)
       == @halves(turned[node].length) + @span(spot, turned[node].parent, other)
   }
-
-  prove @is_unturned(spot, node, turned[node])
 
   if other <= @root() {
     paths.path_step(@parents, @lengths(), node, other)
@@ -197,8 +191,6 @@ proof fn Tree.turned_branch_leads_down(self, spot: Spot, turned: [Branch], child
       == @halves(turned[node].length) + @span(spot, turned[node].parent, other)
   }
 
-  prove @is_turned(spot, child, turned[node])
-  paths.ancestors_line_up(@parents, spot.node, child, node)
   if other <= @root() {
     paths.path_step(@parents, @lengths(), child, other)
     if @is_moved(spot.node, other) {
@@ -270,7 +262,6 @@ proof fn Tree.other_children_stay(self, spot: Spot, turned: [Branch], child: Int
 
   if is_under(@parents, spot.node, child) {
     paths.ancestors_line_up(@parents, spot.node, child, @parents[child])
-    paths.ancestors_line_up(@parents, spot.node, min(child, toward), max(child, toward))
   }
 }
 
@@ -284,7 +275,6 @@ proof fn Tree.tops_are_counted(self, spot: Spot, turned: [Branch]) {
     and turned[@root()].parent != @root()
 
   @turned_branch_hangs(spot, turned, @root(), 0)
-  unfold @hangs(spot, @root(), turned[@root()], 0)
   paths.children_are_counted(parents_of(turned), @root(), @root())
 }
 
@@ -299,7 +289,6 @@ proof fn Tree.keeping_root(self, spot: Spot, turned: [Branch]) {
     }
   } by {
     @turned_branch_hangs(spot, turned, node, other)
-    unfold @hangs(spot, node, turned[node], other)
   }
 
   prove every junction in @names.size..@root() + 2 {
@@ -337,8 +326,6 @@ proof fn Tree.bypass_hangs(
   @turned_branch_hangs(spot, turned, child, other)
   @turned_branch_hangs(spot, turned, root, other)
   unfold @hangs(spot, child, turned[child], other)
-  unfold @hangs(spot, root, turned[root], other)
-  unfold @hangs(spot, child, branches[child], other)
   branches[child].length.sum_in_units(turned[root].length, turned[child].length, 2 * @scale.value())
 
   // A later node isn't under `child`, so it's under the old root's only other child.
@@ -357,7 +344,6 @@ proof fn Tree.bypassing_root(self, spot: Spot, turned: [Branch], branches: [Bran
   claim @all_hang(spot, branches, false)
 
   @tops_are_counted(spot, turned)
-  prove @tops(turned).has(child)
   prove every node in 0..@root() {
     every other in 0..@root() + 2 {
       if @is_used(false, other) {
@@ -367,28 +353,22 @@ proof fn Tree.bypassing_root(self, spot: Spot, turned: [Branch], branches: [Bran
   } by {
     @turned_branch_hangs(spot, turned, node, other)
     @bypass_hangs(spot, turned, branches, child, other)
-    unfold @hangs(spot, node, branches[node], other)
     prove turned[node].parent != @root() or @tops(turned).has(node)
   }
 
   before = parents_of(turned)[..@root()]
   prove parents_of(branches).first_items(@root())
     == before.with_item_at(child, turned[@root()].parent)
-  prove parents_of(turned) == before + [Int(turned[@root()].parent)]
   prove every junction in @names.size..@root() + 2 {
     junction == @root() or @has_two_children(branches, false, junction)
   } by {
     @turning_keeps_children(spot, turned, junction)
-    count_of_with(before, child, turned[@root()].parent, junction)
   }
 }
 
 proof fn Tree.parents_are_in_order(self, spot: Spot, branches: [Branch], order: [Int]) {
   require @is_rehung(spot, branches, order)
   claim can_renumber(branches, order)
-
-  prove every number in 0..order.size - 1 { 0 <= order[number] < @root() + Int(order.has(@root())) }
-  prove every node in 0..@root() + 2 { order.has(node) == @is_used(order.has(@root()), node) }
 }
 
 proof fn Tree.renumbered_node_is_sound(
@@ -407,9 +387,7 @@ proof fn Tree.renumbered_node_is_sound(
   claim if @keeps_signs(spot) { numbered[number].length.top() >= 0 }
 
   node = order[number]
-  prove 0 <= node < @root() + Int(order.has(@root()))
   prove @hangs(spot, node, branches[node], @root() + 1)
-  unfold @hangs(spot, node, branches[node], @root() + 1)
   numbered[number].length.ratio_is_units(@halves(numbered[number].length), 2 * @scale.value())
 }
 
@@ -436,6 +414,8 @@ proof fn Tree.renumbering_keeps_children(
   if order.find(one) is some(a) and order.find(other) is some(b) {
     prove a < numbered.size and b < numbered.size
     prove numbered[a].parent == number and numbered[b].parent == number
+
+    // The junction's two children keep it as their parent under their new numbers.
     paths.two_children(parents_of(numbered), a, b)
   }
 }

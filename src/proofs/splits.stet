@@ -23,8 +23,6 @@ proof fn members_are_counted(names: [Text], group: [Text], members: [Text]) {
   require every name in names { members.has(name) or not group.has(name) }
   claim count_in(names, group) == members.size
 
-  prove names.all_distinct(name => name)
-
   same_members_same_size(names.filter(name => group.has(name)), members)
 }
 
@@ -41,31 +39,11 @@ proof fn alike_counts(names: [Text], a: [Text], b: [Text]) {
   if names.size > 0 { alike_counts(names[..names.size - 1], a, b) }
 }
 
-proof fn alike_cuts(tree: Tree, node: Int, a: [Text], b: [Text]) {
-  require cuts_off(tree, node, a)
-  claim cuts_off(tree, node, b) == are_alike(tree.names, a, b)
-
-  unfold cuts_off(tree, node, a)
-  unfold cuts_off(tree, node, b)
-}
-
-proof fn alike_lengths(tree: Tree, a: [Text], b: [Text], end: Int) {
-  require are_alike(tree.names, a, b)
-  decreases end
-  claim length_around(tree, a, end) == length_around(tree, b, end)
-
-  if end <= 0 { return }
-  alike_lengths(tree, a, b, end - 1)
-  if cuts_off(tree, end - 1, a) { alike_cuts(tree, end - 1, a, b) }
-  if cuts_off(tree, end - 1, b) { alike_cuts(tree, end - 1, b, a) }
-}
-
 proof fn alike_divide(tree: Tree, a: [Text], b: [Text]) {
   require are_alike(tree.names, a, b)
   claim divides(tree, a) == divides(tree, b)
 
   alike_counts(tree.names, a, b)
-  alike_lengths(tree, a, b, tree.root())
 }
 
 proof fn alike_sides_are_equal(names: [Text], a: Split, b: Split) {
@@ -83,8 +61,6 @@ proof fn alike_sides_are_equal(names: [Text], a: Split, b: Split) {
   } else {
     // These would be two halves, which can't both have the first name.
     prove a.side.size > 0 and b.side.size > 0
-    prove names.has(a.side[0]) and names.has(b.side[0])
-    prove a.side[0] == b.side[0]
   }
 }
 
@@ -107,10 +83,6 @@ spec fn leaf_beside(tree: Tree, node: Int) -> Int {
 proof fn siblings_share_nothing(tree: Tree, a: Int, b: Int, leaf: Int) {
   require 0 <= min(a, b) < max(a, b) < tree.root(), tree.parents[a] == tree.parents[b]
   claim not (is_under(tree.parents, leaf, a) and is_under(tree.parents, leaf, b))
-
-  if is_under(tree.parents, leaf, min(a, b)) {
-    paths.ancestors_line_up(tree.parents, leaf, min(a, b), max(a, b))
-  }
 }
 
 proof fn leaves_differ(tree: Tree, low: Int, high: Int) {
@@ -141,8 +113,11 @@ proof fn opposite_is_top(tree: Tree, node: Int, other: Int) {
   (inside, near, far) = (tree.leaf_under(node), leaf_beside(tree, node), leaf_beside(tree, parent))
   if is_under(parents, far, node) { paths.ancestors_line_up(parents, far, node, parent) }
   prove is_under(parents, near, other) and is_under(parents, far, other)
+
+  // So one of `other` and `parent` is under the other, and neither can be.
   paths.ancestors_line_up(parents, near, min(parent, other), max(parent, other))
   if other <= parent {
+    // Then `far` would be under `parent`.
     paths.ancestors_line_up(parents, far, other, parent)
   } else {
     paths.ancestors_line_up(parents, inside, node, other)
@@ -236,11 +211,9 @@ proof fn junction_has_length(tree: Tree, junction: Int, group: [Text]) {
   }
 
   if tops_of(tree) is [left, right] and (junction == left or junction == right) {
-    unfold cuts_off(tree, left, group)
-    unfold cuts_off(tree, right, group)
-    prove cuts_off(tree, left, group) and cuts_off(tree, right, group)
     length_of_cuts(tree, group, left, right, tree.root())
   } else {
+    // No other branch cuts the group off, and a junction's own is never zero.
     length_of_cuts(tree, group, junction, junction, tree.root())
   }
 }
@@ -256,7 +229,6 @@ proof fn junction_divides(tree: Tree, junction: Int, split: Split) {
   prove every group: List<Text> {
     if cuts_off(tree, junction, group) { divides(tree, group) == divides(tree, split.side) }
   } by {
-    alike_cuts(tree, junction, split.side, group)
     alike_divide(tree, split.side, group)
   }
 }
@@ -284,18 +256,7 @@ proof fn leaf_does_not_divide(tree: Tree, leaf: Int, group: [Text]) {
   claim not divides(tree, group)
 
   alone = [tree.names[leaf]]
-  prove every other, name in tree.names {
-    alone.has(name) == is_under(tree.parents, other, leaf)
-  } by {
-    if other != leaf and is_under(tree.parents, other, leaf) {
-      prove tree.parents[paths.child_toward(tree.parents, leaf, other)] >= tree.names.size
-    }
-  }
-
-  unfold cuts_off(tree, leaf, alone)
-  alike_cuts(tree, leaf, group, alone)
-  alike_counts(tree.names, group, alone)
-  members_are_counted(tree.names, alone, alone)
+  prove every other, name in tree.names { alone.has(name) == is_under(tree.parents, other, leaf) }
 }
 
 spec fn are_splits_before(tree: Tree, splits: [Split], end: Int) -> Bool {
@@ -304,16 +265,6 @@ spec fn are_splits_before(tree: Tree, splits: [Split], end: Int) -> Bool {
       any split in splits { cuts_off(tree, junction, split.side) }
     }
   }
-}
-
-proof fn one_more_split(tree: Tree, splits: [Split], split: Split, junction: Int) {
-  require are_splits_before(tree, splits, junction),
-    split.is_in(tree),
-    cuts_off(tree, junction, split.side)
-  claim are_splits_before(tree, splits + [split], junction + 1)
-
-  prove (splits + [split])[splits.size] == split
-  prove every at, earlier in splits { (splits + [split])[at] == earlier }
 }
 
 // Each group that the tree divides is one side or the other of some split.
@@ -340,10 +291,6 @@ proof fn group_is_listed(tree: Tree, splits: [Split], group: List<Text>) {
   }
 
   junction_has_length(tree, node, group)
-  prove is_dividing(tree, node)
-  if splits.first_where(split => cuts_off(tree, node, split.side)) is some(split) {
-    alike_cuts(tree, node, split.side, group)
-  }
 }
 
 proof fn splits_are_complete(tree: Tree, splits: List<Split>) {
@@ -414,16 +361,12 @@ proof fn smaller_side_is_split(tree: Tree, leaves: [Int], junction: Int, split: 
   claim split.is_side_of(tree.names) and cuts_off(tree, junction, split.side)
 
   sides_keep_order(tree, leaves, junction, first_is_below == has_first)
-  prove every at, leaf in side {
-    leaves.has(leaf) and 0 <= leaf < tree.names.size and split.side[at] == tree.names[leaf]
-  }
 
   prove every leaf, name in tree.names { split.side.has(name) == side.has(leaf) }
   prove every leaf in 0..tree.names.size {
     side.has(leaf) == (is_under(tree.parents, leaf, junction) == (first_is_below == has_first))
   }
 
-  unfold cuts_off(tree, junction, split.side)
   if has_first {
     prove side.size > 0 and side[0] == leaves[0]
     prove every leaf, name in tree.names { split.side[0] <= name } by {
@@ -439,8 +382,6 @@ proof fn side_is_shared(first: Tree, second: Tree, split: Split) {
   require naming.are_same(first.names, second.names)
   claim split.is_side_of(first.names) == split.is_side_of(second.names)
 
-  prove first.names.all_distinct(name => name) and second.names.all_distinct(name => name)
-
   same_members_same_size(first.names, second.names)
 }
 
@@ -452,7 +393,6 @@ proof fn division_is_shared(first: Tree, second: Tree, group: List<Text>) {
 
   claim divides(second, group)
 
-  unfold has_each_side(first)
   prove every split: Split {
     if split.is_in(first) and are_alike(first.names, split.side, group) { divides(second, group) }
   } by {
@@ -468,18 +408,13 @@ proof fn sameness_goes_by_splits(comparison: Comparison, first: Tree, second: Tr
 
   if comparison.only_in_first.first() is some(split) {
     side_is_shared(first, second, split)
-    prove comparison.only_in_first.has(split)
-    prove divides(first, split.side) != divides(second, split.side)
   } else if comparison.only_in_second.first() is some(split) {
     side_is_shared(first, second, split)
-    prove comparison.only_in_second.has(split)
-    prove divides(first, split.side) != divides(second, split.side)
   } else {
-    prove every split: Split { split.is_in(first) == split.is_in(second) } by {
-      prove not comparison.only_in_first.has(split) and not comparison.only_in_second.has(split)
-    }
+    prove every split: Split { split.is_in(first) == split.is_in(second) }
 
     prove every group: List<Text> { divides(first, group) == divides(second, group) } by {
+      // The argument is the same in both directions.
       if divides(first, group) { division_is_shared(first, second, group) }
       if divides(second, group) { division_is_shared(second, first, group) }
     }
