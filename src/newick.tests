@@ -43,7 +43,7 @@ test "a repeated name is refused" {
 }
 
 test "a tree reads back with the same distances" (seed: Int, count: LeafCount) {
-  tree = samples.random_tree(seed, count, -2)
+  tree = each(samples.random_tree(seed, count, -2), samples.measured_tree(seed, count))
   again = Tree.from_newick("{tree}")
   expect again.root() == tree.root()
   for a in tree.names {

@@ -34,6 +34,18 @@ test "each item needs a name of its own" {
   expect Table.measure(["a", "b", "a"], (_, _) => Fraction(1)) fails NameError.repeated_name("a")
 }
 
+// The claims on `measure` don't cover a function that has side effects, as this one has.
+test "each pair is measured once, with the lower position first" {
+  var asked = List<(Int, Int)>()
+  counted = Table.measure(["a", "b", "c"], (a, b) => {
+    asked.push((a, b))
+    Fraction(asked.size)
+  })
+
+  expect asked.sorted() == [(0, 1), (0, 2), (1, 2)]
+  for at, (a, b) in asked { expect counted.between(a, b) == Fraction(at + 1) }
+}
+
 data Unreachable {}
 
 test "a failure to measure is passed on" {
