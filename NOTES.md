@@ -15,6 +15,8 @@
 6. No pair that's left off the list of worst-fitting pairs fits worse than one that's on it.
 7. Two trees compare as the same exactly when their edges divide the leaves in the same ways,
    wherever they're rooted and however their leaves are ordered.
+8. A valid table is always accepted, keeps the distances that I gave, and gets a result.
+9. The distances that a tree gives me are the sums of the branches that it gives me.
 
 ## Other rules
 - A table is refused if it has no items, a negative distance, a distance that differs from the one
@@ -29,7 +31,8 @@
 - The evidence is the widest violation among those tried, which may not be the table's widest.
 - Worst pairs are ranked by absolute error, with ties in the table's order. Exact pairs aren't listed.
 - A comparison ignores edges of length zero and edges that cut off one leaf. It gives each split as
-  its smaller side, and is refused unless both trees have the same names.
+  its smaller side, or of two equal sides the one with the name that sorts first. Splits are listed
+  by size and then by name. It's refused unless both trees have the same names.
 - A fraction prints as a decimal if that's exact, and otherwise as a ratio. An exponent beyond
   ±5,000 isn't read. A float is taken as the decimal that it prints as.
 - Newick needs a length on every branch or on none, and then each is 1. Comments, junction labels

@@ -65,19 +65,61 @@ The time grows as the cube of the number of items. In our runs, 250 took 0.1 s, 
 
 ## What's proved
 
-These hold for every table, and are about the calls that return. proved.stet has the main laws.
+These hold for every table and tree, of any size. The claims are in trees.stet and proved.stet, and
+on the methods of `Table` and `Tree`.
 
+**Making a table**
+- `Table.from_rows`, `Table.measure` and `Table.from_csv` accept every valid table and no other, and
+  keep its names and distances exactly. `distance` and `between` give those back.
+- For `measure`, that covers a function with no side effects.
+- For `from_csv`, it starts at the cells that the csv package finds, and the numbers that
+  `Fraction.parse` reads in them. That's proved to read plain decimals such as 12.375 exactly.
+  Signs, exponents and ratios are only tested.
+
+**Reconstructing**
 - If the distances came from a tree with no negative lengths, there's no `evidence`.
-- If there's no `evidence`, `tree` reproduces every distance exactly, and has no negative length.
+- If there's no `evidence`, both `tree` and `rooted` reproduce every distance exactly, by name or by
+  number, and have no negative length.
 - Any `evidence` names at most four of the table's items and quotes their sums correctly, and no
   tree without negative lengths has the table's distances.
-- Each item is exactly one leaf of `tree`, and it has no other leaves.
-- `Table.from_rows` keeps the names and the distances of any table that it accepts.
+- Each item is exactly one leaf of `tree` and of `rooted`, and they have no other leaves.
+- Whatever the data, `rooted` has the distances of `tree`, and its root is half their distance from
+  each of two leaves that are farthest apart. If no length is negative, no leaf is farther from it.
+- Each of the worst pairs has its true distances, which differ. They're listed once each, worst
+  first. A pair is only left out if it fits exactly, or the list is full of pairs that fit at least
+  as badly.
 
-Two things are checked on every call, and would panic: that the leaves of `rooted` are exactly the
-items, and that a division by a common factor leaves no remainder.
+**Using a tree**
+- `Tree.from_branches` accepts exactly the branches that make a tree, and keeps the distances
+  between its leaves.
+- A tree's `distance` and `between` are the sum of the `branches()` on the path, and `children()`
+  agrees with those. Each junction has two children or more.
+- `compare` lists each split of either tree once, in the right list, and nothing else. Its
+  `distance()` is zero exactly when the two trees' edges divide the leaves in the same ways.
+- `compare` and `worst_pairs` are refused exactly when the names differ.
+- A fraction's `add`, `sub`, `mul`, `div` and `compare` are exact.
 
-The rest is only tested, mostly against slow, plain versions on generated input: that calls finish
-without a panic, which tree is found for data that fits none, the place of the midpoint and the
-distances in `rooted`, the worst pairs, the comparison of trees, `Table.measure`, lookups by name,
-walking a tree, arithmetic on fractions, and all reading and writing of text.
+**Finishing.** `reconstruct`, `worst_pairs`, `compare`, the three ways to make a table,
+`Tree.from_branches`, `rooted_at_midpoint`, `branches`, `children`, `distance` and `between` always
+finish, and don't panic. That leaves out a position that's out of range, a fault in a function that
+you pass, and running out of memory, or of stack in the big package's arithmetic. It also leaves out
+that package's `gcd`, which is only tested. That its answer divides both numbers is checked on every
+call, and would panic.
+
+## What's only tested
+
+- Which tree is found for data that fits none, and that a tree's own shape is found from its
+  distances.
+- That rooting changes no split, and that the root is on the path between the farthest leaves when
+  some lengths are negative.
+- The order of the splits in a comparison, and which reason a refusal gives.
+- That fractions are in lowest terms. `==` relies on that, and so does accepting a table whose two
+  halves write the same distance differently.
+- Reading and writing Newick, including that neither panics. So the proofs stop at a `Tree`, and
+  don't cover the text that's printed for it.
+- Printing and rounding fractions, and converting them to and from floats.
+
+Most of these are tried against slow, plain versions on generated tables of up to 14 items, with
+ties, negative lengths, noise and up to 40 decimal places. One noisy table of 100 items is compared
+with the textbook method. test/real_size.stet takes 400 items from CSV to Newick, with no noise, a
+little and a lot, and `stet test --scripts` runs it.
