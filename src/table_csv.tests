@@ -1,3 +1,6 @@
+import tasks
+import ./samples
+
 test "a square and either triangle give the same table" {
   text = each(
     ",a,b,c\na,0,0.5,1/3\nb,1/2,0,2\nc,1/3,2,0\n",
@@ -33,4 +36,19 @@ test "text of the wrong shape is refused" {
 
 test "no text causes a panic" (text: Text) {
   _ = Table.from_csv(text) catch _ { return }
+}
+
+// Returns why a text is refused, if it is. Reading it may take 500 bytes for each of its own, which
+// is about three times what a full table of single digits needs.
+fn refusal_within_memory(text: Str) -> Text? {
+  tasks.isolated(limits: tasks.Limits { memory: (1 << 20) + 500 * text.size }, () => {
+    _ = Table.from_csv(text) catch problem { return some("{problem}") }
+    none
+  })
+}
+
+test "thousands of names with no distances are refused without filling the memory" {
+  names = samples.names(4_000)
+  expect refusal_within_memory(",{names.join(",")}\n{names.join("\n")}")
+    == "no distance is given between n0 and n1"
 }
