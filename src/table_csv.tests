@@ -52,3 +52,32 @@ test "thousands of names with no distances are refused without filling the memor
   expect refusal_within_memory(",{names.join(",")}\n{names.join("\n")}")
     == "no distance is given between n0 and n1"
 }
+
+type ItemCount = Int where 1 <= it <= 1_000
+type Few = Int where 0 <= it <= 20
+
+test "the memory to read a table goes by its text, whichever part is filled in" (
+  count: ItemCount,
+  columns: Few,
+  first_rows: Few,
+  last_rows: Few,
+) {
+  names = samples.names(count)
+  var text = ",{names.join(",")}"
+  for row, name in names {
+    width = if first_rows <= row < count - last_rows { min(columns, count) } else { count }
+    text.add("\n{name}")
+    for column in 0..width {
+      text.add(if column == row { "," } else { ",1" })
+    }
+  }
+
+  // A pair has a distance unless both of its items are outside the full rows and columns.
+  gap = max(first_rows, columns)
+  expect refusal_within_memory(text)
+    == if gap + 1 < count - last_rows {
+      some("no distance is given between n{gap} and n{gap + 1}")
+    } else {
+      none
+    }
+}
