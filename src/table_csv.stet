@@ -103,6 +103,7 @@ pub fn Table.from_csv(text: Str, separator: csv.Separator = ',') -> Table
   Table.from_rows(names, fill_blanks(read_cells(lines, names), names))
 }
 
+// Each row is only as long as its line, or a short text with many names would fill the memory.
 fn read_cells(lines: [List<Text>], names: [Text]) -> List<List<Fraction?>> {
   proved require lines.size == names.size + 1
     and every line in lines { 1 <= line.size <= lines.size }
@@ -132,7 +133,7 @@ spec fn is_readable(lines: [List<Text>], a: Int, name: Text) -> Bool {
 }
 
 spec fn is_row_of(lines: [List<Text>], a: Int, row: [Fraction?]) -> Bool {
-  row.size == lines.size - 1 and every b, cell in row { cell == number_at(lines, a, b) }
+  every b in 0..lines.size - 1 { (row.get(b) else none) == number_at(lines, a, b) }
 }
 
 fn read_row(lines: [List<Text>], item: Size, names: [Text]) -> List<Fraction?> {
@@ -147,7 +148,7 @@ fn read_row(lines: [List<Text>], item: Size, names: [Text]) -> List<Fraction?> {
   found = line[0].trim()
   if found != name { fail CsvError.wrong_row(name, found) }
 
-  var row = List<Fraction?>.filled(names.size, none)
+  var row = List<Fraction?>.filled(line.size - 1, none)
   for at, cell in line[1..] {
     invariant every b in 0..at {
       row[b] == number_at(lines, item, b) and is_filled(lines, item, b) == (row[b] is not none)
@@ -161,20 +162,21 @@ fn read_row(lines: [List<Text>], item: Size, names: [Text]) -> List<Fraction?> {
   row
 }
 
+// Returns the cell for two items, or else its mirror image.
+fn either_cell(cells: [List<Fraction?>], a: Int, b: Int) -> Fraction? {
+  (cells.get(a)?.get(b) else none) else (cells.get(b)?.get(a) else none)
+}
+
 // A row has each item's cell, or else its mirror image, or else a zero on the diagonal.
 spec fn is_completed(cells: [List<Fraction?>], a: Int, b: Int, distance: Fraction) -> Bool {
-  if not (is_square(cells.size, cells) and 0 <= a < cells.size and 0 <= b < cells.size) {
-    return false
-  }
-
-  given = (cells[a][b] else cells[b][a]) else return a == b and distance.top() == 0
+  given = either_cell(cells, a, b) else return a == b and distance.top() == 0
   distance == given
 }
 
+// The square grows a row at a time, so it stays small if most of its distances are missing.
 fn fill_blanks(cells: [List<Fraction?>], names: [Text]) -> List<List<Fraction>> {
-  proved require is_square(names.size, cells)
   claim succeeds == every a in 0..names.size {
-    every b in 0..names.size { a == b or cells[a][b] is not none or cells[b][a] is not none }
+    every b in 0..names.size { a == b or either_cell(cells, a, b) is not none }
   }
 
   claim if succeeds {
@@ -183,37 +185,27 @@ fn fill_blanks(cells: [List<Fraction?>], names: [Text]) -> List<List<Fraction>> 
     }
   }
 
-  var rows = List.filled(names.size, List.filled(names.size, Fraction(0)))
+  var rows = List<List<Fraction>>()
   for a in 0..names.size {
-    invariant is_completed_before(cells, rows, a, 0)
+    invariant rows.size == a and every at, done in rows {
+      done.size == names.size and every b, distance in done { is_completed(cells, at, b, distance) }
+    }
 
+    var row = List.filled(names.size, Fraction(0))
     for b in 0..names.size {
-      invariant is_completed_before(cells, rows, a, b)
+      invariant row.size == names.size and every at, distance in row {
+        if at < b { is_completed(cells, a, at, distance) } else { distance.top() == 0 }
+      }
 
-      if (cells[a][b] else cells[b][a]) is some(distance) {
-        rows[a][b] = distance
+      if either_cell(cells, a, b) is some(distance) {
+        row[b] = distance
       } else if a != b {
         fail CsvError.missing(names[a], names[b])
       }
     }
+
+    rows.push(row)
   }
 
   rows
-}
-
-spec fn is_completed_before(
-  cells: [List<Fraction?>],
-  rows: [List<Fraction>],
-  row: Int,
-  column: Int,
-) -> Bool {
-  is_square(cells.size, rows) and every a in 0..rows.size {
-    every b in 0..rows.size {
-      if a < row or (a == row and b < column) {
-        is_completed(cells, a, b, rows[a][b])
-      } else {
-        rows[a][b].top() == 0
-      }
-    }
-  }
 }
