@@ -14,6 +14,11 @@ test "what other programs add to a tree is skipped" {
     == "(a_1:0.1,(b:2,'c d':3):4);"
 }
 
+test "a byte order mark is no part of the tree" {
+  expect rewritten("\u{feff}(a:1,b:2);\r\n") == "(a:1,b:2);"
+  expect Tree.from_newick("\u{feff}a;").names == ["a"]
+}
+
 test "a tree with no lengths has branches of 1" {
   expect rewritten("(a,(b,c))") == "(a:1,(b:1,c:1):1);"
   expect rewritten("a;") == "a;"
