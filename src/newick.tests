@@ -1,3 +1,4 @@
+import random
 import ./samples { LeafCount }
 
 fn rewritten(text: Str) -> Text { Tree.from_newick(text).to_newick() }
@@ -47,13 +48,48 @@ test "a repeated name is refused" {
   expect Tree.from_newick("(a,(b,a));") fails NameError.repeated_name("a")
 }
 
-test "a tree reads back with the same distances" (seed: Int, count: LeafCount) {
-  tree = each(samples.random_tree(seed, count, -2), samples.measured_tree(seed, count))
-  again = Tree.from_newick("{tree}")
+fn expect_reads_as(text: Str, tree: Tree) {
+  again = Tree.from_newick(text)
   expect again.root() == tree.root()
   for a in tree.names {
     for b in tree.names { expect again.distance(a, b) == tree.distance(a, b) }
   }
+}
+
+test "a tree reads back with the same distances" (seed: Int, count: LeafCount) {
+  tree = each(samples.random_tree(seed, count, -2), samples.measured_tree(seed, count))
+  expect_reads_as("{tree}", tree)
+}
+
+fn one_of(edit rng: random.Rng, choices: [Str]) -> Text { choices[rng.below(choices.size)] }
+
+// Returns the tokens for a subtree, as some other program might write them.
+fn foreign_tokens(tree: Tree, node: Size, edit rng: random.Rng) -> List<Text> {
+  if tree.is_leaf(node) {
+    mark = one_of(edit rng, ["", "'"])
+    return ["{mark}{tree.names[node]}{mark}"]
+  }
+
+  var tokens = List<Text>()
+  for at, child in tree.children()[node] {
+    tokens.push(if at == 0 { "(" } else { "," })
+    tokens.append(foreign_tokens(tree, child, edit rng))
+    tokens.append([":", "{tree.length(child)}"])
+  }
+
+  tokens + [")", one_of(edit rng, ["", "95/100", "'a (lost), source'"])]
+}
+
+test "a tree reads the same however it's written" (seed: Int, count: LeafCount) {
+  tree = samples.random_tree(seed, count, -2)
+  var rng = random.stream(seed, 1)
+  var text = one_of(edit rng, ["", "\u{feff}"])
+  for token in foreign_tokens(tree, tree.root(), edit rng) {
+    text.add(one_of(edit rng, ["", "", " ", "\t", "\r\n", "[&x=(1,'2):3;]"]) + token)
+  }
+
+  text.add(one_of(edit rng, ["", ";", ":0.0;", ";\r\n"]))
+  expect_reads_as(text, tree)
 }
 
 test "any name reads back" (name: Text) {
