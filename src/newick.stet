@@ -5,6 +5,7 @@ part of tree
 import scan { ParseError, Scanner }
 
 const ends_word = ascii_set("()[]':;, \t\n\r\u{b}\u{c}")
+const byte_order_mark = "\u{feff}"
 
 // What's left to write of a tree.
 type Piece = subtree(Size) | comma | close(Size)
@@ -44,7 +45,8 @@ fn Tree.length_suffix(self, node: Size, places: Size?) -> Text {
 }
 
 fn quote(name: Str) -> Text {
-  if name.find_in(ends_word) is none { name } else { "'{name.replace("'", "''")}'" }
+  is_word = name.find_in(ends_word) is none and not name.starts_with(byte_order_mark)
+  if is_word { name } else { "'{name.replace("'", "''")}'" }
 }
 
 // A node that has been read. They're listed in the order that they end in the text, and only a leaf
@@ -58,6 +60,7 @@ type NewickReader { input: Scanner, nodes: List<ReadNode> = [], has_lengths: Boo
 // length above the root are skipped, and an underscore stays an underscore.
 pub fn Tree.from_newick(text: Str) -> Tree fails ParseError | NameError {
   var reader = NewickReader { input: scan.new(text, scan.Comments { open: "[", close: "]" }) }
+  _ = reader.input.eat(byte_order_mark)
   reader.read_nodes()
   _ = reader.input.eat_token(";")
   reader.input.expect_end()

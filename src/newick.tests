@@ -20,6 +20,10 @@ test "a byte order mark is no part of the tree" {
   expect Tree.from_newick("\u{feff}a;").names == ["a"]
 }
 
+test "a name that begins with a byte order mark keeps it" {
+  expect rewritten("'\u{feff}a';") == "'\u{feff}a';"
+}
+
 test "a tree with no lengths has branches of 1" {
   expect rewritten("(a,(b,c))") == "(a:1,(b:1,c:1):1);"
   expect rewritten("a;") == "a;"
