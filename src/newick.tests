@@ -31,6 +31,11 @@ test "a tree with no lengths has branches of 1" {
 
 test "a group of one is no junction" { expect rewritten("(((a:1):2,b:1):5);") == "(a:3,b:1);" }
 
+test "parentheses around the whole tree make no branch" {
+  expect rewritten("((a:1,b:2));") == "(a:1,b:2);"
+  expect rewritten("((a,b):0);") == "(a:1,b:1);"
+}
+
 test "text that isn't one tree is refused" {
   text = each(
     "",
