@@ -92,13 +92,34 @@ fn foreign_tokens(tree: Tree, node: Size, edit rng: random.Rng) -> List<Text> {
 test "a tree reads the same however it's written" (seed: Int, count: LeafCount) {
   tree = samples.random_tree(seed, count, -2)
   var rng = random.stream(seed, 1)
+  var tokens = foreign_tokens(tree, tree.root(), edit rng)
+  for _ in 0..rng.below(3) {
+    tokens = ["("] + tokens + [one_of(edit rng, ["", ":5"]), ")"]
+  }
+
   var text = one_of(edit rng, ["", "\u{feff}"])
-  for token in foreign_tokens(tree, tree.root(), edit rng) {
+  for token in tokens {
     text.add(one_of(edit rng, ["", "", " ", "\t", "\r\n", "[&x=(1,'2):3;]"]) + token)
   }
 
   text.add(one_of(edit rng, ["", ";", ":0.0;", ";\r\n"]))
   expect_reads_as(text, tree)
+}
+
+test "a tree is refused if any one branch lacks its length" (seed: Int, count: LeafCount) {
+  tree = samples.random_tree(seed, count + 1, -2)
+  var rng = random.stream(seed, 1)
+  tokens = foreign_tokens(tree, tree.root(), edit rng)
+  for at, token in tokens {
+    if token != ":" { continue }
+    text = (tokens[..at] + tokens[at + 2..]).join("")
+    for written in [text, "({text})"] {
+      expect Tree.from_newick(written) fails ParseError {
+        message: "either every branch needs a length, or none may have one",
+        ..,
+      }
+    }
+  }
 }
 
 test "any name reads back" (name: Text) {
