@@ -53,8 +53,12 @@ fn quote(name: Str) -> Text {
 // has a name. The branch gets its parent when the group around the node ends.
 type ReadNode { name: Text?, branch: Branch = Branch { parent: 0, length: Fraction(0) } }
 
-// `has_lengths` is settled by the first branch.
-type NewickReader { input: Scanner, nodes: List<ReadNode> = [], has_lengths: Bool? = none }
+type NewickReader {
+  input: Scanner,
+  nodes: List<ReadNode> = [],
+  has_lengths: Bool? = none,  // This is settled by the first branch.
+  mixed_at: Size? = none,     // Where the text first disagrees with that.
+}
 
 // Reads a tree in Newick. If it has no lengths, each is 1. Comments, the labels of junctions and a
 // length above the root are skipped, and an underscore stays an underscore.
@@ -99,18 +103,22 @@ fn NewickReader.read_nodes(edit self) {
 // A group of one is no junction, so its length is added to that node's.
 fn NewickReader.close(edit self, group: [Size]) {
   if group.size == 1 { return }
+
+  // A length that we made up would pass for a real one among the others. This waits for a junction,
+  // since whatever comes after the last one is above the root.
+  if @mixed_at is some(offset) {
+    fail @input.error_at(offset, "either every branch needs a length, or none may have one")
+  }
+
   for child in group { @nodes[child].branch.parent = @nodes.size }
   @nodes.push(ReadNode { name: none })
 }
 
 fn NewickReader.lengthen_last(edit self, length: Fraction?) {
-  // A length that we made up would pass for a real one among the others.
   has_length = length is not none
-  if @has_lengths == some(not has_length) {
-    fail @input.error("either every branch needs a length, or none may have one")
-  }
+  if @has_lengths is none { @has_lengths = has_length }
+  if @has_lengths != has_length and @mixed_at is none { @mixed_at = @input.offset() }
 
-  @has_lengths = has_length
   edit branch = @nodes[@nodes.size - 1].branch
   branch.length = branch.length.add(length else Fraction(1))
 }

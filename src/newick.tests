@@ -53,6 +53,10 @@ test "text that isn't one tree is refused" {
   expect Tree.from_newick(text) fails ParseError { .. }
 }
 
+test "the first branch that lacks a length is pointed out" {
+  expect Tree.from_newick("(a:1,b,c);") fails ParseError { column: 7, .. }
+}
+
 test "a repeated name is refused" {
   expect Tree.from_newick("(a,(b,a));") fails NameError.repeated_name("a")
 }
