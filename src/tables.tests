@@ -46,6 +46,16 @@ test "each pair is measured once, with the lower position first" {
   for at, (a, b) in asked { expect counted.between(a, b) == Fraction(at + 1) }
 }
 
+test "nothing is measured if a name is repeated" {
+  var calls = 0
+  expect Table.measure(["a", "b", "a"], (_, _) => {
+    calls += 1
+    Fraction(1)
+  }) fails NameError.repeated_name("a")
+
+  expect calls == 0
+}
+
 data Unreachable {}
 
 test "a failure to measure is passed on" {
