@@ -1,3 +1,5 @@
+import ./samples { LeafCount }
+
 fn two_by_two(cells: [Int; 4]) -> Table {
   distances = cells.map(cell => Fraction(cell))
   Table.from_rows(["a", "b"], [copy distances[..2], copy distances[2..]])
@@ -54,6 +56,24 @@ test "nothing is measured if a name is repeated" {
   }) fails NameError.repeated_name("a")
 
   expect calls == 0
+}
+
+test "measuring stops as soon as the table is sure to be refused" (count: LeafCount, place: u8) {
+  var names = samples.names(count)
+  names[Int(place) % count] = each("other", "", "n0")
+  bad_pair = each((-1, -1), (Int(place) / count % count, Int(place) % count))
+
+  var is_invalid = names.has("") or Set.of(names).size < count
+  _ = Table.measure(names, (a, b) => {
+    expect not is_invalid
+    is_invalid = (a, b) == bad_pair
+    Fraction(if is_invalid { -1 } else { 1 })
+  }) catch _ {
+    expect is_invalid
+    return
+  }
+
+  expect not is_invalid
 }
 
 data Unreachable {}
