@@ -66,7 +66,7 @@ TableError is Shown {
 }
 
 // Makes a table by calling `distance` once for each pair, with the positions of its two names. The
-// lower position is first.
+// lower position is first. Measuring may be costly, so it stops once the table has to be refused.
 pub fn Table.measure<E>(
   take names: List<Text>,
   distance: fn(Size, Size) -> Fraction fails E,
@@ -89,6 +89,8 @@ pub fn Table.measure<E>(
     }
   }
 
+  naming.check(names)
+
   var rows = List<List<Fraction>>()
   for later in 0..names.size {
     invariant rows.size == later and every b, done in rows {
@@ -102,6 +104,7 @@ pub fn Table.measure<E>(
         and every a, cell in row { distance(a, later) returns measured and measured == cell }
 
       row.push(distance(earlier, later))
+      if row[earlier].is_negative() { fail TableError.negative(names[earlier], names[later]) }
     }
 
     rows.push(row)
