@@ -1,6 +1,6 @@
 // The promises of SPEC.md, as laws about the package's calls. Nothing here is ever compiled.
 
-import ./src/origins { came_from, names_fit, source_is_tree_like }
+import ./src/origins { came_from, items_came_from, names_fit, source_is_tree_like }
 import ./trees { Evidence, Table, Tree }
 
 // If the distances came from a tree, the result reproduces every one exactly, and the data isn't
@@ -63,11 +63,15 @@ pub proof fn evidence_rules_out_every_tree(
   require evidence.is_true_of(given)
   claim evidence.items().size <= 4 and not came_from(given, source, places)
 
-  if came_from(given, source, places) {
+  // The items that it lists are the table's, and the distances among those alone rule a tree out.
+  claim every item in evidence.items() { given.names.has(item) }
+  claim not items_came_from(given, source, places, evidence.items())
+
+  if evidence.items() returns items and items_came_from(given, source, places, items) {
     match evidence {
       :triangle(found) =>
-        names_fit(given, source, places, found.from, found.to, found.stop, found.stop)
-      :quartet(found) => names_fit(given, source, places, found.a, found.b, found.c, found.d)
+        names_fit(given, source, places, items, found.from, found.to, found.stop, found.stop)
+      :quartet(found) => names_fit(given, source, places, items, found.a, found.b, found.c, found.d)
     }
   }
 }

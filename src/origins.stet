@@ -21,17 +21,34 @@ pub spec fn came_from(given: Table, source: Tree, places: [Size]) -> Bool {
     }
 }
 
+// The same, but for just the distances among some of the items.
+pub spec fn items_came_from(given: Table, source: Tree, places: [Size], items: [Text]) -> Bool {
+  source.has_no_negative_length()
+    and places.size == given.names.size
+    and (every place in places { place <= source.root() })
+    and every a, first in given.names {
+      every b, second in given.names {
+        if items.has(first) and items.has(second) {
+          source.path(places[a], places[b]) * given.scale.value()
+            == given.units.at(a, b) * source.scale.value()
+        }
+      }
+    }
+}
+
 pub proof fn names_fit(
   given: Table,
   source: Tree,
   places: [Size],
+  items: [Text],
   a: Text,
   b: Text,
   c: Text,
   d: Text,
 ) {
-  require came_from(given, source, places)
+  require items_came_from(given, source, places, items)
   require given.names.has(a), given.names.has(b), given.names.has(c), given.names.has(d)
+  require items.has(a), items.has(b), items.has(c), items.has(d)
   claim given.units_between(a, b) + given.units_between(c, d) <= max(
     given.units_between(a, c) + given.units_between(b, d),
     given.units_between(a, d) + given.units_between(b, c),
@@ -40,7 +57,7 @@ pub proof fn names_fit(
   names = given.names
   if (names.find(a), names.find(b), names.find(c), names.find(d))
       is (some(w), some(x), some(y), some(z)) {
-    items_fit(given, source, places, w, x, y, z)
+    items_fit(given, source, places, items, w, x, y, z)
   }
 }
 
@@ -56,19 +73,29 @@ pub proof fn source_is_tree_like(given: Table, source: Tree, places: [Size]) {
       }
     }
   } by {
-    items_fit(given, source, places, a, b, c, d)
+    items_fit(given, source, places, given.names, a, b, c, d)
   }
 }
 
-proof fn items_fit(given: Table, source: Tree, places: [Size], a: Int, b: Int, c: Int, d: Int) {
-  require came_from(given, source, places)
+proof fn items_fit(
+  given: Table,
+  source: Tree,
+  places: [Size],
+  items: [Text],
+  a: Int,
+  b: Int,
+  c: Int,
+  d: Int,
+) {
+  require items_came_from(given, source, places, items)
   require 0 <= min(min(a, b), min(c, d)), max(max(a, b), max(c, d)) < places.size
+  require every at in [a, b, c, d] { items.has(given.names[at]) }
   claim four_point.fits(given.units, a, b, c, d)
 
   (w, x, y, z) = (places[a], places[b], places[c], places[d])
   four_point.paths_fit(source.parents, source.lengths(), w, x, y, z)
-  order_carries_over(given, source, places, a, b, c, d)
-  order_carries_over(given, source, places, a, b, d, c)
+  order_carries_over(given, source, places, items, a, b, c, d)
+  order_carries_over(given, source, places, items, a, b, d, c)
 }
 
 // The table and the tree have different units, but agree on which of two sums is greater.
@@ -76,13 +103,15 @@ proof fn order_carries_over(
   given: Table,
   source: Tree,
   places: [Size],
+  items: [Text],
   a: Int,
   b: Int,
   c: Int,
   d: Int,
 ) {
-  require came_from(given, source, places)
+  require items_came_from(given, source, places, items)
   require 0 <= min(min(a, b), min(c, d)), max(max(a, b), max(c, d)) < places.size
+  require every at in [a, b, c, d] { items.has(given.names[at]) }
 
   spec in_tree = source.path(places[a], places[b])
     + source.path(places[c], places[d])
