@@ -45,6 +45,12 @@ test "a ring still gets a tree, with the pairs that it can't fit" {
   expect found.evidence?.items() == ["a", "c", "b", "d"]
 }
 
+test "ten pairs are listed by default" {
+  given = samples.noisy_table(1, 8)
+  found = reconstruct(given)
+  expect found.worst_pairs.size == 10 and worst_pairs(given, found.tree) == found.worst_pairs
+}
+
 test "identical items stay separate leaves" {
   found = reconstruct(Table.measure(["a", "b", "c", "d"], (_, _) => Fraction(0)))
   expect "{found.rooted}" == "(a:0,b:0,c:0,d:0);" and found.evidence is none

@@ -13,6 +13,11 @@ test "a ring is shown by four items" {
     == "d(a, c) + d(b, d) = 4 is more than both d(a, b) + d(c, d) = 2 and d(a, d) + d(c, b) = 2"
 }
 
+test "a gross error is shown, and not a rounding error that comes before it" {
+  expect explanation(",a,b,c,d\na\nb,1\nc,1,2.01\nd,1,9,2")
+    == "d(b, d) = 9 is more than d(b, a) + d(a, d) = 2"
+}
+
 test "a tree's distances have no evidence against them" (seed: Int, count: LeafCount) {
   expect find_evidence(samples.table_of(samples.random_tree(seed, count, 0))) is none
 }

@@ -126,6 +126,12 @@ test "a tree is refused if any one branch lacks its length" (seed: Int, count: L
   }
 }
 
+// Our reader shares the writer's list of these, so a round trip wouldn't miss one.
+test "a name is quoted if it has a character that Newick reserves" {
+  name = "a{each("(", ")", "[", "]", ":", ";", ",", " ", "\t", "\n", "\r")}b"
+  expect "{Tree.from_branches([name], [])}" == "'{name}';"
+}
+
 test "any name reads back" (name: Text) {
   if not name.is_empty() {
     expect Tree.from_newick("{Tree.from_branches([name], [])}").names == [name]
