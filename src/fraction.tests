@@ -21,6 +21,17 @@ test "other text is refused" {
   expect Fraction.parse(text) is none
 }
 
+test "a negative exponent has the same limit" {
+  expect Fraction.parse("1e-5000")?.denominator == power_of_ten(5000)
+  expect Fraction.parse("1e-5001") is none
+}
+
+// Lengths get this long where a table has many denominators.
+test "a ratio of thousands of digits reads back" {
+  long = Fraction.from_big(power_of_ten(6000).neg(), power_of_ten(6000).add_int(1))
+  expect Fraction.parse("{long}") == long
+}
+
 test "a float becomes the decimal that it prints as" {
   expect Fraction.from_float(0.1) == Fraction(1, 10)
   expect Fraction.from_float(each(F64.infinity(), 0.0 / 0.0)) is none
@@ -40,6 +51,20 @@ test "rounding sends a tie to the even digit" {
   expect Fraction(-1, 8).to_fixed(2) == "-0.12"
   expect Fraction(5, 2).to_fixed(0) == "2"
   expect Fraction(-1, 1000).to_fixed(1) == "0.0"
+}
+
+type Places = Int where 0 <= it <= 6
+
+test "rounding gives a nearest number with that many places" (
+  numerator: i32,
+  denominator: Denominator,
+  places: Places,
+) {
+  exact = Fraction(numerator, denominator)
+  text = exact.to_fixed(places)
+  expect (text.cut('.').1 else "").size == places
+  expect Fraction.parse(text) is some(rounded)
+    and rounded.sub(exact).abs().compare(Fraction(1, 2 * 10.pow(places))) <= 0
 }
 
 test "what's printed reads back" (numerator: Int, denominator: Denominator) {
