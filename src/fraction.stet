@@ -114,6 +114,14 @@ pub spec fn Fraction.is_spelled(self, text: Str) -> Bool {
 // Reads a number such as 12, -0.25, 1.5e-3 or 2/3, without rounding it.
 pub fn Fraction.parse(text: Str) -> Fraction? {
   claim if is_plain_decimal(text) { result is some(number) and number.is_spelled(text) }
+  claim if text.cut('/') is (top, some(bottom))
+      and top.size > 0
+      and are_digits(top)
+      and are_digits(bottom)
+      and value_of_digits(bottom, 10) != 0 {
+    result is some(number)
+      and number.is_ratio(value_of_digits(top, 10), value_of_digits(bottom, 10))
+  }
 
   (above, rest) = text.cut('/')
   below = rest else return parse_decimal(text)

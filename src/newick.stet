@@ -13,9 +13,15 @@ type Piece = subtree(Size) | comma | close(Size)
 // Writes the tree as Newick. Lengths are exact, so one may be a ratio such as 1/3, which other
 // programs don't read. For those, give a number of decimal places to round to.
 pub fn Tree.to_newick(self, places: Size? = none) -> Text {
+  claim never panics except [fraction.gcd_is_no_factor, "deep recursion"]
+
   children = @children()
   var text = "", pending: List<Piece> = [:subtree(@root())]
   while pending.pop() is some(piece) {
+    invariant every waiting in pending {
+      if waiting is :subtree(node) | :close(node) { node <= @root() }
+    }
+
     match piece {
       :subtree(leaf) if @is_leaf(leaf) =>
         text.add(quote(@names[leaf]) + @length_suffix(leaf, places))
