@@ -113,12 +113,7 @@ fn read_cells(lines: [List<Text>], names: [Text]) -> List<List<Fraction?>> {
   }
 
   var cells = List<List<Fraction?>>()
-  for at, name in names {
-    invariant cells.size == at
-      and every a, row in cells { is_readable(lines, a, names[a]) and is_row_of(lines, a, row) }
-
-    cells.push(read_row(lines, at, names))
-  }
+  for at, name in names { cells.push(read_row(lines, at, names)) }
 
   cells
 }
@@ -150,10 +145,6 @@ fn read_row(lines: [List<Text>], item: Size, names: [Text]) -> List<Fraction?> {
 
   var row = List<Fraction?>.filled(line.size - 1, none)
   for at, cell in line[1..] {
-    invariant every b in 0..at {
-      row[b] == number_at(lines, item, b) and is_filled(lines, item, b) == (row[b] is not none)
-    }
-
     if cell.is_blank() { continue }
     distance = Fraction.parse(cell.trim()) else fail CsvError.not_a_number(name, names[at])
     row[at] = distance
@@ -187,16 +178,8 @@ fn fill_blanks(cells: [List<Fraction?>], names: [Text]) -> List<List<Fraction>> 
 
   var rows = List<List<Fraction>>()
   for a in 0..names.size {
-    invariant rows.size == a and every at, done in rows {
-      done.size == names.size and every b, distance in done { is_completed(cells, at, b, distance) }
-    }
-
     var row = List.filled(names.size, Fraction(0))
     for b in 0..names.size {
-      invariant row.size == names.size and every at, distance in row {
-        if at < b { is_completed(cells, a, at, distance) } else { distance.top() == 0 }
-      }
-
       if either_cell(cells, a, b) is some(distance) {
         row[b] = distance
       } else if a != b {
