@@ -5,6 +5,13 @@
   for data that fits no tree. It's kept, since rounding it up to zero would hide the misfit.
 - SPEC.md speaks of trees with positive lengths. A table that needs a branch of length zero, as when
   one manuscript is another's source, also counts as tree-like here.
+- SPEC.md gives no sizes. Is a table of unrelated ratios, such as differences over sites compared,
+  expected to have hundreds of items? It's kept exact, and its time then grows faster than the
+  fourth power of the items (README.md has figures). The alternatives are to round it, or to give
+  each distance its own denominator, which would slow ordinary tables and need new proofs.
+- Should `to_newick()` suit other programs by default? It writes 1/3, which they don't read, and
+  leaves a_b unquoted, which a strict reader takes as "a b". Rounding would lose exactness, and
+  quoting would change how most names of species are written.
 
 ## Rules that must always hold
 1. If my distances came from a tree, the tree that I get back reproduces every one exactly.
@@ -22,6 +29,7 @@
 - A table is refused if it has no items, a negative distance, a distance that differs from the one
   back, or an item that's not at zero from itself. Two different items may be at zero.
 - Names can't be empty or repeated, and are compared exactly. CSV cells are trimmed first.
+- `Table.measure` checks the names before it measures anything, and stops at a negative distance.
 - When pairs tie to be joined, the pair whose later member comes first wins, and then the one whose
   earlier member does. Junctions come after the items. So for data that fits no tree, the order of
   the items can change the tree.
@@ -37,3 +45,4 @@
   ±5,000 isn't read. A float is taken as the decimal that it prints as.
 - Newick needs a length on every branch or on none, and then each is 1. Comments, junction labels
   and a length above the root are skipped, a group of one is no junction, and underscores are kept.
+  A byte order mark at the start is skipped. Only single quotes quote, so "a,b" is two leaves.

@@ -60,8 +60,14 @@ In a tree, the two largest of those three sums would be equal. demo/main.stet is
 | Compare two trees | `compare(first, second)` lists the splits that are in both and those in only one. Its `distance()` is the Robinson-Foulds distance |
 | Try your own tree on a table | `worst_pairs(table, tree)` |
 
-The time grows as the cube of the number of items. In our runs, 250 took 0.1 s, 1,000 took 5 s, and
-2,000 took 50 s and 400 MB. Hundreds of different denominators made it four times slower.
+With whole numbers or decimals, the time grows as the cube of the number of items. In our runs, 250
+took 0.1 s, 1,000 took 5 s, and 2,000 took 50 s and 400 MB.
+
+Careful: all of a table's distances are kept over one common denominator, so unrelated ratios cost
+far more. With denominators of up to 1,000, 250 items took 0.3 s. With up to a million, 100 took
+1.4 s, and 200 took 25 s and 860 MB. Round such ratios to decimals first. One number with thousands
+of decimal places also slows the whole table, so limit the time and memory for input that you don't
+trust, as with `tasks.isolated`.
 
 ## What's proved
 
@@ -73,15 +79,15 @@ on the methods of `Table` and `Tree`.
   keep its names and distances exactly. `distance` and `between` give those back.
 - For `measure`, that covers a function with no side effects.
 - For `from_csv`, it starts at the cells that the csv package finds, and the numbers that
-  `Fraction.parse` reads in them. That's proved to read plain decimals such as 12.375 exactly.
-  Signs, exponents and ratios are only tested.
+  `Fraction.parse` reads in them. That's proved to read plain decimals and ratios such as 12.375 and
+  2/3 exactly. Signs and exponents are only tested, and so is refusing what isn't a number.
 
 **Reconstructing**
 - If the distances came from a tree with no negative lengths, there's no `evidence`.
 - If there's no `evidence`, both `tree` and `rooted` reproduce every distance exactly, by name or by
   number, and have no negative length.
-- Any `evidence` names at most four of the table's items and quotes their sums correctly, and no
-  tree without negative lengths has the table's distances.
+- Any `evidence` quotes its sums correctly. Its `items()` are at most four of the table's, and no
+  tree without negative lengths has even the distances among those.
 - Each item is exactly one leaf of `tree` and of `rooted`, and they have no other leaves.
 - Whatever the data, `rooted` has the distances of `tree`, and its root is half their distance from
   each of two leaves that are farthest apart. If no length is negative, no leaf is farther from it.
@@ -101,10 +107,10 @@ on the methods of `Table` and `Tree`.
 
 **Finishing.** `reconstruct`, `worst_pairs`, `compare`, the three ways to make a table,
 `Tree.from_branches`, `rooted_at_midpoint`, `branches`, `children`, `distance` and `between` always
-finish, and don't panic. That leaves out a position that's out of range, a fault in a function that
-you pass, and running out of memory, or of stack in the big package's arithmetic. It also leaves out
-that package's `gcd`, which is only tested. That its answer divides both numbers is checked on every
-call, and would panic.
+finish, and don't panic. Nor does `to_newick` panic. That leaves out a position that's out of range,
+a fault in a function that you pass, and running out of memory, or of stack in the big package's
+arithmetic. It also leaves out that package's `gcd`, which is only tested. That its answer divides
+both numbers is checked on every call, and would panic.
 
 ## What's only tested
 
@@ -112,11 +118,15 @@ call, and would panic.
   distances.
 - That rooting changes no split, and that the root is on the path between the farthest leaves when
   some lengths are negative.
-- The order of the splits in a comparison, and which reason a refusal gives.
+- The order of the splits in a comparison, the value of a `distance()` that isn't zero, and a worst
+  pair's `error()`.
+- Which evidence is chosen, which reason a refusal gives, and the sentences that results print as.
+- That a CSV with many names and few distances takes little memory, and that `measure` stops at the
+  first fault.
 - That fractions are in lowest terms. `==` relies on that, and so does accepting a table whose two
   halves write the same distance differently.
-- Reading and writing Newick, including that neither panics. So the proofs stop at a `Tree`, and
-  don't cover the text that's printed for it.
+- Reading and writing Newick, including that both finish and that reading doesn't panic. So the
+  proofs stop at a `Tree`, and don't cover the text that's printed for it.
 - Printing and rounding fractions, and converting them to and from floats.
 
 Most of these are tried against slow, plain versions on generated tables of up to 14 items, with

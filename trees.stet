@@ -42,7 +42,8 @@ pub data Reconstruction {
 }
 
 // Finds a tree by neighbor joining, and says how well it fits. `pair_limit` is the most pairs to
-// list. The time grows as the cube of the number of items.
+// list. The time grows as the cube of the number of items, or much faster if the distances have
+// many unrelated denominators.
 pub fn reconstruct(given: Table, pair_limit: Size = 10) -> Reconstruction {
   claim terminates
   claim never panics except [fraction.gcd_is_no_factor, "deep recursion"]
