@@ -1,17 +1,7 @@
 # Notes
 
 ## Open questions
-- SPEC.md doesn't say what to do when neighbor joining gives a branch a negative length, as it can
-  for data that fits no tree. It's kept, since rounding it up to zero would hide the misfit.
-- SPEC.md speaks of trees with positive lengths. A table that needs a branch of length zero, as when
-  one manuscript is another's source, also counts as tree-like here.
-- SPEC.md gives no sizes. Is a table of unrelated ratios, such as differences over sites compared,
-  expected to have hundreds of items? It's kept exact, and its time then grows faster than the
-  fourth power of the items (README.md has figures). The alternatives are to round it, or to give
-  each distance its own denominator, which would slow ordinary tables and need new proofs.
-- Should `to_newick()` suit other programs by default? It writes 1/3, which they don't read, and
-  leaves a_b unquoted, which a strict reader takes as "a b". Rounding would lose exactness, and
-  quoting would change how most names of species are written.
+None.
 
 ## Rules that must always hold
 1. If my distances came from a tree, the tree that I get back reproduces every one exactly.
@@ -24,6 +14,10 @@
    wherever they're rooted and however their leaves are ordered.
 8. A valid table is always accepted, keeps the distances that I gave, and gets a result.
 9. The distances that a tree gives me are the sums of the branches that it gives me.
+10. If some tree without negative lengths is within my margin of every distance, I'm never told that
+    my data is unlike a tree.
+11. Every such tree has every split that's called firm.
+12. If I'm told that my data fits, the tree that I'm given is such a tree.
 
 ## Other rules
 - A table is refused if it has no items, a negative distance, a distance that differs from the one
@@ -33,6 +27,9 @@
 - When pairs tie to be joined, the pair whose later member comes first wins, and then the one whose
   earlier member does. Junctions come after the items. So for data that fits no tree, the order of
   the items can change the tree.
+- A negative length that neighbor joining gives is kept, since rounding it up would hide the misfit.
+- A table that needs a branch of length zero, as when one manuscript is another's source, is
+  tree-like.
 - Junctions that are no distance apart are one junction, which may have many branches. An item is
   never merged, even if its branch has length zero.
 - One item gives a tree of one leaf. Two items hang from a root halfway between them.
@@ -46,3 +43,13 @@
 - Newick needs a length on every branch or on none, and then each is 1. Comments, junction labels
   and a length above the root are skipped, a group of one is no junction, and underscores are kept.
   A byte order mark at the start is skipped. Only single quotes quote, so "a,b" is two leaves.
+- Judging within a margin follows the rules in README.md. With no margin, the verdict is never
+  undecided, and is unlike a tree exactly when reconstructing has evidence.
+- Of conflicts that tie as the widest, three items come before four, and then the set whose earliest
+  item is first in the table, then its second, and so on. Its items are listed in the table's order.
+- Suspects and missed pairs that tie keep the table's order.
+- Splits are judged whatever the verdict. If no tree is within the margin, a firm one promises
+  nothing. A doubtful one comes with the first four items found, which may not be the worst.
+- If both parts of a margin are negative, the refusal is for the amount.
+- Leaving items out keeps the order and distances of the rest, and a name may be given twice. It's
+  refused for the first unknown name, or else if no item would be left.
