@@ -31,6 +31,7 @@ pub type Split = splits.Split
 pub type NameError = naming.NameError
 pub type Unmatched = naming.Unmatched
 pub type TableError = tables.TableError
+pub type OmissionError = tables.OmissionError
 pub type CsvError = tables.CsvError
 pub type ShapeError = shape.ShapeError
 

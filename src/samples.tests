@@ -94,3 +94,19 @@ pub fn noisy_table(seed: Int, count: Size) -> Table {
   var rng = random.stream(seed, 3)
   Table.measure(source.names, (a, b) => source.between(a, b).add(long_decimal(edit rng)))
 }
+
+// These three are the worked examples of judging within a margin.
+pub fn three() -> Table { Table.from_csv(",x,y,z\nx\ny,1\nz,5,1") }
+pub fn four() -> Table { Table.from_csv(",a,b,c,d\na\nb,3\nc,6,7\nd,9,11,7") }
+
+pub fn six() -> Table {
+  Table.from_csv("""
+    ,Arras,Bern,Cluny,Durham,Ely,Fulda
+    Arras
+    Bern,5
+    Cluny,9,10
+    Durham,9,10,8
+    Ely,8,5,7,3
+    Fulda,5,6,8,8,3
+    """)
+}

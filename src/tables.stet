@@ -210,6 +210,31 @@ spec fn none_is_negative(rows: [List<Fraction>], count: Int) -> Bool {
   }
 }
 
+pub type OmissionError = unknown_item(Text) | nothing_left
+
+OmissionError is Shown {
+  fn text(self) -> Text {
+    match self {
+      :unknown_item(name) => "the table has no item named {name}"
+      :nothing_left => "no item would be left"
+    }
+  }
+}
+
+// Makes a table of all but the named items, which may be repeated. The rest keep their order and
+// their distances.
+pub fn Table.without(self, omitted: [Text]) -> Table fails OmissionError {
+  if omitted.first_where(name => not @names.has(name)) is some(name) { fail :unknown_item(name) }
+
+  kept = List<Size>.filled_by(@names.size, at => at).filter(at => not omitted.has(@names[at]))
+  if kept.is_empty() { fail :nothing_left }
+
+  // This finds the scale afresh, which `==` relies on.
+  Table.measure(kept.map(at => @names[at]), (a, b) => @between(kept[a], kept[b])) catch _ {
+    panic("part of a valid table is valid")
+  }
+}
+
 // Returns the distance between two items, or none if either isn't in the table.
 pub fn Table.distance(self, from: Str, to: Str) -> Fraction? {
   claim terminates

@@ -85,3 +85,44 @@ test "a failure to measure is passed on" {
     Fraction(1)
   }) fails Unreachable {}
 }
+
+test "an item can be left out, and naming it twice is harmless" {
+  rest = samples.six().without(each(["Ely"], ["Ely", "Ely"]))
+  expect rest.names == ["Arras", "Bern", "Cluny", "Durham", "Fulda"]
+  expect rest.distance("Bern", "Fulda") == Fraction(6)
+  expect samples.three().without(["z", "y"]).names == ["x"]
+  expect samples.three().without([]) == samples.three()
+}
+
+fn omission_refusal(omitted: [Text]) -> Text {
+  _ = samples.three().without(omitted) catch problem { return "{problem}" }
+  "accepted"
+}
+
+test omission_refusal {
+  ["x", "y", "z"]      => "no item would be left"
+  ["x", "x", "y"]      => "accepted"
+  ["x", "Y", "w"]      => "the table has no item named Y"
+  ["x", "y", "z", "w"] => "the table has no item named w"
+}
+
+expect samples.six().without(["Ghent"]) fails OmissionError.unknown_item("Ghent")
+
+test "what's left equals a table that never had the other items" (
+  seed: Int,
+  count: LeafCount,
+  choice: u16,
+) {
+  given = each(samples.random_table(seed, count), samples.noisy_table(seed, count))
+  var kept = List<Text>(), omitted = List<Text>()
+  for at, name in given.names {
+    if ((Int(choice) >> at) & 1) == 0 { kept.push(name) } else { omitted.insert(0, name) }
+  }
+
+  if kept.is_empty() {
+    expect given.without(omitted) fails OmissionError.nothing_left
+  } else {
+    rows = kept.map(from => kept.filter_map(to => given.distance(from, to)))
+    expect given.without(omitted) == Table.from_rows(kept, rows)
+  }
+}
