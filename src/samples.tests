@@ -1,8 +1,9 @@
-// Trees and tables for the tests, and a plain way to measure a tree.
+// Trees, tables and margins for the tests, and plain ways to measure them.
 
 import big { Integer }
 import random
 import ./fraction { Fraction }
+import ./margins { Margin }
 import ./tables { Table }
 import ./tree { Branch, Tree }
 
@@ -109,4 +110,38 @@ pub fn six() -> Table {
     Ely,8,5,7,3
     Fulda,5,6,8,8,3
     """)
+}
+
+pub fn any_table(seed: Int, count: Size) -> Table {
+  var rng = random.stream(seed, 4)
+  match rng.below(3) {
+    0 => random_table(seed, count)
+    1 => nearly_tree_table(seed, count)
+    else => noisy_table(seed, count)
+  }
+}
+
+pub fn number(text: Str) -> Fraction { Fraction.parse(text) else panic("{text} is a number") }
+
+pub fn margin(amount: Str, share: Str) -> Margin {
+  Margin { amount: number(amount), share: number(share) }
+}
+
+// Most of these are small and simple, so that sums often tie. The largest cut lows off at zero.
+pub fn random_margin(seed: Int) -> Margin {
+  var rng = random.stream(seed, 5)
+  amounts = ["0", "0", "0.125", "0.25", "1/3", "0.5", "2", "1e-30"]
+  shares = ["0", "0", "0", "0", "0.01", "1/7", "0.25", "1.5"]
+  margin(amounts[rng.below(8)], shares[rng.below(8)])
+}
+
+pub fn plain_low(given: Table, allowed: Margin, a: Size, b: Size) -> Fraction {
+  distance = given.between(a, b)
+  low = distance.sub(allowed.amount).sub(allowed.share.mul(distance))
+  if low.is_negative() { Fraction(0) } else { low }
+}
+
+pub fn plain_high(given: Table, allowed: Margin, a: Size, b: Size) -> Fraction {
+  distance = given.between(a, b)
+  distance.add(allowed.amount).add(allowed.share.mul(distance))
 }
