@@ -104,7 +104,7 @@ pub fn compare(first: Tree, second: Tree) -> Comparison fails Unmatched {
 }
 
 // Leaves out the splits that cut off one leaf, since every tree has those.
-fn splits_of(tree: Tree) -> Set<Split> {
+pub fn splits_of(tree: Tree) -> Set<Split> {
   claim every split: Split { result.has(split) == split.is_in(tree) }
   claim has_each_side(tree)
 
