@@ -7,10 +7,15 @@
 
 pub module
 
+import ./src/conflicts
 import ./src/evidence as checking
+import ./src/firmness
 import ./src/fraction
 import ./src/joining
+import ./src/judging
+import ./src/margins
 import ./src/misfits
+import ./src/misses
 import ./src/naming
 import ./src/splits
 import ./src/tables
@@ -28,12 +33,23 @@ pub type Misfit = misfits.Misfit
 pub type Comparison = splits.Comparison
 pub type Split = splits.Split
 
+pub type Margin = margins.Margin
+pub type Judgment = judging.Judgment
+pub type Verdict = judging.Verdict
+pub type Conflict = conflicts.Conflict
+pub type Sums = conflicts.Sums
+pub type Suspect = conflicts.Suspect
+pub type MissedPair = misses.MissedPair
+pub type JudgedSplit = firmness.JudgedSplit
+pub type Doubt = firmness.Doubt
+
 pub type NameError = naming.NameError
 pub type Unmatched = naming.Unmatched
 pub type TableError = tables.TableError
 pub type OmissionError = tables.OmissionError
 pub type CsvError = tables.CsvError
 pub type ShapeError = shape.ShapeError
+pub type MarginError = margins.MarginError
 
 pub data Reconstruction {
   tree: Tree,    // The root of this one means nothing. It's just the last junction to be found.
@@ -76,6 +92,14 @@ pub fn reconstruct(given: Table, pair_limit: Size = 10) -> Reconstruction {
     worst_pairs: worst,
     evidence: checking.find_evidence(given),
   }
+}
+
+// Finds the same tree as `reconstruct`, and judges the table within a margin of error, which can't
+// be negative. `pair_limit` is the most missed pairs to list. The time grows as the fourth power of
+// the number of items.
+pub fn judge(given: Table, margin: Margin = Margin {}, pair_limit: Size = 10) -> Judgment
+    fails MarginError {
+  judging.judge(given, margin, pair_limit)
 }
 
 // Returns up to `limit` pairs whose distance in a tree, such as one of your own, differs from the

@@ -1,0 +1,143 @@
+import random
+import ./fraction { Fraction }
+import ./samples { LeafCount, four, margin, six, three }
+import /trees
+
+fn firm_sides(found: Judgment) -> List<Text> {
+  found.splits.filter(one => one.is_firm()).map(one => one.split.side.join(" "))
+}
+
+fn doubtful_sides(found: Judgment) -> List<Text> {
+  found.splits.filter(one => not one.is_firm()).map(one => one.split.side.join(" "))
+}
+
+test "a conflict makes a table unlike a tree" {
+  found = trees.judge(four(), margin("0", "0.03"))
+  expect "{found.verdict}" == "unlike a tree" and found.conflict_count == 1
+  expect found.widest_conflict?.width == Fraction(1, 100)
+  expect found.suspects == ["a", "b", "c", "d"].map(name => Suspect { name, conflict_count: 1 })
+  expect found.missed_pairs.map(pair => "{pair}") == [
+    "a to c is 6, but 5.75 in the tree, which is 0.07 outside the margin",
+    "b to c is 7, but 7.25 in the tree, which is 0.04 outside the margin",
+  ]
+  expect firm_sides(found) == ["a b"]
+}
+
+test "a missed pair leaves it undecided, even if none is listed" {
+  limit = each(0, 10)
+  found = trees.judge(four(), margin("0", "0.04"), limit)
+  expect "{found.verdict}" == "undecided" and found.conflict_count == 0
+  expect found.widest_conflict is none and found.suspects.is_empty()
+  expect found.missed_pairs.map(pair => "{pair.first} {pair.second} {pair.outside}").join(", ")
+    == if limit == 0 { "" } else { "a c 0.01" }
+}
+
+test "a table fits a wide enough margin, and a wider one leaves its split in doubt" {
+  close = trees.judge(four(), margin("0.25", "0"))
+  expect "{close.verdict}" == "fits" and close.missed_pairs.is_empty()
+  expect firm_sides(close) == ["a b"]
+
+  loose = trees.judge(four(), margin("1.5", "0"))
+  expect loose.verdict == :fits and doubtful_sides(loose) == ["a b"]
+}
+
+test "three items can conflict, and a negative branch leaves them undecided" {
+  close = trees.judge(three(), margin("0.5", "0.1"))
+  expect close.verdict == :unlike_a_tree and close.conflict_count == 1
+
+  loose = trees.judge(three(), margin("1", "0"))
+  expect loose.verdict == :undecided and loose.conflict_count == 0
+  expect loose.missed_pairs.is_empty() and loose.splits.is_empty()
+  expect loose.tree.branches()[1].length == Fraction(-3, 2)
+}
+
+test "splits are judged even where there are conflicts" {
+  found = trees.judge(six(), margin("0.25", "0"))
+  expect found.verdict == :unlike_a_tree and found.conflict_count == 9
+  expect firm_sides(found) == ["Arras Bern"]
+  expect doubtful_sides(found) == ["Durham Ely", "Arras Bern Fulda"]
+}
+
+test "the rest fit once the suspect is left out" {
+  rest = six().without(["Ely"])
+  exact = trees.judge(rest)
+  expect exact.verdict == :fits and firm_sides(exact) == ["Arras Bern", "Cluny Durham"]
+
+  loose = trees.judge(rest, margin("0.5", "0"))
+  expect loose.verdict == :fits and firm_sides(loose) == ["Cluny Durham"]
+  expect doubtful_sides(loose) == ["Arras Bern"]
+  doubt = loose.splits[0].doubt else panic("it's doubtful")
+  expect doubt.items().sorted().join(" ") is "Arras Bern Cluny Fulda" | "Arras Bern Durham Fulda"
+}
+
+test "one item fits any margin" (seed: Int) {
+  found = trees.judge(three().without(["y", "z"]), samples.random_margin(seed))
+  expect found.verdict == :fits and found.conflict_count == 0 and found.widest_conflict is none
+  expect found.suspects.is_empty() and found.missed_pairs.is_empty() and found.splits.is_empty()
+}
+
+expect trees.judge(four(), Margin { amount: Fraction(-1) }) fails :negative_amount
+expect trees.judge(four(), Margin { share: Fraction(-1, 100) }) fails :negative_share
+
+test "ten missed pairs are listed by default" {
+  expect trees.judge(samples.noisy_table(1, 8)).missed_pairs.size == 10
+}
+
+test "with no margin, judging agrees with reconstructing" (seed: Int, count: LeafCount) {
+  given = samples.any_table(seed, count)
+  (found, plain) = (trees.judge(given), trees.reconstruct(given))
+  expect found.tree == plain.tree and found.rooted == plain.rooted
+  expect found.verdict == if plain.evidence is none { :fits } else { :unlike_a_tree }
+  expect found.missed_pairs.map(pair => (pair.first, pair.second, pair.outside))
+    == plain.worst_pairs.map(pair => (pair.first, pair.second, pair.error().abs()))
+}
+
+fn is_within(tree: Tree, given: Table, allowed: Margin) -> Bool {
+  branches = tree.branches()
+  for b in 0..given.names.size {
+    for a in 0..b {
+      error = samples.plain_distance(branches, a, b).sub(given.between(a, b)).abs()
+      if error.compare(allowed.amount.add(allowed.share.mul(given.between(a, b)))) > 0 {
+        return false
+      }
+    }
+  }
+
+  not branches.any(branch => branch.length.is_negative())
+}
+
+// Returns distances that have a tree's within the margin. Most are as far off as they can be.
+fn mismeasured(source: Tree, allowed: Margin, seed: Int) -> Table {
+  var rng = random.stream(seed, 6)
+  Table.measure(source.names, (a, b) => {
+    sign = Fraction(rng.below(3) - 1)
+    divisor = Fraction(1).add(sign.mul(allowed.share))
+    truth = source.between(a, b)
+    if divisor.compare(Fraction(0)) <= 0 { return truth }
+    measured = truth.sub(sign.mul(allowed.amount)).div(divisor)
+    if measured.is_negative() { Fraction(0) } else { measured }
+  })
+}
+
+test "a tree within the margin is never ruled out, and has each firm split" (
+  seed: Int,
+  count: LeafCount,
+) {
+  source = samples.random_tree(seed, count, 0)
+  allowed = samples.random_margin(seed)
+  given = mismeasured(source, allowed, seed)
+  expect is_within(source, given, allowed)
+
+  found = trees.judge(given, allowed)
+  expect found.verdict != :unlike_a_tree
+  shared = trees.compare(found.tree, source).in_both
+  expect found.splits.all(one => not one.is_firm() or shared.has(one.split))
+}
+
+test "a table fits exactly when its tree is within the margin" (seed: Int, count: LeafCount) {
+  given = samples.any_table(seed, count)
+  allowed = samples.random_margin(seed)
+  found = trees.judge(given, allowed, pair_limit: 0)
+  expect (found.verdict == :fits) == is_within(found.tree, given, allowed)
+  expect found.verdict != :fits or is_within(found.rooted, given, allowed)
+}
