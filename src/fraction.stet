@@ -48,6 +48,11 @@ pub proof fn Fraction.ratio_converts(self, top: Int, bottom: Int, new_top: Int, 
   claim @is_ratio(new_top, new_bottom)
 }
 
+pub proof fn Fraction.ratios_agree(self, top: Int, bottom: Int, other_top: Int, other_bottom: Int) {
+  require @is_ratio(top, bottom), @is_ratio(other_top, other_bottom)
+  claim top * other_bottom == other_top * bottom
+}
+
 pub spec fn Fraction.is_sum(self, a: Fraction, b: Fraction) -> Bool {
   @is_ratio(a.top() * b.bottom() + b.top() * a.bottom(), a.bottom() * b.bottom())
 }

@@ -16,8 +16,17 @@ pub type Table {
 }
   claim naming.are_sound(@names) and @units.rows.size == @names.size and @scale.value() > 0
   claim every at, row in @units.rows { row.size == at }
+  claim every row in @units.rows {
+    every cell in row { cell.value() >= 0 }
+  }
 
 Table is Equal
+
+pub proof fn Table.is_not_negative(self, a: Int, b: Int) {
+  claim @units.at(a, b) >= 0
+
+  unfold @units.cell(max(a, b), min(a, b))
+}
 
 // Whether this is exactly the distance between the items at two positions.
 pub spec fn Table.has_distance(self, a: Int, b: Int, distance: Fraction) -> Bool {
@@ -224,15 +233,54 @@ OmissionError is Shown {
 // Makes a table of all but the named items, which may be repeated. The rest keep their order and
 // their distances.
 pub fn Table.without(self, omitted: [Text]) -> Table fails OmissionError {
+  claim terminates
+  claim never panics except [fraction.gcd_is_no_factor, "deep recursion"]
+  claim succeeds
+    == ((every name in omitted { @names.has(name) })
+      and any name in @names { not omitted.has(name) })
+  claim if fails :unknown_item(name) { omitted.has(name) and not @names.has(name) }
+  claim if succeeds { result.names == @names.filter(name => not omitted.has(name)) }
+  claim if succeeds {
+    every a, from in result.names {
+      every b, to in result.names {
+        result.units.at(a, b) * @scale.value() == @units_between(from, to) * result.scale.value()
+      }
+    }
+  }
+
   if omitted.first_where(name => not @names.has(name)) is some(name) { fail :unknown_item(name) }
 
-  kept = List<Size>.filled_by(@names.size, at => at).filter(at => not omitted.has(@names[at]))
+  kept = @names.filter(name => not omitted.has(name))
   if kept.is_empty() { fail :nothing_left }
 
-  // This finds the scale afresh, which `==` relies on.
-  Table.measure(kept.map(at => @names[at]), (a, b) => @between(kept[a], kept[b])) catch _ {
-    panic("part of a valid table is valid")
+  places = kept.map(name => @names.find(name) else panic("each kept name is the table's"))
+  rows = List.filled_by(kept.size, b => places[..b].map(a => @between(a, places[b])))
+  prove every b in 0..kept.size {
+    every a in 0..b {
+      @has_distance(places[a], places[b], rows[b][a]) and rows[b][a].top() >= 0
+    }
+  } by {
+    @is_not_negative(places[a], places[b])
   }
+
+  // This finds the scale afresh, which `==` relies on.
+  rest = from_triangle(kept, rows) catch _ { panic("part of a valid table is valid") }
+  prove every a in 0..places.size {
+    every b in 0..places.size {
+      rest.units.at(a, b) * @scale.value() == @units.at(places[a], places[b]) * rest.scale.value()
+    }
+  } by {
+    if a != b {
+      rows[max(a, b)][min(a, b)].ratios_agree(
+        rest.units.at(a, b),
+        rest.scale.value(),
+        @units.at(places[a], places[b]),
+        @scale.value(),
+      )
+    }
+  }
+
+  rest
 }
 
 // Returns the distance between two items, or none if either isn't in the table.
