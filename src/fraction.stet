@@ -53,6 +53,32 @@ pub proof fn Fraction.ratios_agree(self, top: Int, bottom: Int, other_top: Int, 
   claim top * other_bottom == other_top * bottom
 }
 
+pub proof fn Fraction.ratio_keeps_sign(self, top: Int, bottom: Int) {
+  require @is_ratio(top, bottom), bottom > 0
+  claim (@top() < 0) == (top < 0)
+}
+
+// This fraction is `a + sign × b`, and those are `a_top` and `b_top` over `bottom`.
+pub proof fn Fraction.ratios_add(
+  self,
+  a: Fraction,
+  a_top: Int,
+  sign: Int,
+  b: Fraction,
+  b_top: Int,
+  bottom: Int,
+) {
+  spec top = a.top() * b.bottom() + sign * b.top() * a.bottom()
+
+  require a.is_ratio(a_top, bottom),
+    b.is_ratio(b_top, bottom),
+    @is_ratio(top, a.bottom() * b.bottom())
+
+  claim @is_ratio(a_top + sign * b_top, bottom)
+
+  @ratio_converts(top, a.bottom() * b.bottom(), a_top + sign * b_top, bottom)
+}
+
 pub spec fn Fraction.is_sum(self, a: Fraction, b: Fraction) -> Bool {
   @is_ratio(a.top() * b.bottom() + b.top() * a.bottom(), a.bottom() * b.bottom())
 }

@@ -8,6 +8,87 @@ import ./tables { Table }
 // A distance d may truly be off by `amount + share × d` either way, but is never under zero.
 pub data Margin { amount: Fraction = Fraction(0), share: Fraction = Fraction(0) }
 
+pub spec fn Margin.is_valid(self) -> Bool { @amount.top() >= 0 and @share.top() >= 0 }
+
+// Lows and highs are whole numbers when they're multiplied by this.
+pub spec fn Margin.scale(self, given: Table) -> Int {
+  opaque
+
+  claim result > 0
+
+  given.scale.value() * @amount.bottom() * @share.bottom()
+}
+
+// The least and the most that the distance between two items may be, times `scale`.
+pub spec fn Margin.low(self, given: Table, a: Int, b: Int) -> Int {
+  max(@shifted(given, given.units.at(a, b), -1), 0)
+}
+
+pub spec fn Margin.high(self, given: Table, a: Int, b: Int) -> Int {
+  @shifted(given, given.units.at(a, b), 1)
+}
+
+// A distance in the table's units, moved down or up by this margin, times `scale`.
+pub spec fn Margin.shifted(self, given: Table, units: Int, sign: Int) -> Int {
+  opaque
+
+  fixed = @amount.top() * @share.bottom() * given.scale.value()
+  units * @amount.bottom() * @share.bottom()
+    + sign * (fixed + @share.top() * @amount.bottom() * units)
+}
+
+pub proof fn Margin.low_is_under_high(self, given: Table, a: Int, b: Int) {
+  require @is_valid()
+  claim @low(given, a, b) <= @high(given, a, b)
+
+  given.is_not_negative(a, b)
+  unfold @shifted(given, given.units.at(a, b), 1)
+  unfold @shifted(given, given.units.at(a, b), -1)
+}
+
+// The ranges are what a caller would work out in fractions.
+pub proof fn Margin.range_is_as_stated(self, given: Table, a: Size, b: Size) {
+  require a < given.names.size, b < given.names.size
+  claim if given.between(a, b) returns distance
+      and @share.mul(distance) returns part
+      and @amount.add(part) returns error
+      and distance.sub(error) returns low
+      and distance.add(error) returns high {
+    high.is_ratio(@high(given, a, b), @scale(given))
+      and if low.top() < 0 {
+        @low(given, a, b) == 0
+      } else {
+        low.is_ratio(@low(given, a, b), @scale(given))
+      }
+  }
+
+  if given.between(a, b) returns distance
+      and @share.mul(distance) returns part
+      and @amount.add(part) returns error
+      and distance.sub(error) returns low
+      and distance.add(error) returns high {
+    (units, scale) = (given.units.at(a, b), @scale(given))
+    whole = units * @amount.bottom() * @share.bottom()
+    fixed = @amount.top() * @share.bottom() * given.scale.value()
+    varying = @share.top() * @amount.bottom() * units
+    unfold @scale(given)
+    distance.ratio_converts(units, given.scale.value(), whole, scale)
+    @amount.ratio_converts(@amount.top(), @amount.bottom(), fixed, scale)
+    part.ratio_converts(
+      @share.top() * distance.top(),
+      @share.bottom() * distance.bottom(),
+      varying,
+      scale,
+    )
+    error.ratios_add(@amount, fixed, 1, part, varying, scale)
+    high.ratios_add(distance, whole, 1, error, fixed + varying, scale)
+    low.ratios_add(distance, whole, -1, error, fixed + varying, scale)
+    unfold @shifted(given, units, 1)
+    unfold @shifted(given, units, -1)
+    low.ratio_keeps_sign(@shifted(given, units, -1), scale)
+  }
+}
+
 pub type MarginError = negative_amount | negative_share
 
 MarginError is Shown {
@@ -28,8 +109,30 @@ pub type Ranges {
   highs: Grid,
   pub readonly scale: Integer,
 }
+  claim @margin.is_valid() and @scale.value() == @margin.scale(@given)
+  claim holds_each(@lows, @given, @margin, -1) and holds_each(@highs, @given, @margin, 1)
+
+spec fn holds_each(ends: Grid, given: Table, margin: Margin, sign: Int) -> Bool {
+  opaque
+
+  ends.rows.size == given.names.size and every a, row in ends.rows {
+    row.size == a and every b, cell in row {
+      cell.value() == if sign < 0 { margin.low(given, a, b) } else { margin.high(given, a, b) }
+    }
+  }
+}
+
+// Whether these are the positions of two different items.
+pub spec fn Ranges.has_pair(self, a: Int, b: Int) -> Bool {
+  a != b and 0 <= min(a, b) and max(a, b) < @given.names.size
+}
 
 pub fn Ranges.new(given: Table, margin: Margin) -> Ranges fails MarginError {
+  claim succeeds == margin.is_valid()
+  claim if succeeds {
+    identical(result.given, given) and identical(result.margin, margin)
+  }
+
   Margin { amount, share } = margin
   if amount.is_negative() { fail :negative_amount }
   if share.is_negative() { fail :negative_share }
@@ -40,34 +143,85 @@ pub fn Ranges.new(given: Table, margin: Margin) -> Ranges fails MarginError {
   per_unit = share.numerator.mul(amount.denominator)
   (down, up) = (refinement.sub(per_unit), refinement.add(per_unit))
   rows = given.units.rows
-  Ranges {
-    given,
-    margin,
-    lows: Grid {
-      rows: rows.map(row => row.map(units => at_least_zero(units.mul(down).sub(fixed)))),
-    },
-    highs: Grid { rows: rows.map(row => row.map(units => units.mul(up).add(fixed))) },
-    scale: given.scale.mul(refinement),
+  lows = Grid { rows: rows.map(row => row.map(units => at_least_zero(units.mul(down).sub(fixed)))) }
+  highs = Grid { rows: rows.map(row => row.map(units => units.mul(up).add(fixed))) }
+  prove every a, row in rows {
+    every b, units in row {
+      lows.rows[a][b].value() == margin.low(given, a, b)
+        and highs.rows[a][b].value() == margin.high(given, a, b)
+    }
+  } by {
+    prove given.units.at(a, b) == units.value() by { unfold given.units.cell(a, b) }
+    prove margin.shifted(given, units.value(), -1)
+        == units.value() * down.value() - fixed.value() by {
+      unfold margin.shifted(given, units.value(), -1)
+    }
+
+    prove margin.shifted(given, units.value(), 1) == units.value() * up.value() + fixed.value() by {
+      unfold margin.shifted(given, units.value(), 1)
+    }
   }
+
+  Ranges { given, margin, lows, highs, scale: given.scale.mul(refinement) }
 }
 
 fn at_least_zero(take number: Integer) -> Integer {
+  claim result.value() == max((old number).value(), 0)
+
   if number.sign() < 0 { Integer.from_int(0) } else { number }
 }
 
 pub fn Ranges.count(self) -> Size { @given.names.size }
 
-// These two are for different items, by position, and are in units.
-pub fn Ranges.low(self, a: Size, b: Size) -> read Integer { @lows.get(a, b) }
-pub fn Ranges.high(self, a: Size, b: Size) -> read Integer { @highs.get(a, b) }
+// These two are in units.
+pub fn Ranges.low(self, a: Size, b: Size) -> read Integer {
+  proved require @has_pair(a, b)
+  claim result.value() == @margin.low(@given, a, b)
+
+  proof reading(@lows, @given, @margin, -1, a, b)
+  @lows.get(a, b)
+}
+
+pub fn Ranges.high(self, a: Size, b: Size) -> read Integer {
+  proved require @has_pair(a, b)
+  claim result.value() == @margin.high(@given, a, b)
+  claim result.value() >= @margin.low(@given, a, b)
+
+  proof reading(@highs, @given, @margin, 1, a, b)
+  proof @margin.low_is_under_high(@given, a, b)
+  @highs.get(a, b)
+}
+
+proof fn reading(ends: Grid, given: Table, margin: Margin, sign: Int, a: Int, b: Int) {
+  require holds_each(ends, given, margin, sign),
+    a != b,
+    0 <= min(a, b),
+    max(a, b) < given.names.size
+  claim ends.has(a) and ends.has(b)
+  claim ends.at(a, b) == if sign < 0 { margin.low(given, a, b) } else { margin.high(given, a, b) }
+
+  unfold holds_each(ends, given, margin, sign)
+  unfold ends.cell(max(a, b), min(a, b))
+}
 
 // These two add the distance from a to b and that from c to d.
 pub fn Ranges.low_sum(self, a: Size, b: Size, c: Size, d: Size) -> Integer {
+  proved require @has_pair(a, b) and @has_pair(c, d)
+  claim result.value() == @margin.low(@given, a, b) + @margin.low(@given, c, d)
+
   @low(a, b).add(@low(c, d))
 }
 
 pub fn Ranges.high_sum(self, a: Size, b: Size, c: Size, d: Size) -> Integer {
+  proved require @has_pair(a, b) and @has_pair(c, d)
+  claim result.value() == @margin.high(@given, a, b) + @margin.high(@given, c, d)
+  claim result.value() >= @margin.low(@given, a, b) + @margin.low(@given, c, d)
+
   @high(a, b).add(@high(c, d))
 }
 
-pub fn Ranges.to_fraction(self, units: Integer) -> Fraction { Fraction.from_big(units, @scale) }
+pub fn Ranges.to_fraction(self, units: Integer) -> Fraction {
+  claim result.is_ratio(units.value(), @margin.scale(@given))
+
+  Fraction.from_big(units, @scale)
+}
