@@ -1,9 +1,13 @@
 // The sets of three or four items whose distances no tree could have, even within a margin.
 
+part proofs/conflicts
+
 import big { Integer }
 import ./evidence { Quartet, Triangle }
 import ./fraction { Fraction }
-import ./margins { Ranges }
+import ./margins { Margin, Ranges }
+import ./misfits { place_of }
+import ./tables { Table }
 
 // `items` are in the table's order. `width` is how far the lows are above the larger sum of highs.
 pub data Conflict { items: List<Text>, sums: Sums, width: Fraction }
@@ -28,6 +32,106 @@ pub Conflict is Shown {
   }
 }
 
+// These widths are times the margin's scale, and are positive just where there's a conflict.
+pub spec fn detour_width(given: Table, margin: Margin, from: Int, stop: Int, to: Int) -> Int {
+  margin.low(given, from, to) - margin.high(given, from, stop) - margin.high(given, stop, to)
+}
+
+pub spec fn pairing_width(given: Table, margin: Margin, a: Int, b: Int, c: Int, d: Int) -> Int {
+  margin.low(given, a, b)
+    + margin.low(given, c, d)
+    - max(
+      margin.high(given, a, c) + margin.high(given, b, d),
+      margin.high(given, a, d) + margin.high(given, b, c),
+    )
+}
+
+pub spec fn width_of_three(given: Table, margin: Margin, a: Int, b: Int, c: Int) -> Int {
+  opaque
+
+  max(
+    detour_width(given, margin, b, a, c),
+    max(detour_width(given, margin, a, b, c), detour_width(given, margin, a, c, b)),
+  )
+}
+
+pub spec fn width_of_four(given: Table, margin: Margin, a: Int, b: Int, c: Int, d: Int) -> Int {
+  opaque
+
+  max(
+    pairing_width(given, margin, a, b, c, d),
+    max(pairing_width(given, margin, a, c, b, d), pairing_width(given, margin, a, d, b, c)),
+  )
+}
+
+// Whether no three or four different items are wider than this. At zero, there's no conflict.
+pub spec fn none_is_wider(given: Table, margin: Margin, width: Int) -> Bool {
+  count = given.names.size
+  every a in 0..count {
+    every b in a + 1..count {
+      every c in b + 1..count {
+        width_of_three(given, margin, a, b, c) <= width
+          and every d in c + 1..count { width_of_four(given, margin, a, b, c, d) <= width }
+      }
+    }
+  }
+}
+
+// Whether these are the sums of different items of the table, and are this far apart.
+pub spec fn Sums.are_true_of(self, given: Table, margin: Margin, width: Int) -> Bool {
+  (names, scale) = (given.names, margin.scale(given))
+  match self {
+    :triangle(found) => {
+      (from, stop, to) =
+        (place_of(names, found.from), place_of(names, found.stop), place_of(names, found.to))
+      are_three(names.size, from, stop, to)
+        and found.straight.is_ratio(margin.low(given, from, to), scale)
+        and found.by_stop.is_ratio(
+          margin.high(given, from, stop) + margin.high(given, stop, to),
+          scale,
+        )
+        and width == detour_width(given, margin, from, stop, to)
+    }
+    :quartet(found) => {
+      (a, b) = (place_of(names, found.a), place_of(names, found.b))
+      (c, d) = (place_of(names, found.c), place_of(names, found.d))
+      are_four(names.size, a, b, c, d)
+        and found.ab_cd.is_ratio(margin.low(given, a, b) + margin.low(given, c, d), scale)
+        and found.ac_bd.is_ratio(margin.high(given, a, c) + margin.high(given, b, d), scale)
+        and found.ad_bc.is_ratio(margin.high(given, a, d) + margin.high(given, b, c), scale)
+        and width == pairing_width(given, margin, a, b, c, d)
+    }
+  }
+}
+
+// Whether these are different positions among `count`.
+pub spec fn are_three(count: Int, a: Int, b: Int, c: Int) -> Bool {
+  0 <= min(a, min(b, c)) and max(a, max(b, c)) < count and a != b and a != c and b != c
+}
+
+pub spec fn are_four(count: Int, a: Int, b: Int, c: Int, d: Int) -> Bool {
+  are_three(count, a, b, c) and 0 <= d < count and a != d and b != d and c != d
+}
+
+pub spec fn Sums.are_among(self, items: [Text]) -> Bool {
+  match self {
+    :triangle(Triangle { from, stop, to, .. }) =>
+      items.size == 3 and items.has(from) and items.has(stop) and items.has(to)
+    :quartet(Quartet { a, b, c, d, .. }) =>
+      items.size == 4 and items.has(a) and items.has(b) and items.has(c) and items.has(d)
+  }
+}
+
+// Whether this is a conflict of the table's, with its true sums and width, and none is wider.
+pub spec fn Conflict.is_widest_of(self, given: Table, margin: Margin) -> Bool {
+  width = @width.in_units(margin.scale(given))
+  width > 0
+    and @width.is_whole_in(margin.scale(given))
+    and @sums.are_true_of(given, margin, width)
+    and @sums.are_among(@items)
+    and none_is_wider(given, margin, width)
+}
+
 // An item, and how many conflicts it's in.
 pub data Suspect { name: Text, conflict_count: Int }
 
@@ -44,30 +148,20 @@ type Tally { count: Int, by_item: List<Int>, widest: List<Size>, width: Integer 
 
 // Tries every set of three or four items. Sets come in the order that breaks a tie for the widest.
 pub fn survey(ranges: Ranges) -> Survey {
-  count = ranges.count()
+  claim result.count >= 0 and (result.count == 0) == none_is_wider(ranges.given, ranges.margin, 0)
+  claim (result.widest is none) == (result.count == 0)
+  claim if result.widest is some(widest) { widest.is_widest_of(ranges.given, ranges.margin) }
+
   var tally = Tally {
     count: 0,
-    by_item: List.filled(count, 0),
+    by_item: List.filled(ranges.count(), 0),
     widest: [],
     width: Integer.from_int(0),
   }
 
-  for a in 0..count {
-    for b in a + 1..count {
-      for c in b + 1..count { tally.add([a, b, c], widest_detour(ranges, a, b, c).width) }
-    }
-  }
-
-  for a in 0..count {
-    for b in a + 1..count {
-      for c in b + 1..count {
-        for d in c + 1..count {
-          tally.add([a, b, c, d], longest_pairing(ranges, a, b, c, d).width)
-        }
-      }
-    }
-  }
-
+  tally.add_threes(ranges)
+  tally.add_fours(ranges)
+  proof tally.is_complete(ranges)
   Survey {
     count: tally.count,
     widest: describe(ranges, tally.widest),
@@ -75,24 +169,96 @@ pub fn survey(ranges: Ranges) -> Survey {
   }
 }
 
+fn Tally.add_threes(edit self, ranges: Ranges) {
+  proved require @is_sound(ranges)
+  claim @is_sound(ranges) and threes_are_within(ranges, @width.value(), ranges.count(), 0, 0)
+
+  count = ranges.count()
+  for a in 0..count {
+    invariant @is_sound(ranges) and threes_are_within(ranges, @width.value(), a, 0, 0)
+
+    for b in a + 1..count {
+      invariant @is_sound(ranges) and threes_are_within(ranges, @width.value(), a, b, 0)
+
+      for c in b + 1..count {
+        invariant @is_sound(ranges) and threes_are_within(ranges, @width.value(), a, b, c)
+
+        @add([a, b, c], widest_detour(ranges, a, b, c).width, proof_only(ranges))
+      }
+    }
+  }
+}
+
+fn Tally.add_fours(edit self, ranges: Ranges) {
+  spec least = (old self).width.value()
+
+  proved require @is_sound(ranges)
+
+  claim @is_sound(ranges) and @width.value() >= least
+  claim fours_are_within(ranges, @width.value(), ranges.count(), 0, 0, 0)
+
+  count = ranges.count()
+  for a in 0..count {
+    invariant @is_sound(ranges) and @width.value() >= least
+    invariant fours_are_within(ranges, @width.value(), a, 0, 0, 0)
+
+    for b in a + 1..count {
+      invariant @is_sound(ranges) and @width.value() >= least
+      invariant fours_are_within(ranges, @width.value(), a, b, 0, 0)
+
+      for c in b + 1..count {
+        invariant @is_sound(ranges) and @width.value() >= least
+        invariant fours_are_within(ranges, @width.value(), a, b, c, 0)
+
+        for d in c + 1..count {
+          invariant @is_sound(ranges) and @width.value() >= least
+          invariant fours_are_within(ranges, @width.value(), a, b, c, d)
+
+          @add([a, b, c, d], longest_pairing(ranges, a, b, c, d).width, proof_only(ranges))
+        }
+      }
+    }
+  }
+}
+
 // Counts a set of items as a conflict if its width is positive.
-fn Tally.add(edit self, items: [Size], width: Integer) {
+fn Tally.add(edit self, items: [Size], width: Integer, ranges: ProofOnly<Ranges>) {
+  proved require @is_sound(ranges) and has_width(ranges, items, max(width.value(), 0))
+  claim @is_sound(ranges) and @width.value() == max((old self).width.value(), width.value())
+
   if width.sign() <= 0 { return }
 
-  @count += 1
-  for item in items { @by_item[item] += 1 }
+  @count = one_more(@count)
+  for item in items { @by_item[item] = one_more(@by_item[item]) }
   if width.compare(@width) > 0 { (@widest, @width) = (items, width) }
 }
+
+// No proof rules out an overflow here, though counting that far would take centuries.
+pub fn one_more(count: Int) -> Int { count + 1 }
 
 // `width` is how far the straight way's low is above the highs by way of `stop`.
 type Detour { from: Size, stop: Size, to: Size, width: Integer }
 
 fn Detour.new(ranges: Ranges, from: Size, stop: Size, to: Size) -> Detour {
+  proved require are_three(ranges.count(), from, stop, to)
+  claim result.from == from
+    and result.stop == stop
+    and result.to == to
+    and result.is_true_of(ranges)
+
   Detour { from, stop, to, width: ranges.low(from, to).sub(ranges.high_sum(from, stop, stop, to)) }
 }
 
 // Returns the way in which three items conflict, if they do. There can't be two.
 fn widest_detour(ranges: Ranges, a: Size, b: Size, c: Size) -> Detour {
+  proved require are_three(ranges.count(), a, b, c)
+  claim result.is_true_of(ranges)
+    and every item in [result.from, result.stop, result.to] { item == a or item == b or item == c }
+  claim max(result.width.value(), 0) == max(width_of_three(ranges.given, ranges.margin, a, b, c), 0)
+
+  proof ranges.margin.low_is_under_high(ranges.given, a, b)
+  proof ranges.margin.low_is_under_high(ranges.given, a, c)
+  proof ranges.margin.low_is_under_high(ranges.given, b, c)
   by_a = Detour(ranges, b, a, c)
   if by_a.width.sign() > 0 { return by_a }
   by_b = Detour(ranges, a, b, c)
@@ -106,6 +272,14 @@ type Pairing { a: Size, b: Size, c: Size, d: Size, width: Integer }
 // Returns the pairing with the greatest sum of highs. No other can conflict, since its lows would
 // have to be more than that sum.
 fn longest_pairing(ranges: Ranges, a: Size, b: Size, c: Size, d: Size) -> Pairing {
+  proved require are_four(ranges.count(), a, b, c, d)
+  claim result.is_true_of(ranges) and every item in [result.a, result.b, result.c, result.d] {
+    item == a or item == b or item == c or item == d
+  }
+
+  claim max(result.width.value(), 0)
+    == max(width_of_four(ranges.given, ranges.margin, a, b, c, d), 0)
+
   with_b = ranges.high_sum(a, b, c, d)
   with_c = ranges.high_sum(a, c, b, d)
   with_d = ranges.high_sum(a, d, b, c)
@@ -123,6 +297,20 @@ fn larger(a: Integer, b: Integer) -> read Integer {
 }
 
 fn describe(ranges: Ranges, items: [Size]) -> Conflict? {
+  spec given = ranges.given
+  spec margin = ranges.margin
+  spec units = width_of(ranges, items)
+
+  proved require items.size == 0 or (units > 0 and has_width(ranges, items, units))
+
+  claim (result is none) == (items.size == 0)
+  claim if result is some(found) {
+    found.width.is_whole_in(margin.scale(given))
+      and found.width.in_units(margin.scale(given)) == units
+      and found.sums.are_true_of(given, margin, units)
+      and found.sums.are_among(found.items)
+  }
+
   names = ranges.given.names
   (sums, width) = match items {
     [a, b, c] => {
@@ -136,10 +324,19 @@ fn describe(ranges: Ranges, items: [Size]) -> Conflict? {
     else => return none
   }
 
-  Conflict { items: items.map(item => names[item]), sums, width: ranges.to_fraction(width) }
+  found = Conflict { items: items.map(item => names[item]), sums, width: ranges.to_fraction(width) }
+  proof found.width.ratio_is_units(units, margin.scale(given))
+  found
 }
 
 fn Detour.sums(self, ranges: Ranges) -> Triangle {
+  proved require @is_true_of(ranges)
+  claim Sums.triangle(result).are_true_of(ranges.given, ranges.margin, @width.value())
+  claim result.from == ranges.given.names[@from]
+    and result.stop == ranges.given.names[@stop]
+    and result.to == ranges.given.names[@to]
+
+  prove every at, name in ranges.given.names { place_of(ranges.given.names, name) == at }
   names = ranges.given.names
   Triangle {
     from: names[@from],
@@ -151,6 +348,14 @@ fn Detour.sums(self, ranges: Ranges) -> Triangle {
 }
 
 fn Pairing.sums(self, ranges: Ranges) -> Quartet {
+  proved require @is_true_of(ranges)
+  claim Sums.quartet(result).are_true_of(ranges.given, ranges.margin, @width.value())
+  claim result.a == ranges.given.names[@a]
+    and result.b == ranges.given.names[@b]
+    and result.c == ranges.given.names[@c]
+    and result.d == ranges.given.names[@d]
+
+  prove every at, name in ranges.given.names { place_of(ranges.given.names, name) == at }
   names = ranges.given.names
   Quartet {
     a: names[@a],
@@ -165,6 +370,8 @@ fn Pairing.sums(self, ranges: Ranges) -> Quartet {
 
 // The sort is stable, so ties keep the table's order.
 fn suspects_of(names: [Text], counts: [Int]) -> List<Suspect> {
+  proved require counts.size == names.size
+
   var suspects = List<Suspect>()
   for item, conflict_count in counts {
     if conflict_count > 0 { suspects.push(Suspect { name: names[item], conflict_count }) }
