@@ -5,6 +5,7 @@ import ./firmness { JudgedSplit }
 import ./joining
 import ./margins { Margin, MarginError, Ranges }
 import ./misses { MissedPair }
+import ./nearness
 import ./tables { Table }
 import ./tree { Tree }
 
@@ -31,14 +32,54 @@ pub data Judgment {
   splits: List<JudgedSplit>,
 }
 
+// The verdict follows the rules, and any conflict that's shown is true and the widest.
+pub spec fn Judgment.has_verdict_on(self, given: Table, margin: Margin) -> Bool {
+  (@verdict == :unlike_a_tree) == not conflicts.none_is_wider(given, margin, 0)
+    and (@verdict == :fits) == nearness.fits(given, margin, @tree)
+    and (@verdict == :unlike_a_tree) == (@conflict_count != 0)
+    and match @widest_conflict {
+      none => @conflict_count == 0
+      some(widest) => @conflict_count > 0 and widest.is_widest_of(given, margin)
+    }
+}
+
 pub fn judge(given: Table, margin: Margin, pair_limit: Size) -> Judgment fails MarginError {
+  claim succeeds == margin.is_valid()
+  claim if succeeds { result.has_verdict_on(given, margin) }
+  claim if succeeds {
+    result.tree.names == given.names and result.rooted.has_same_distances(result.tree)
+  }
+
+  claim if succeeds and result.verdict == :fits { nearness.fits(given, margin, result.rooted) } by {
+    nearness.same_distances_fit(given, margin, result.tree, result.rooted)
+  }
+
+  claim if succeeds and given.is_tree_like() { result.verdict == :fits } by {
+    nearness.exact_tree_fits(given, margin, result.tree)
+  }
+
+  claim if succeeds and margin.is_zero() and not given.is_tree_like() {
+    result.verdict == :unlike_a_tree
+  } by {
+    if conflicts.none_is_wider(given, margin, 0) {
+      nearness.no_conflict_is_tree_like(given, margin)
+    }
+  }
+
   ranges = Ranges(given, margin)
   tree = joining.join_neighbors(given)
   survey = conflicts.survey(ranges)
   missed = misses.find_misses(ranges, tree)
+  is_within = missed.is_empty() and not has_negative_length(tree)
+  proof misses_decide_fit(ranges, tree)
+  prove is_within == nearness.fits(given, margin, tree)
+  proof if is_within {
+    nearness.rules_out_conflicts(given, margin, tree, range_list(0, given.names.size))
+  }
+
   verdict: Verdict = if survey.count > 0 {
     :unlike_a_tree
-  } else if missed.is_empty() and tree.units.all(length => length.sign() >= 0) {
+  } else if is_within {
     :fits
   } else {
     :undecided
@@ -53,5 +94,31 @@ pub fn judge(given: Table, margin: Margin, pair_limit: Size) -> Judgment fails M
     missed_pairs: misses.farthest(missed, ranges, tree, pair_limit),
     splits: firmness.judge_splits(ranges, tree),
     tree,
+  }
+}
+
+fn has_negative_length(tree: Tree) -> Bool {
+  claim result != tree.has_no_negative_length()
+
+  prove every node, length in tree.units { tree.lengths()[node] == length.value() }
+  tree.units.any(length => length.sign() < 0)
+}
+
+proof fn misses_decide_fit(ranges: Ranges, tree: Tree) {
+  spec given = ranges.given
+  spec scale = tree.scale.value()
+
+  require tree.names == given.names
+
+  claim nearness.fits(given, ranges.margin, tree)
+    == (tree.has_no_negative_length()
+      and misses.none_is_missed_before(ranges, tree, ranges.count(), 0))
+
+  places = range_list(0, ranges.count())
+  prove every a in 0..places.size {
+    every b in 0..places.size {
+      ranges.margin.allows(given, a, b, tree.path(places[a], places[b]), scale)
+        == ranges.margin.allows(given, min(a, b), max(a, b), tree.path(min(a, b), max(a, b)), scale)
+    }
   }
 }

@@ -1,5 +1,7 @@
 // Margins of error, and the range that one gives each of a table's distances.
 
+part proofs/margins
+
 import big { Integer }
 import ./fraction { Fraction }
 import ./grid { Grid }
@@ -9,6 +11,7 @@ import ./tables { Table }
 pub data Margin { amount: Fraction = Fraction(0), share: Fraction = Fraction(0) }
 
 pub spec fn Margin.is_valid(self) -> Bool { @amount.top() >= 0 and @share.top() >= 0 }
+pub spec fn Margin.is_zero(self) -> Bool { @amount.top() == 0 and @share.top() == 0 }
 
 // Lows and highs are whole numbers when they're multiplied by this.
 pub spec fn Margin.scale(self, given: Table) -> Int {
@@ -37,56 +40,11 @@ pub spec fn Margin.shifted(self, given: Table, units: Int, sign: Int) -> Int {
     + sign * (fixed + @share.top() * @amount.bottom() * units)
 }
 
-pub proof fn Margin.low_is_under_high(self, given: Table, a: Int, b: Int) {
-  require @is_valid()
-  claim @low(given, a, b) <= @high(given, a, b)
+// Whether `top` over `bottom` is between two items' low and their high.
+pub spec fn Margin.allows(self, given: Table, a: Int, b: Int, top: Int, bottom: Int) -> Bool {
+  opaque
 
-  given.is_not_negative(a, b)
-  unfold @shifted(given, given.units.at(a, b), 1)
-  unfold @shifted(given, given.units.at(a, b), -1)
-}
-
-// The ranges are what a caller would work out in fractions.
-pub proof fn Margin.range_is_as_stated(self, given: Table, a: Size, b: Size) {
-  require a < given.names.size, b < given.names.size
-  claim if given.between(a, b) returns distance
-      and @share.mul(distance) returns part
-      and @amount.add(part) returns error
-      and distance.sub(error) returns low
-      and distance.add(error) returns high {
-    high.is_ratio(@high(given, a, b), @scale(given))
-      and if low.top() < 0 {
-        @low(given, a, b) == 0
-      } else {
-        low.is_ratio(@low(given, a, b), @scale(given))
-      }
-  }
-
-  if given.between(a, b) returns distance
-      and @share.mul(distance) returns part
-      and @amount.add(part) returns error
-      and distance.sub(error) returns low
-      and distance.add(error) returns high {
-    (units, scale) = (given.units.at(a, b), @scale(given))
-    whole = units * @amount.bottom() * @share.bottom()
-    fixed = @amount.top() * @share.bottom() * given.scale.value()
-    varying = @share.top() * @amount.bottom() * units
-    unfold @scale(given)
-    distance.ratio_converts(units, given.scale.value(), whole, scale)
-    @amount.ratio_converts(@amount.top(), @amount.bottom(), fixed, scale)
-    part.ratio_converts(
-      @share.top() * distance.top(),
-      @share.bottom() * distance.bottom(),
-      varying,
-      scale,
-    )
-    error.ratios_add(@amount, fixed, 1, part, varying, scale)
-    high.ratios_add(distance, whole, 1, error, fixed + varying, scale)
-    low.ratios_add(distance, whole, -1, error, fixed + varying, scale)
-    unfold @shifted(given, units, 1)
-    unfold @shifted(given, units, -1)
-    low.ratio_keeps_sign(@shifted(given, units, -1), scale)
-  }
+  @low(given, a, b) * bottom <= top * @scale(given) <= @high(given, a, b) * bottom
 }
 
 pub type MarginError = negative_amount | negative_share
@@ -190,18 +148,6 @@ pub fn Ranges.high(self, a: Size, b: Size) -> read Integer {
   proof reading(@highs, @given, @margin, 1, a, b)
   proof @margin.low_is_under_high(@given, a, b)
   @highs.get(a, b)
-}
-
-proof fn reading(ends: Grid, given: Table, margin: Margin, sign: Int, a: Int, b: Int) {
-  require holds_each(ends, given, margin, sign),
-    a != b,
-    0 <= min(a, b),
-    max(a, b) < given.names.size
-  claim ends.has(a) and ends.has(b)
-  claim ends.at(a, b) == if sign < 0 { margin.low(given, a, b) } else { margin.high(given, a, b) }
-
-  unfold holds_each(ends, given, margin, sign)
-  unfold ends.cell(max(a, b), min(a, b))
 }
 
 // These two add the distance from a to b and that from c to d.
