@@ -420,3 +420,25 @@ proof fn sameness_goes_by_splits(comparison: Comparison, first: Tree, second: Tr
     }
   }
 }
+
+// With no negative length to cancel it, a positive branch that cuts off a side makes that split.
+pub proof fn positive_branch_has_split(first: Tree, second: Tree, split: Split, node: Int) {
+  require naming.are_same(first.names, second.names), split.is_in(first)
+  require second.has_no_negative_length(), 0 <= node < second.root(), second.lengths()[node] > 0
+  require cuts_off(second, node, split.side)
+  claim split.is_in(second)
+
+  side_is_shared(first, second, split)
+  members_are_counted(first.names, split.side, split.side)
+  members_are_counted(second.names, split.side, split.side)
+  length_is_at_least(second, split.side, node, second.root())
+}
+
+proof fn length_is_at_least(tree: Tree, group: [Text], node: Int, end: Int) {
+  require tree.has_no_negative_length(), 0 <= node < tree.root(), 0 <= end <= tree.root()
+  require cuts_off(tree, node, group)
+  decreases end
+  claim length_around(tree, group, end) >= if node < end { tree.lengths()[node] } else { 0 }
+
+  if end > 0 { length_is_at_least(tree, group, node, end - 1) }
+}
