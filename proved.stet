@@ -1,7 +1,10 @@
 // The promises of SPEC.md, as laws about the package's calls. Nothing here is ever compiled.
 
+import ./src/firmness { leaves_of }
+import ./src/naming
+import ./src/nearness { is_within }
 import ./src/origins { came_from, items_came_from, names_fit, source_is_tree_like }
-import ./trees { Evidence, Table, Tree }
+import ./trees { Evidence, Margin, Table, Tree }
 
 // If the distances came from a tree, the result reproduces every one exactly, and the data isn't
 // called unlike a tree.
@@ -73,5 +76,54 @@ pub proof fn evidence_rules_out_every_tree(
         names_fit(given, source, places, items, found.from, found.to, found.stop, found.stop)
       :quartet(found) => names_fit(given, source, places, items, found.a, found.b, found.c, found.d)
     }
+  }
+}
+
+// If some tree without negative lengths is within the margin of every distance, the data is never
+// called unlike a tree.
+pub proof fn near_tree_is_never_ruled_out(
+  given: Table,
+  margin: Margin,
+  limit: Size,
+  source: Tree,
+  places: [Size],
+) {
+  require is_within(given, margin, source, places)
+  claim if trees.judge(given, margin, limit) returns found { found.verdict != :unlike_a_tree }
+
+  nearness.rules_out_conflicts(given, margin, source, places)
+}
+
+// Every such tree has every split that's called firm, as a comparison would show.
+pub proof fn near_tree_has_each_firm_split(
+  given: Table,
+  margin: Margin,
+  limit: Size,
+  source: Tree,
+) {
+  require naming.are_same(given.names, source.names)
+  require is_within(given, margin, source, leaves_of(given, source))
+  claim if trees.judge(given, margin, limit) returns found
+      and trees.compare(found.tree, source) returns comparison {
+    every judged in found.splits { not judged.is_firm() or comparison.in_both.has(judged.split) }
+  }
+
+  if trees.judge(given, margin, limit) returns found {
+    prove every judged in found.splits {
+      if judged.doubt is none { judged.split.is_in(source) }
+    } by {
+      firmness.near_tree_has_firm_split(given, margin, found.tree, judged.split, source)
+    }
+  }
+}
+
+// Judging gives the trees that reconstructing does, and with no margin it agrees with it.
+pub proof fn judging_agrees_with_reconstructing(given: Table, margin: Margin, limit: Size) {
+  claim if trees.judge(given, margin, limit) returns judged
+      and trees.reconstruct(given) returns found {
+    identical(judged.tree, found.tree)
+      and identical(judged.rooted, found.rooted)
+      and (not margin.is_zero()
+        or judged.verdict == if found.evidence is none { :fits } else { :unlike_a_tree })
   }
 }

@@ -17,6 +17,7 @@ import ./src/margins
 import ./src/misfits
 import ./src/misses
 import ./src/naming
+import ./src/nearness
 import ./src/splits
 import ./src/tables
 import ./src/tree as shape
@@ -99,6 +100,26 @@ pub fn reconstruct(given: Table, pair_limit: Size = 10) -> Reconstruction {
 // the number of items.
 pub fn judge(given: Table, margin: Margin = Margin {}, pair_limit: Size = 10) -> Judgment
     fails MarginError {
+  claim terminates
+  claim never panics except [fraction.gcd_is_no_factor, conflicts.one_more, "deep recursion"]
+  claim succeeds == margin.is_valid()
+  claim if succeeds {
+    result.tree.names == given.names and result.has_verdict_on(given, margin)
+  }
+
+  claim if succeeds {
+    firmness.are_judged(result.splits, given, margin, result.tree)
+  }
+
+  // If the data fits, both trees have no negative length, and put each pair in its range.
+  claim if succeeds and result.verdict == :fits {
+    nearness.fits(given, margin, result.tree) and nearness.fits(given, margin, result.rooted)
+  }
+
+  claim if succeeds and margin.is_zero() {
+    result.verdict == if given.is_tree_like() { :fits } else { :unlike_a_tree }
+  }
+
   judging.judge(given, margin, pair_limit)
 }
 

@@ -47,6 +47,10 @@ pub fn judge(given: Table, margin: Margin, pair_limit: Size) -> Judgment fails M
   claim succeeds == margin.is_valid()
   claim if succeeds { result.has_verdict_on(given, margin) }
   claim if succeeds {
+    firmness.are_judged(result.splits, given, margin, result.tree)
+  }
+
+  claim if succeeds {
     result.tree.names == given.names and result.rooted.has_same_distances(result.tree)
   }
 

@@ -14,8 +14,8 @@ fn check(is_true: Bool, rule: Str) {
 // Each item is 5 from the spine, and 1 further along it than the one before. Each distance is off
 // by up to 0.01. The last item is contaminated, and so is 3 too near to the first.
 fn measured() -> Table {
-  var rng = random.new(1)
   Table.measure(List.filled_by(item_count, at => "item {at}"), (a, b) => {
+    var rng = random.new(a * item_count + b)
     contamination = if a == 0 and b == item_count - 1 { 3 } else { 0 }
     Fraction((10 + b - a - contamination) * million + rng.below(20_001) - 10_000, million)
   })
