@@ -161,7 +161,6 @@ pub fn survey(ranges: Ranges) -> Survey {
 
   tally.add_threes(ranges)
   tally.add_fours(ranges)
-  proof tally.is_complete(ranges)
   Survey {
     count: tally.count,
     widest: describe(ranges, tally.widest),
@@ -175,11 +174,7 @@ fn Tally.add_threes(edit self, ranges: Ranges) {
 
   count = ranges.count()
   for a in 0..count {
-    invariant @is_sound(ranges) and threes_are_within(ranges, @width.value(), a, 0, 0)
-
     for b in a + 1..count {
-      invariant @is_sound(ranges) and threes_are_within(ranges, @width.value(), a, b, 0)
-
       for c in b + 1..count {
         invariant @is_sound(ranges) and threes_are_within(ranges, @width.value(), a, b, c)
 
@@ -199,19 +194,9 @@ fn Tally.add_fours(edit self, ranges: Ranges) {
 
   count = ranges.count()
   for a in 0..count {
-    invariant @is_sound(ranges) and @width.value() >= least
-    invariant fours_are_within(ranges, @width.value(), a, 0, 0, 0)
-
     for b in a + 1..count {
-      invariant @is_sound(ranges) and @width.value() >= least
-      invariant fours_are_within(ranges, @width.value(), a, b, 0, 0)
-
       for c in b + 1..count {
-        invariant @is_sound(ranges) and @width.value() >= least
-        invariant fours_are_within(ranges, @width.value(), a, b, c, 0)
-
         for d in c + 1..count {
-          invariant @is_sound(ranges) and @width.value() >= least
           invariant fours_are_within(ranges, @width.value(), a, b, c, d)
 
           @add([a, b, c, d], longest_pairing(ranges, a, b, c, d).width, proof_only(ranges))
@@ -256,6 +241,7 @@ fn widest_detour(ranges: Ranges, a: Size, b: Size, c: Size) -> Detour {
     and every item in [result.from, result.stop, result.to] { item == a or item == b or item == c }
   claim max(result.width.value(), 0) == max(width_of_three(ranges.given, ranges.margin, a, b, c), 0)
 
+  // Two conflicts would need a low that's above its own high.
   proof ranges.margin.low_is_under_high(ranges.given, a, b)
   proof ranges.margin.low_is_under_high(ranges.given, a, c)
   proof ranges.margin.low_is_under_high(ranges.given, b, c)
@@ -336,7 +322,6 @@ fn Detour.sums(self, ranges: Ranges) -> Triangle {
     and result.stop == ranges.given.names[@stop]
     and result.to == ranges.given.names[@to]
 
-  prove every at, name in ranges.given.names { place_of(ranges.given.names, name) == at }
   names = ranges.given.names
   Triangle {
     from: names[@from],
@@ -355,7 +340,6 @@ fn Pairing.sums(self, ranges: Ranges) -> Quartet {
     and result.c == ranges.given.names[@c]
     and result.d == ranges.given.names[@d]
 
-  prove every at, name in ranges.given.names { place_of(ranges.given.names, name) == at }
   names = ranges.given.names
   Quartet {
     a: names[@a],

@@ -105,10 +105,6 @@ pub fn judge_splits(ranges: Ranges, tree: Tree) -> List<JudgedSplit> {
 
   found = splits.splits_of(tree).keys()
   judged = found.map(split => JudgedSplit { split, doubt: find_doubt(ranges, split) })
-  prove every at, split in found {
-    judged[at].split == split and judged[at].is_true_of(ranges.given, ranges.margin)
-  }
-
   prove every split: Split { found.has(split) == split.is_in(tree) }
   judged
 }
@@ -169,8 +165,7 @@ fn loosest_partner(ranges: Ranges, side: [Size], item: Size, opposite: Size) -> 
   claim is_loosest(result, ranges, side, item, opposite)
 
   var loosest: Size? = none, greatest = Integer.from_int(0)
-  for tried, partner in side {
-    invariant is_loosest(loosest, ranges, side[..tried], item, opposite)
+  for partner in side {
     invariant if loosest is some(found) {
       greatest.value() == looseness(ranges, item, found, opposite)
     }

@@ -76,7 +76,6 @@ pub fn judge(given: Table, margin: Margin, pair_limit: Size) -> Judgment fails M
   missed = misses.find_misses(ranges, tree)
   is_within = missed.is_empty() and not has_negative_length(tree)
   proof misses_decide_fit(ranges, tree)
-  prove is_within == nearness.fits(given, margin, tree)
   proof if is_within {
     nearness.rules_out_conflicts(given, margin, tree, range_list(0, given.names.size))
   }

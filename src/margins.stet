@@ -136,7 +136,6 @@ pub fn Ranges.low(self, a: Size, b: Size) -> read Integer {
   proved require @has_pair(a, b)
   claim result.value() == @margin.low(@given, a, b)
 
-  proof reading(@lows, @given, @margin, -1, a, b)
   @lows.get(a, b)
 }
 
@@ -145,7 +144,6 @@ pub fn Ranges.high(self, a: Size, b: Size) -> read Integer {
   claim result.value() == @margin.high(@given, a, b)
   claim result.value() >= @margin.low(@given, a, b)
 
-  proof reading(@highs, @given, @margin, 1, a, b)
   proof @margin.low_is_under_high(@given, a, b)
   @highs.get(a, b)
 }

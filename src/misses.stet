@@ -44,7 +44,6 @@ pub fn find_misses(ranges: Ranges, tree: Tree) -> List<Miss> {
 
   var misses = List<Miss>()
   for first in 0..ranges.count() {
-    invariant every miss in misses { miss.first < miss.second < ranges.count() }
     invariant (misses.size == 0) == none_is_missed_before(ranges, tree, first, 0)
 
     distances = tree.units_from(first)

@@ -69,7 +69,6 @@ proof fn detour_fits(
 
   (x, y, z) = (places[from], places[stop], places[to])
   four_point.paths_fit(source.parents, source.lengths(), x, z, y, y)
-  prove source.path(x, z) <= source.path(x, y) + source.path(y, z)
   unfold margin.allows(given, from, to, source.path(x, z), source.scale.value())
   unfold margin.allows(given, from, stop, source.path(x, y), source.scale.value())
   unfold margin.allows(given, stop, to, source.path(y, z), source.scale.value())
@@ -170,15 +169,6 @@ pub proof fn exact_tree_fits(given: Table, margin: Margin, found: Tree) {
     }
   } by {
     margin.allows_what_was_measured(given, a, b)
-    margin.allows_in_other_units(
-      given,
-      a,
-      b,
-      given.units.at(a, b),
-      given.scale.value(),
-      found.path(a, b),
-      found.scale.value(),
-    )
   }
 }
 
@@ -231,6 +221,8 @@ proof fn ordered_four_fit(given: Table, margin: Margin, a: Int, b: Int, c: Int, 
   } else {
     // Two of them are the same item, so this is about the triangle of the rest.
     middle = if a == b { c } else { b }
+
+    // No side of it is negative.
     given.is_not_negative(a, middle)
     given.is_not_negative(middle, d)
     given.is_not_negative(a, d)
@@ -255,6 +247,7 @@ proof fn exact_pairing(given: Table, margin: Margin, a: Int, b: Int, c: Int, d: 
   require margin.is_zero()
   claim (pairing_width(given, margin, a, b, c, d) <= 0) == four_point.fits(given.units, a, b, c, d)
 
+  // Each low and high is the distance times one positive factor.
   margin.zero_leaves_no_range(given, a, b)
   margin.zero_leaves_no_range(given, c, d)
   margin.zero_leaves_no_range(given, a, c)
@@ -265,8 +258,6 @@ proof fn exact_pairing(given: Table, margin: Margin, a: Int, b: Int, c: Int, d: 
   with_b = given.units.at(a, b) + given.units.at(c, d)
   with_c = given.units.at(a, c) + given.units.at(b, d)
   with_d = given.units.at(a, d) + given.units.at(b, c)
-  prove pairing_width(given, margin, a, b, c, d)
-    == with_b * factor - max(with_c * factor, with_d * factor)
   scaling_keeps_order(with_b, with_c, factor)
   scaling_keeps_order(with_b, with_d, factor)
 }

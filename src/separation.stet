@@ -47,6 +47,7 @@ proof fn apart_are_separated(tree: Tree, a: Int, b: Int, c: Int, d: Int) {
     are_set_apart(tree, a, b, c, d)
   claim separates(tree, separating_node(tree, a, b, c, d, 0), a, b, c, d)
 
+  // Each of the four paths is the sum of the branches that separate its ends.
   paths.path_is_what_separates(tree.parents, tree.lengths(), a, b, 0)
   paths.path_is_what_separates(tree.parents, tree.lengths(), c, d, 0)
   paths.path_is_what_separates(tree.parents, tree.lengths(), a, c, 0)
@@ -75,6 +76,8 @@ proof fn both_paths_cross(tree: Tree, node: Int, a: Int, b: Int, c: Int, d: Int)
   claim are_set_apart(tree, a, b, c, d)
 
   (parents, lengths) = (tree.parents, tree.lengths())
+
+  // Each of those two goes up to the node, along its branch and on from its parent.
   paths.path_passes_through(parents, lengths, a, node, c)
   paths.path_passes_through(parents, lengths, b, node, d)
   paths.path_step(parents, lengths, node, c)

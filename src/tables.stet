@@ -22,11 +22,7 @@ pub type Table {
 
 Table is Equal
 
-pub proof fn Table.is_not_negative(self, a: Int, b: Int) {
-  claim @units.at(a, b) >= 0
-
-  unfold @units.cell(max(a, b), min(a, b))
-}
+pub proof fn Table.is_not_negative(self, a: Int, b: Int) { claim @units.at(a, b) >= 0 }
 
 // Whether this is exactly the distance between the items at two positions.
 pub spec fn Table.has_distance(self, a: Int, b: Int, distance: Fraction) -> Bool {

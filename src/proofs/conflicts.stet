@@ -64,10 +64,3 @@ spec fn fours_are_within(ranges: Ranges, width: Int, a: Int, b: Int, c: Int, d: 
     }
   }
 }
-
-proof fn Tally.is_complete(self, ranges: Ranges) {
-  require @is_sound(ranges), threes_are_within(ranges, @width.value(), ranges.count(), 0, 0)
-  require fours_are_within(ranges, @width.value(), ranges.count(), 0, 0, 0)
-  claim none_is_wider(ranges.given, ranges.margin, @width.value())
-  claim (@count == 0) == none_is_wider(ranges.given, ranges.margin, 0)
-}

@@ -46,7 +46,6 @@ pub proof fn near_tree_has_firm_split(
 
   inside = given.names.filter(name => split.side.has(name))
   outside = given.names.filter(name => not split.side.has(name))
-  sides_add_up(given.names, split.side)
   prove inside.all_distinct(name => name) and outside.all_distinct(name => name)
   (a, c) = (place_of(source.names, inside[0]), place_of(source.names, outside[0]))
   with_a = inside[1..].map(name => place_of(source.names, name))
@@ -85,11 +84,6 @@ pub proof fn near_tree_has_firm_split(
   splits.positive_branch_has_split(found, source, split, node)
 }
 
-proof fn sides_add_up(names: [Text], side: [Text]) {
-  claim names.filter(name => side.has(name)).size == splits.count_in(names, side)
-  claim names.filter(name => not side.has(name)).size == names.size - splits.count_in(names, side)
-}
-
 proof fn names_are_set_apart(
   given: Table,
   margin: Margin,
@@ -121,6 +115,5 @@ proof fn names_are_set_apart(
   (y, z) = (place_of(given.names, c), place_of(given.names, d))
   prove are_across(given, split, w, x, y, z)
   prove is_clear(given, margin, w, x, y, z)
-  unfold is_clear(given, margin, w, x, y, z)
   nearness.sums_carry_over(given, margin, source, leaves_of(given, source), w, y, x, z)
 }

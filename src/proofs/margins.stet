@@ -5,10 +5,6 @@ part of margins
 pub proof fn Margin.low_is_under_high(self, given: Table, a: Int, b: Int) {
   require @is_valid()
   claim @low(given, a, b) <= @high(given, a, b)
-
-  given.is_not_negative(a, b)
-  unfold @shifted(given, given.units.at(a, b), 1)
-  unfold @shifted(given, given.units.at(a, b), -1)
 }
 
 // The ranges are what a caller would work out in fractions.
@@ -36,9 +32,7 @@ pub proof fn Margin.range_is_as_stated(self, given: Table, a: Size, b: Size) {
     whole = units * @amount.bottom() * @share.bottom()
     fixed = @amount.top() * @share.bottom() * given.scale.value()
     varying = @share.top() * @amount.bottom() * units
-    unfold @scale(given)
     distance.ratio_converts(units, given.scale.value(), whole, scale)
-    @amount.ratio_converts(@amount.top(), @amount.bottom(), fixed, scale)
     part.ratio_converts(
       @share.top() * distance.top(),
       @share.bottom() * distance.bottom(),
@@ -49,7 +43,6 @@ pub proof fn Margin.range_is_as_stated(self, given: Table, a: Size, b: Size) {
     high.ratios_add(distance, whole, 1, error, fixed + varying, scale)
     low.ratios_add(distance, whole, -1, error, fixed + varying, scale)
     unfold @shifted(given, units, 1)
-    unfold @shifted(given, units, -1)
     low.ratio_keeps_sign(@shifted(given, units, -1), scale)
   }
 }
@@ -58,10 +51,6 @@ pub proof fn Margin.allows_what_was_measured(self, given: Table, a: Int, b: Int)
   require @is_valid()
   claim @allows(given, a, b, given.units.at(a, b), given.scale.value())
 
-  given.is_not_negative(a, b)
-  unfold @scale(given)
-  unfold @shifted(given, given.units.at(a, b), 1)
-  unfold @shifted(given, given.units.at(a, b), -1)
   prove @low(given, a, b)
     <= given.units.at(a, b) * @amount.bottom() * @share.bottom()
     <= @high(given, a, b)
@@ -82,36 +71,6 @@ pub proof fn Margin.allows_in_other_units(
     new_bottom > 0,
     new_top * bottom == top * new_bottom
   claim @allows(given, a, b, new_top, new_bottom)
-
-  unfold @allows(given, a, b, top, bottom)
-  bounds_convert(
-    @low(given, a, b),
-    @high(given, a, b),
-    @scale(given),
-    top,
-    bottom,
-    new_top,
-    new_bottom,
-  )
-}
-
-proof fn bounds_convert(
-  low: Int,
-  high: Int,
-  scale: Int,
-  top: Int,
-  bottom: Int,
-  new_top: Int,
-  new_bottom: Int,
-) {
-  require low * bottom <= top * scale <= high * bottom,
-    bottom > 0,
-    new_bottom > 0,
-    new_top * bottom == top * new_bottom
-  claim low * new_bottom <= new_top * scale <= high * new_bottom
-
-  prove low * bottom * new_bottom <= top * scale * new_bottom <= high * bottom * new_bottom
-  prove top * scale * new_bottom == new_top * scale * bottom
 }
 
 pub proof fn Margin.zero_leaves_no_range(self, given: Table, a: Int, b: Int) {
@@ -120,18 +79,4 @@ pub proof fn Margin.zero_leaves_no_range(self, given: Table, a: Int, b: Int) {
   require @is_zero()
 
   claim @low(given, a, b) == distance and @high(given, a, b) == distance
-
-  given.is_not_negative(a, b)
-}
-
-proof fn reading(ends: Grid, given: Table, margin: Margin, sign: Int, a: Int, b: Int) {
-  require holds_each(ends, given, margin, sign),
-    a != b,
-    0 <= min(a, b),
-    max(a, b) < given.names.size
-  claim ends.has(a) and ends.has(b)
-  claim ends.at(a, b) == if sign < 0 { margin.low(given, a, b) } else { margin.high(given, a, b) }
-
-  unfold holds_each(ends, given, margin, sign)
-  unfold ends.cell(max(a, b), min(a, b))
 }

@@ -431,14 +431,4 @@ pub proof fn positive_branch_has_split(first: Tree, second: Tree, split: Split, 
   side_is_shared(first, second, split)
   members_are_counted(first.names, split.side, split.side)
   members_are_counted(second.names, split.side, split.side)
-  length_is_at_least(second, split.side, node, second.root())
-}
-
-proof fn length_is_at_least(tree: Tree, group: [Text], node: Int, end: Int) {
-  require tree.has_no_negative_length(), 0 <= node < tree.root(), 0 <= end <= tree.root()
-  require cuts_off(tree, node, group)
-  decreases end
-  claim length_around(tree, group, end) >= if node < end { tree.lengths()[node] } else { 0 }
-
-  if end > 0 { length_is_at_least(tree, group, node, end - 1) }
 }
