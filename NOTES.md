@@ -43,13 +43,12 @@ None.
 - Newick needs a length on every branch or on none, and then each is 1. Comments, junction labels
   and a length above the root are skipped, a group of one is no junction, and underscores are kept.
   A byte order mark at the start is skipped. Only single quotes quote, so "a,b" is two leaves.
-- Judging within a margin follows the rules in README.md. With no margin, the verdict is never
-  undecided, and is unlike a tree exactly when reconstructing has evidence.
+- Newick is written with underscores unquoted, though a strict reader takes a_b as "a b".
 - Of conflicts that tie as the widest, three items come before four, and then the set whose earliest
   item is first in the table, then its second, and so on. Its items are listed in the table's order.
 - Suspects and missed pairs that tie keep the table's order.
-- Splits are judged whatever the verdict. If no tree is within the margin, a firm one promises
-  nothing. A doubtful one comes with the first four items found, which may not be the worst.
+- Splits are judged whatever the verdict. A doubtful one comes with the first four items found,
+  which may not be the worst.
 - If both parts of a margin are negative, the refusal is for the amount.
-- Leaving items out keeps the order and distances of the rest, and a name may be given twice. It's
-  refused for the first unknown name, or else if no item would be left.
+- An item to leave out may be named twice. Of several unknown names, the first is reported, even if
+  no item would be left.

@@ -51,6 +51,7 @@ In a tree, the two largest of those three sums would be equal. demo/main.stet is
 | To | Use |
 |-|-|
 | Make a table | `Table.from_csv(text)` for a square or either triangle, `Table.from_rows(names, rows)`, or `Table.measure(names, (a, b) => …)`, which asks for each pair of positions |
+| Leave items out of a table | `table.without(["a", "b"])`, which is refused if a name is unknown or no item would be left |
 | Make a number | `Fraction(3)`, `Fraction(1, 3)`, `Fraction.parse("2.5e-3")`, `Fraction.from_float(0.1)` |
 | Use a number | `add`, `sub`, `mul`, `div`, `compare`, `to_float()`, `to_fixed(places)` |
 | Make a tree of your own | `Tree.from_newick(text)`, `Tree.from_branches(names, branches)`, `tree.rooted_at_midpoint()` |
@@ -69,10 +70,76 @@ far more. With denominators of up to 1,000, 250 items took 0.3 s. With up to a m
 of decimal places also slows the whole table, so limit the time and memory for input that you don't
 trust, as with `tasks.isolated`.
 
+## Judging within a margin
+
+Measured distances almost never fit a tree exactly. `judge(table, margin)` allows for their error.
+This judges a table, drops the chief suspect and judges again:
+
+```stet
+import local/trees { Fraction, Margin, Table }
+
+fn main() {
+  given = Table.from_csv("""
+    ,Arras,Bern,Cluny,Durham,Ely,Fulda
+    Arras
+    Bern,5
+    Cluny,9,10
+    Durham,9,10,8
+    Ely,8,5,7,3
+    Fulda,5,6,8,8,3
+    """)
+
+  margin = Margin { amount: Fraction(1, 2) }
+  first = trees.judge(given, margin)
+  Console.print("{first.verdict}, with {first.conflict_count} conflicts")
+  if first.widest_conflict is some(widest) { Console.print("{widest}") }
+
+  suspect = first.suspects.first() else return
+  Console.print("{suspect}")
+  second = trees.judge(given.without([suspect.name]), margin)
+  Console.print("{second.verdict}: {second.rooted}")
+  for split in second.splits { Console.print("{split}") }
+}
+```
+```text
+unlike a tree, with 9 conflicts
+even allowing for the margin, d(Arras, Ely) + d(Bern, Cluny) is at least 17, but d(Arras, Bern) + d(Ely, Cluny) is at most 13 and d(Arras, Cluny) + d(Ely, Bern) is at most 15, which leaves a gap of 2
+Ely is in 9 conflicts
+fits: ((Cluny:4,Durham:4):1,(Fulda:2,(Arras:2,Bern:3):1):1);
+Arras, Bern | the rest is doubtful, since d(Arras, Bern) + d(Fulda, Cluny) may be 14, and d(Arras, Fulda) + d(Bern, Cluny) may be 14
+Cluny, Durham | the rest is firm
+```
+
+A `Margin` has an `amount` and a `share`, which are zero by default and are refused if negative. A
+distance d may truly be anything from its *low*, d − amount − share × d but never under zero, to its
+*high*, d + amount + share × d, both included.
+
+Three items *conflict* if one distance's low is more than the sum of the other two highs. Four
+conflict if one pairing's sum of lows is more than each other pairing's sum of highs. A conflict's
+*width* is how much more, taking the larger sum of highs.
+
+| Field | What it is |
+|-|-|
+| `tree`, `rooted` | The trees that `reconstruct` gives. |
+| `verdict` | `:unlike_a_tree` if there's a conflict. `:fits` if the tree has no negative length and puts each pair between its low and its high. Otherwise `:undecided`, and some other tree may or may not fit. |
+| `conflict_count` | How many sets of three or four items conflict. |
+| `widest_conflict` | The widest, if any, with its `items`, `sums` and `width`. |
+| `suspects` | Each item that's in a conflict, with how many, most first. |
+| `missed_pairs` | The pairs that the tree puts outside their range, with both distances and how far `outside`, farthest first. There are at most `pair_limit`, which is 10 by default. |
+| `splits` | The tree's splits, as `compare` lists them. One `is_firm()` if, for every two items a, b on one side and c, d on the other, high(a, b) + high(c, d) is less than both low(a, c) + low(b, d) and low(a, d) + low(b, c). Otherwise its `doubt` has four items for which that fails. |
+
+A firm split is in every tree that's within the margin. If the verdict is `:unlike_a_tree`, there's
+no such tree, so deal with the suspects before you rely on one.
+
+Judging tries every four items, so its time grows as the fourth power of their number. In our runs
+on noisy tables with six decimal places, 100 items took 0.5 s, 200 took 5 to 13 s, and 400 took 200
+s. Memory grows as the square of the number of items, and not with the conflicts: 200 items took
+under 15 MB, with no conflict or with 65 million. Unrelated ratios cost more here too.
+
 ## What's proved
 
 These hold for every table and tree, of any size. The claims are in trees.stet and proved.stet, and
-on the methods of `Table` and `Tree`.
+on the methods of `Table`, `Tree` and `Margin`.
 
 **Making a table**
 - `Table.from_rows`, `Table.measure` and `Table.from_csv` accept every valid table and no other, and
@@ -81,6 +148,8 @@ on the methods of `Table` and `Tree`.
 - For `from_csv`, it starts at the cells that the csv package finds, and the numbers that
   `Fraction.parse` reads in them. That's proved to read plain decimals and ratios such as 12.375 and
   2/3 exactly. Signs and exponents are only tested, and so is refusing what isn't a number.
+- `without` keeps just the items that weren't named, with their order and distances. It's refused
+  exactly when a name is unknown or no item would be left, and a name that it calls unknown is.
 
 **Reconstructing**
 - If the distances came from a tree with no negative lengths, there's no `evidence`.
@@ -95,6 +164,20 @@ on the methods of `Table` and `Tree`.
   first. A pair is only left out if it fits exactly, or the list is full of pairs that fit at least
   as badly.
 
+**Judging**
+- If some tree without negative lengths is within the margin of every distance, the verdict isn't
+  `:unlike_a_tree`.
+- Every such tree whose leaves are the items has every split that's called firm.
+- If the verdict is `:fits`, both `tree` and `rooted` are such trees.
+- The lows, the highs and the verdict follow the rules above, whatever the `pair_limit`. `judge` is
+  refused exactly when the margin is negative.
+- The trees are those of `reconstruct`. With no margin, the verdict is `:fits` if that has no
+  `evidence`, and otherwise `:unlike_a_tree`.
+- There's a `widest_conflict`, and `conflict_count` isn't zero, exactly when there's a conflict. That
+  one is a conflict, has its true items, sums and width, and no other is wider.
+- `splits` has each split of `tree` and no other. Each is firm or doubtful by the rule above, and a
+  doubt's four items and two sums are true.
+
 **Using a tree**
 - `Tree.from_branches` accepts exactly the branches that make a tree, and keeps the distances
   between its leaves.
@@ -105,12 +188,13 @@ on the methods of `Table` and `Tree`.
 - `compare` and `worst_pairs` are refused exactly when the names differ.
 - A fraction's `add`, `sub`, `mul`, `div` and `compare` are exact.
 
-**Finishing.** `reconstruct`, `worst_pairs`, `compare`, the three ways to make a table,
-`Tree.from_branches`, `rooted_at_midpoint`, `branches`, `children`, `distance` and `between` always
-finish, and don't panic. Nor does `to_newick` panic. That leaves out a position that's out of range,
-a fault in a function that you pass, and running out of memory, or of stack in the big package's
-arithmetic. It also leaves out that package's `gcd`, which is only tested. That its answer divides
-both numbers is checked on every call, and would panic.
+**Finishing.** `reconstruct`, `judge`, `worst_pairs`, `compare`, the three ways to make a table,
+`without`, `Tree.from_branches`, `rooted_at_midpoint`, `branches`, `children`, `distance` and
+`between` always finish, and don't panic. Nor does `to_newick` panic. That leaves out a position
+that's out of range, a fault in a function that you pass, counting 2^63 conflicts, and running out
+of memory, or of stack in the big package's arithmetic. It also leaves out that package's `gcd`,
+which is only tested. That its answer divides both numbers is checked on every call, and would
+panic.
 
 ## What's only tested
 
@@ -120,6 +204,9 @@ both numbers is checked on every call, and would panic.
   some lengths are negative.
 - The order of the splits in a comparison, the value of a `distance()` that isn't zero, and a worst
   pair's `error()`.
+- In judging: a `conflict_count` that isn't zero, the `suspects`, the `missed_pairs`, which conflict
+  wins a tie, the order of its items, a doubt's `items()`, and that `splits` are in order and listed
+  once each.
 - Which evidence is chosen, which reason a refusal gives, and the sentences that results print as.
 - That a CSV with many names and few distances takes little memory, and that `measure` stops at the
   first fault.
@@ -132,4 +219,4 @@ both numbers is checked on every call, and would panic.
 Most of these are tried against slow, plain versions on generated tables of up to 14 items, with
 ties, negative lengths, noise and up to 40 decimal places. One noisy table of 100 items is compared
 with the textbook method. test/real_size.stet takes 400 items from CSV to Newick, with no noise, a
-little and a lot, and `stet test --scripts` runs it.
+little and a lot, and test/judging_size.stet judges 200. `stet test --scripts` runs both.
