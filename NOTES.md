@@ -1,7 +1,11 @@
 # Notes
 
 ## Open questions
-None.
+- Should a number of places also round the tree of a table that fits a tree exactly? The ticket on
+  rounding makes no exception, but it doesn't set rule 1 aside, and changing any length of such a
+  tree would break that rule. Two items that are 1 apart would be 0 apart, to 0 places. So rule 1 is
+  kept, and that tree isn't rounded, even if it has more places or a ratio such as 1/3. To round it
+  too, rule 1 would have to say "unless I ask for a number of places".
 
 ## Rules that must always hold
 1. If my distances came from a tree, the tree that I get back reproduces every one exactly.
@@ -18,6 +22,8 @@ None.
     my data is unlike a tree.
 11. Every such tree has every split that's called firm.
 12. If I'm told that my data fits, the tree that I'm given is such a tree.
+13. Each worst or missed pair has the distance that I'd get by adding up the branches of the tree
+    that I'm given.
 
 ## Other rules
 - A table is refused if it has no items, a negative distance, a distance that differs from the one
@@ -27,7 +33,7 @@ None.
 - When pairs tie to be joined, the pair whose later member comes first wins, and then the one whose
   earlier member does. Junctions come after the items. So for data that fits no tree, the order of
   the items can change the tree.
-- A negative length that neighbor joining gives is kept, since rounding it up would hide the misfit.
+- A negative length that neighbor joining gives is kept, since making it zero would hide the misfit.
 - A table that needs a branch of length zero, as when one manuscript is another's source, is
   tree-like.
 - Junctions that are no distance apart are one junction, which may have many branches. An item is
@@ -52,3 +58,7 @@ None.
 - If both parts of a margin are negative, the refusal is for the amount.
 - An item to leave out may be named twice. Of several unknown names, the first is reported, even if
   no item would be left.
+- With a number of places, the tree is found exactly, and then each length is rounded, with a tie
+  going to the even digit. That's only done if the table fits no tree exactly, whatever the margin.
+- Rounding can merge junctions, and can take a small negative length to zero. The rooted tree, the
+  pairs, the splits and the verdict are the rounded tree's. The table and margin are never rounded.
