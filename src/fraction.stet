@@ -232,14 +232,25 @@ pub fn Fraction.to_float(self) -> F64? { @numerator.divide_to_float(@denominator
 
 // Rounds to a number of decimal places. A tie goes to the even digit.
 pub fn Fraction.to_fixed(self, places: Size) -> Text {
-  rounded = @numerator.mul(power_of_ten(places)).div_rounded(@denominator, :half_even)
-    else panic("a denominator is never zero")
+  rounded = @nearest_units(power_of_ten(places))
   if places == 0 { return rounded.decimal() }
 
   sign = if rounded.negative { "-" } else { "" }
   digits = rounded.magnitude.decimal().pad_start(places + 1, '0')
   point = digits.size - places
   "{sign}{digits[..point]}.{digits[point..]}"
+}
+
+// Returns the number that `to_fixed` writes.
+internal fn Fraction.rounded(self, places: Size) -> Fraction {
+  scale = power_of_ten(places)
+  Fraction.from_big(@nearest_units(scale), scale)
+}
+
+// Returns the whole number that's nearest to this fraction times `scale`, or the even one of two.
+fn Fraction.nearest_units(self, scale: Integer) -> Integer {
+  @numerator.mul(scale).div_rounded(@denominator, :half_even)
+    else panic("a denominator is never zero")
 }
 
 // Prints exactly: as a decimal if that ends, like 2.5, and otherwise like 1/3.

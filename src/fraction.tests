@@ -67,6 +67,30 @@ test "rounding gives a nearest number with that many places" (
     and rounded.sub(exact).abs().compare(Fraction(1, 2 * 10.pow(places))) <= 0
 }
 
+fn rounded_text(number: Str, places: Size) -> Text {
+  "{(Fraction.parse(number) else panic("it's a number")).rounded(places)}"
+}
+
+test rounded_text {
+  "0.25", 1  => "0.2"
+  "0.75", 1  => "0.8"
+  "-0.25", 1 => "-0.2"
+  "-0.75", 1 => "-0.8"
+  "-0.5", 0  => "0"
+  "9.96", 1  => "10"
+  "-1/6", 2  => "-0.17"
+  "2.5", 30  => "2.5"
+}
+
+test "a rounded number is the one that's written" (
+  numerator: i32,
+  denominator: Denominator,
+  places: u8,
+) {
+  exact = Fraction(numerator, denominator)
+  expect Fraction.parse(exact.to_fixed(places)) == exact.rounded(places)
+}
+
 test "what's printed reads back" (numerator: Int, denominator: Denominator) {
   fraction = Fraction(numerator, denominator)
   expect Fraction.parse("{fraction}") == fraction
