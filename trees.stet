@@ -62,7 +62,10 @@ pub data Reconstruction {
 // Finds a tree by neighbor joining, and says how well it fits. `pair_limit` is the most pairs to
 // list. The time grows as the cube of the number of items, or much faster if the distances have
 // many unrelated denominators.
-pub fn reconstruct(given: Table, pair_limit: Size = 10) -> Reconstruction {
+//
+// With `places`, the tree's lengths are rounded to that many decimal places before it's rooted or
+// measured. But if the table fits a tree exactly, that tree isn't rounded.
+pub fn reconstruct(given: Table, pair_limit: Size = 10, places: Size? = none) -> Reconstruction {
   claim terminates
   claim never panics except [fraction.gcd_is_no_factor, "deep recursion"]
 
@@ -85,7 +88,7 @@ pub fn reconstruct(given: Table, pair_limit: Size = 10) -> Reconstruction {
       and result.rooted.has_no_negative_length()
   }
 
-  tree = joining.join_neighbors(given)
+  tree = joining.find_tree(given, places)
   worst = worst_pairs(given, tree, pair_limit) catch _ { panic("each item is a leaf") }
   Reconstruction {
     rooted: tree.rooted_at_midpoint(),

@@ -3,6 +3,7 @@
 part proofs/exactness, proofs/joining
 
 import big { Integer }
+import ./evidence
 import ./four_point { is_tree_like, these_fit }
 import ./fraction { Fraction }
 import ./grid { Grid }
@@ -40,6 +41,14 @@ pub spec fn reproduces(found: Tree, given: Table) -> Bool {
 pub proof fn same_distances_reproduce(moved: Tree, found: Tree, given: Table) {
   require moved.has_same_distances(found), reproduces(found, given)
   claim reproduces(moved, given)
+}
+
+// Returns the tree that callers are given. It's rounded to any number of `places`, unless the table
+// fits a tree. Such distances have to be reproduced exactly, and no other lengths would do that.
+pub fn find_tree(given: Table, places: Size?) -> Tree {
+  exact = join_neighbors(given)
+  count = places else return exact
+  if evidence.find_evidence(given) is none { exact } else { exact.rounded(count) }
 }
 
 // Returns the tree that neighbor joining finds. Its root is just the last junction to be made.

@@ -51,6 +51,10 @@ pub fn plain_distance(branches: [Branch], a: Size, b: Size) -> Fraction {
   total
 }
 
+pub fn sum_of_branches(source: Tree, from: Str, to: Str) -> Fraction? {
+  plain_distance(source.branches(), try source.names.find(from), try source.names.find(to))
+}
+
 pub fn table_of(source: Tree) -> Table {
   branches = source.branches()
   Table.measure(source.names, (a, b) => plain_distance(branches, a, b))
@@ -111,6 +115,10 @@ pub fn six() -> Table {
     Fulda,5,6,8,8,3
     """)
 }
+
+// These two, and `four`, are the worked examples of rounding.
+pub fn close() -> Table { Table.from_csv(",p,q,r,s\np\nq,2.2\nr,3.5,5.3\ns,4.4,6.4,7") }
+pub fn thirds() -> Table { Table.from_csv(",x,y,z\nx\ny,1/3\nz,1,1/3") }
 
 pub fn any_table(seed: Int, count: Size) -> Table {
   var rng = random.stream(seed, 4)
