@@ -101,8 +101,15 @@ pub fn reconstruct(given: Table, pair_limit: Size = 10, places: Size? = none) ->
 // Finds the same tree as `reconstruct`, and judges the table within a margin of error, which can't
 // be negative. `pair_limit` is the most missed pairs to list. The time grows as the fourth power of
 // the number of items.
-pub fn judge(given: Table, margin: Margin = Margin {}, pair_limit: Size = 10) -> Judgment
-    fails MarginError {
+//
+// With `places`, the tree is rounded as it is there. The missed pairs, the splits and the verdict
+// are then those of the rounded tree.
+pub fn judge(
+  given: Table,
+  margin: Margin = Margin {},
+  pair_limit: Size = 10,
+  places: Size? = none,
+) -> Judgment fails MarginError {
   claim terminates
   claim never panics except [fraction.gcd_is_no_factor, conflicts.one_more, "deep recursion"]
   claim succeeds == margin.is_valid()
@@ -123,7 +130,7 @@ pub fn judge(given: Table, margin: Margin = Margin {}, pair_limit: Size = 10) ->
     result.verdict == if given.is_tree_like() { :fits } else { :unlike_a_tree }
   }
 
-  judging.judge(given, margin, pair_limit)
+  judging.judge(given, margin, pair_limit, places)
 }
 
 // Returns up to `limit` pairs whose distance in a tree, such as one of your own, differs from the

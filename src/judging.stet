@@ -43,7 +43,8 @@ pub spec fn Judgment.has_verdict_on(self, given: Table, margin: Margin) -> Bool 
     }
 }
 
-pub fn judge(given: Table, margin: Margin, pair_limit: Size) -> Judgment fails MarginError {
+pub fn judge(given: Table, margin: Margin, pair_limit: Size, places: Size?) -> Judgment
+    fails MarginError {
   claim succeeds == margin.is_valid()
   claim if succeeds { result.has_verdict_on(given, margin) }
   claim if succeeds {
@@ -71,7 +72,7 @@ pub fn judge(given: Table, margin: Margin, pair_limit: Size) -> Judgment fails M
   }
 
   ranges = Ranges(given, margin)
-  tree = joining.join_neighbors(given)
+  tree = joining.find_tree(given, places)
   survey = conflicts.survey(ranges)
   missed = misses.find_misses(ranges, tree)
   is_within = missed.is_empty() and not has_negative_length(tree)

@@ -85,7 +85,8 @@ test "ten missed pairs are listed by default" {
 
 test "with no margin, judging agrees with reconstructing" (seed: Int, count: LeafCount) {
   given = samples.any_table(seed, count)
-  (found, plain) = (trees.judge(given), trees.reconstruct(given))
+  places: Size? = each(none, some(0), some(1))
+  (found, plain) = (trees.judge(given, places: places), trees.reconstruct(given, places: places))
   expect found.tree == plain.tree and found.rooted == plain.rooted
   expect found.verdict == if plain.evidence is none { :fits } else { :unlike_a_tree }
   expect found.missed_pairs.map(pair => (pair.first, pair.second, pair.outside))
@@ -128,7 +129,7 @@ test "a tree within the margin is never ruled out, and has each firm split" (
   given = mismeasured(source, allowed, seed)
   expect is_within(source, given, allowed)
 
-  found = trees.judge(given, allowed)
+  found = trees.judge(given, allowed, places: each(none, some(0), some(1)))
   expect found.verdict != :unlike_a_tree
   shared = trees.compare(found.tree, source).in_both
   expect found.splits.all(one => not one.is_firm() or shared.has(one.split))
@@ -137,7 +138,65 @@ test "a tree within the margin is never ruled out, and has each firm split" (
 test "a table fits exactly when its tree is within the margin" (seed: Int, count: LeafCount) {
   given = samples.any_table(seed, count)
   allowed = samples.random_margin(seed)
-  found = trees.judge(given, allowed, pair_limit: 0)
+  found = trees.judge(given, allowed, pair_limit: 0, places: each(none, some(0), some(1)))
   expect (found.verdict == :fits) == is_within(found.tree, given, allowed)
   expect found.verdict != :fits or is_within(found.rooted, given, allowed)
+}
+
+test "the verdict and the missed pairs are the rounded tree's" {
+  close = trees.judge(four(), margin("0.25", "0"), places: 1)
+  expect close.verdict == :undecided and close.conflict_count == 0
+  expect "{close.missed_pairs}"
+    == "[b to d is 11, but 10.6 in the tree, which is 0.15 outside the margin]"
+
+  loose = trees.judge(four(), margin("0.4", "0"), places: 1)
+  expect loose.verdict == :fits and loose.missed_pairs.is_empty()
+
+  plain = trees.reconstruct(four(), places: 1)
+  for found in [close, loose] {
+    expect found.tree == plain.tree and found.rooted == plain.rooted
+    expect firm_sides(found) == ["a b"]
+  }
+}
+
+test "a split whose branch rounds to zero isn't listed" {
+  rounded = trees.judge(samples.close(), margin("0.5", "0"), places: 0)
+  expect rounded.verdict == :fits and rounded.splits.is_empty()
+
+  exact = trees.judge(samples.close(), margin("0.5", "0"))
+  expect exact.verdict == :fits and doubtful_sides(exact) == ["p q"]
+}
+
+test "a negative length that rounds to zero no longer stops a fit" {
+  given = Table.from_csv(",x,y,z\nx\ny,1\nz,2.2,1")
+  expect trees.judge(given, margin("0.2", "0")).verdict == :undecided
+  expect trees.judge(given, margin("0.2", "0"), places: 0).verdict == :fits
+}
+
+test "a tree's distances fit, whatever the places" (seed: Int, count: LeafCount) {
+  given = samples.table_of(samples.random_tree(seed, count, 0))
+  allowed = samples.random_margin(seed)
+  found = trees.judge(given, allowed, places: 0)
+  expect found.verdict == :fits and found == trees.judge(given, allowed)
+}
+
+test "rounding changes no conflict, and the pairs and splits are the rounded tree's" (
+  seed: Int,
+  count: LeafCount,
+) {
+  given = samples.any_table(seed, count)
+  allowed = samples.random_margin(seed)
+  (found, exact) = (trees.judge(given, allowed, places: each(0, 2)), trees.judge(given, allowed))
+  expect found.conflict_count == exact.conflict_count and found.suspects == exact.suspects
+  expect found.widest_conflict == exact.widest_conflict
+
+  kept = trees.compare(found.tree, exact.tree).in_both
+  expect found.splits.map(one => (one.split, one.is_firm()))
+    == exact.splits.filter(one => kept.has(one.split)).map(one => (one.split, one.is_firm()))
+
+  for tree in [found.tree, found.rooted] {
+    for pair in found.missed_pairs {
+      expect pair.in_tree == samples.sum_of_branches(tree, pair.first, pair.second)
+    }
+  }
 }
