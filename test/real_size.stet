@@ -117,8 +117,8 @@ fn is_true_of(evidence: Evidence, names: [Text], rows: Square) -> Bool {
 }
 
 // Checks what holds for any table, and returns the result.
-fn checked_result(names: [Text], rows: Square) -> trees.Reconstruction {
-  found = trees.reconstruct(Table.from_csv(lower_triangle(names, rows)), pair_limit)
+fn checked_result(names: [Text], rows: Square, places: Size? = none) -> trees.Reconstruction {
+  found = trees.reconstruct(Table.from_csv(lower_triangle(names, rows)), pair_limit, places)
   check(found.tree.names == names and found.rooted.names == names, "each item is a leaf")
 
   in_tree = leaf_distances(node_distances(found.tree))
@@ -156,10 +156,17 @@ fn main() {
   check(near.evidence is not none, "a little noise is noticed")
   check(trees.compare(near.tree, source).distance() == 0, "a little noise changes no split")
 
-  far = checked_result(
-    source.names,
-    with_noise(exact, distance => distance.mul(below_one(edit rng))),
-  )
+  noisy = with_noise(exact, distance => distance.mul(below_one(edit rng)))
+  far = checked_result(source.names, noisy)
   check(far.tree.branches().any(branch => branch.length.is_negative()), "some lengths are negative")
   check(trees.compare(far.tree, source).distance() > 0, "much noise changes some splits")
+
+  rounded = checked_result(source.names, noisy, places: 1)
+  written = Tree.from_newick(far.tree.to_newick(1))
+  check(rounded.tree.root() < far.tree.root(), "some junctions merge")
+  check(trees.compare(rounded.tree, written).distance() == 0, "the other splits are kept")
+  check(
+    source.names.all(to => rounded.tree.distance("item 0", to) == written.distance("item 0", to)),
+    "lengths are rounded as in Newick",
+  )
 }
