@@ -1,4 +1,5 @@
 // The promises of SPEC.md, as laws about the package's calls. Nothing here is ever compiled.
+// `decimals` is any number of decimal places to round to, or none.
 
 import ./src/firmness { leaves_of }
 import ./src/naming
@@ -12,19 +13,20 @@ pub proof fn distances_are_reproduced(
   given: Table,
   source: Tree,
   places: [Size],
+  decimals: Size?,
   a: Size,
   b: Size,
 ) {
   require came_from(given, source, places), a < given.names.size, b < given.names.size
-  claim if trees.reconstruct(given) returns found { found.evidence is none }
-  claim if trees.reconstruct(given) returns found
+  claim if trees.reconstruct(given, places: decimals) returns found { found.evidence is none }
+  claim if trees.reconstruct(given, places: decimals) returns found
       and found.tree.between(a, b) returns in_tree
       and given.between(a, b) returns in_table {
     in_tree.is_ratio(in_table.numerator.value(), in_table.denominator.value())
   }
 
   source_is_tree_like(given, source, places)
-  if trees.reconstruct(given) returns found
+  if trees.reconstruct(given, places: decimals) returns found
       and found.tree.between(a, b) returns in_tree
       and given.between(a, b) returns in_table {
     origins.fractions_agree(found.tree, given, a, b, in_tree, in_table)
@@ -36,11 +38,13 @@ pub proof fn distances_are_reproduced_by_name(
   given: Table,
   source: Tree,
   places: [Size],
+  decimals: Size?,
   from: Text,
   to: Text,
 ) {
   require came_from(given, source, places), given.names.has(from), given.names.has(to)
-  claim if trees.reconstruct(given) returns found and given.distance(from, to) returns in_table {
+  claim if trees.reconstruct(given, places: decimals) returns found
+      and given.distance(from, to) returns in_table {
     every tree in [found.tree, found.rooted] {
       if tree.distance(from, to) returns in_tree {
         in_tree is some(ours) and in_table is some(theirs) and ours.has_value_of(theirs)
@@ -49,7 +53,7 @@ pub proof fn distances_are_reproduced_by_name(
   }
 
   source_is_tree_like(given, source, places)
-  if trees.reconstruct(given) returns found {
+  if trees.reconstruct(given, places: decimals) returns found {
     // Both trees reproduce the table in units, and so in what a lookup returns.
     origins.lookups_agree(found.tree, given, from, to)
     origins.lookups_agree(found.rooted, given, from, to)
@@ -85,11 +89,14 @@ pub proof fn near_tree_is_never_ruled_out(
   given: Table,
   margin: Margin,
   limit: Size,
+  decimals: Size?,
   source: Tree,
   places: [Size],
 ) {
   require is_within(given, margin, source, places)
-  claim if trees.judge(given, margin, limit) returns found { found.verdict != :unlike_a_tree }
+  claim if trees.judge(given, margin, limit, decimals) returns found {
+    found.verdict != :unlike_a_tree
+  }
 
   nearness.rules_out_conflicts(given, margin, source, places)
 }
@@ -99,16 +106,17 @@ pub proof fn near_tree_has_each_firm_split(
   given: Table,
   margin: Margin,
   limit: Size,
+  decimals: Size?,
   source: Tree,
 ) {
   require naming.are_same(given.names, source.names)
   require is_within(given, margin, source, leaves_of(given, source))
-  claim if trees.judge(given, margin, limit) returns found
+  claim if trees.judge(given, margin, limit, decimals) returns found
       and trees.compare(found.tree, source) returns comparison {
     every judged in found.splits { not judged.is_firm() or comparison.in_both.has(judged.split) }
   }
 
-  if trees.judge(given, margin, limit) returns found {
+  if trees.judge(given, margin, limit, decimals) returns found {
     prove every judged in found.splits {
       if judged.doubt is none { judged.split.is_in(source) }
     } by {
@@ -118,9 +126,14 @@ pub proof fn near_tree_has_each_firm_split(
 }
 
 // Judging gives the trees that reconstructing does, and with no margin it agrees with it.
-pub proof fn judging_agrees_with_reconstructing(given: Table, margin: Margin, limit: Size) {
-  claim if trees.judge(given, margin, limit) returns judged
-      and trees.reconstruct(given) returns found {
+pub proof fn judging_agrees_with_reconstructing(
+  given: Table,
+  margin: Margin,
+  limit: Size,
+  decimals: Size?,
+) {
+  claim if trees.judge(given, margin, limit, decimals) returns judged
+      and trees.reconstruct(given, places: decimals) returns found {
     identical(judged.tree, found.tree)
       and identical(judged.rooted, found.rooted)
       and (not margin.is_zero()

@@ -46,6 +46,11 @@ pub proof fn same_distances_reproduce(moved: Tree, found: Tree, given: Table) {
 // Returns the tree that callers are given. It's rounded to any number of `places`, unless the table
 // fits a tree. Such distances have to be reproduced exactly, and no other lengths would do that.
 pub fn find_tree(given: Table, places: Size?) -> Tree {
+  claim result.names == given.names
+  claim if given.is_tree_like() {
+    reproduces(result, given) and result.has_no_negative_length()
+  }
+
   exact = join_neighbors(given)
   count = places else return exact
   if evidence.find_evidence(given) is none { exact } else { exact.rounded(count) }
