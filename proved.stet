@@ -4,7 +4,7 @@
 import ./src/firmness { leaves_of }
 import ./src/naming
 import ./src/nearness { is_within }
-import ./src/origins { came_from, items_came_from, names_fit, source_is_tree_like }
+import ./src/origins { adds_up, came_from, items_came_from, names_fit, source_is_tree_like }
 import ./trees { Evidence, Margin, Table, Tree }
 
 // If the distances came from a tree, the result reproduces every one exactly, and the data isn't
@@ -138,5 +138,40 @@ pub proof fn judging_agrees_with_reconstructing(
       and identical(judged.rooted, found.rooted)
       and (not margin.is_zero()
         or judged.verdict == if found.evidence is none { :fits } else { :unlike_a_tree })
+  }
+}
+
+// Each pair that's listed has the distance that the branches add up to, in both of the trees.
+pub proof fn listed_pairs_add_up(given: Table, margin: Margin, limit: Size, decimals: Size?) {
+  claim if trees.reconstruct(given, limit, decimals) returns found {
+    every pair in found.worst_pairs {
+      adds_up(found.tree, pair.first, pair.second, pair.in_tree)
+        and adds_up(found.rooted, pair.first, pair.second, pair.in_tree)
+    }
+  }
+
+  claim if trees.judge(given, margin, limit, decimals) returns found {
+    every pair in found.missed_pairs {
+      adds_up(found.tree, pair.first, pair.second, pair.in_tree)
+        and adds_up(found.rooted, pair.first, pair.second, pair.in_tree)
+    }
+  }
+
+  if trees.reconstruct(given, limit, decimals) returns found {
+    prove every pair in found.worst_pairs {
+      adds_up(found.tree, pair.first, pair.second, pair.in_tree)
+        and adds_up(found.rooted, pair.first, pair.second, pair.in_tree)
+    } by {
+      origins.both_add_up(found.tree, found.rooted, pair.first, pair.second, pair.in_tree)
+    }
+  }
+
+  if trees.judge(given, margin, limit, decimals) returns found {
+    prove every pair in found.missed_pairs {
+      adds_up(found.tree, pair.first, pair.second, pair.in_tree)
+        and adds_up(found.rooted, pair.first, pair.second, pair.in_tree)
+    } by {
+      origins.both_add_up(found.tree, found.rooted, pair.first, pair.second, pair.in_tree)
+    }
   }
 }

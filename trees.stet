@@ -121,6 +121,10 @@ pub fn judge(
     firmness.are_judged(result.splits, given, margin, result.tree)
   }
 
+  claim if succeeds {
+    every pair in result.missed_pairs { pair.is_true_of(given, result.tree) }
+  }
+
   // If the data fits, both trees have no negative length, and put each pair in its range.
   claim if succeeds and result.verdict == :fits {
     nearness.fits(given, margin, result.tree) and nearness.fits(given, margin, result.rooted)

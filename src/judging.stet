@@ -52,6 +52,10 @@ pub fn judge(given: Table, margin: Margin, pair_limit: Size, places: Size?) -> J
   }
 
   claim if succeeds {
+    every pair in result.missed_pairs { pair.is_true_of(given, result.tree) }
+  }
+
+  claim if succeeds {
     result.tree.names == given.names and result.rooted.has_same_distances(result.tree)
   }
 

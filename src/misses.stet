@@ -3,6 +3,8 @@
 import big { Integer }
 import ./fraction { Fraction }
 import ./margins { Ranges }
+import ./misfits { place_of }
+import ./tables { Table }
 import ./tree { Tree }
 
 // `first` comes before `second` in the table. `outside` is how far `in_tree` is under their low or
@@ -20,6 +22,15 @@ pub MissedPair is Shown {
     "{@first} to {@second} is {@in_table}, but {@in_tree} in the tree, "
       + "which is {@outside} outside the margin"
   }
+}
+
+// Whether this names two of the items, and gives their two distances. The tree's leaves have to be
+// in the table's order.
+pub spec fn MissedPair.is_true_of(self, given: Table, tree: Tree) -> Bool {
+  (a, b) = (place_of(given.names, @first), place_of(given.names, @second))
+  0 <= a < b
+    and given.has_distance(a, b, @in_table)
+    and @in_tree.is_ratio(tree.path(a, b), tree.scale.value())
 }
 
 // Two positions in the table, and how far outside they are, times the ranges' and tree's scales.
@@ -78,6 +89,7 @@ pub fn farthest(
 ) -> List<MissedPair> {
   proved require tree.names == ranges.given.names
   proved require every miss in misses { miss.first < miss.second < ranges.count() }
+  claim every pair in result { pair.is_true_of(ranges.given, tree) }
 
   misses.sort_with((a, b) => a.outside.compare(b.outside) > 0)
   misses.first_items(limit).map(miss => MissedPair {
