@@ -175,3 +175,17 @@ pub proof fn listed_pairs_add_up(given: Table, margin: Margin, limit: Size, deci
     }
   }
 }
+
+// A number of places rounds the tree that's found without one, unless the table fits a tree. It
+// never changes the evidence.
+pub proof fn places_round_the_tree(given: Table, limit: Size, decimals: Size) {
+  claim if trees.reconstruct(given, limit, decimals) returns found
+      and trees.reconstruct(given) returns exact {
+    identical(found.evidence, exact.evidence)
+      and if exact.evidence is none {
+        identical(found.tree, exact.tree)
+      } else {
+        found.tree.is_rounding_of(exact.tree, decimals)
+      }
+  }
+}

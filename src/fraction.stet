@@ -241,14 +241,51 @@ pub fn Fraction.to_fixed(self, places: Size) -> Text {
   "{sign}{digits[..point]}.{digits[point..]}"
 }
 
-// Returns the number that `to_fixed` writes.
-internal fn Fraction.rounded(self, places: Size) -> Fraction {
-  scale = power_of_ten(places)
-  Fraction.from_big(@nearest_units(scale), scale)
+// Whether `whole` is the whole number that's nearest to `top` over `bottom`, or the even one of
+// two.
+pub spec fn is_nearest(whole: Int, top: Int, bottom: Int) -> Bool {
+  error = (whole * bottom - top).abs()
+  2 * error < bottom or (2 * error == bottom and whole % 2 == 0)
 }
 
-// Returns the whole number that's nearest to this fraction times `scale`, or the even one of two.
+// Whether this is `top` over `bottom`, rounded to a number of decimal places.
+pub spec fn Fraction.is_rounding_of(self, top: Int, bottom: Int, places: Int) -> Bool {
+  scale = big.power(10, places)
+  @is_whole_in(scale) and is_nearest(@in_units(scale), top * scale, bottom)
+}
+
+pub proof fn Fraction.rounding_converts(self, exact: Fraction, top: Int, bottom: Int, places: Int) {
+  require @is_rounding_of(exact.top(), exact.bottom(), places),
+    exact.is_ratio(top, bottom),
+    bottom > 0
+  claim @is_rounding_of(top, bottom, places)
+
+  scale = big.power(10, places)
+  nearest_converts(@in_units(scale), exact.top() * scale, exact.bottom(), top * scale, bottom)
+}
+
+proof fn nearest_converts(whole: Int, top: Int, bottom: Int, new_top: Int, new_bottom: Int) {
+  require is_nearest(whole, top, bottom), top * new_bottom == new_top * bottom
+  require bottom > 0, new_bottom > 0
+  claim is_nearest(whole, new_top, new_bottom)
+
+  prove (whole * bottom - top) * new_bottom == (whole * new_bottom - new_top) * bottom
+}
+
+// Returns the number that `to_fixed` writes.
+internal fn Fraction.rounded(self, places: Size) -> Fraction {
+  claim result.is_rounding_of(@top(), @bottom(), places)
+
+  scale = power_of_ten(places)
+  units = @nearest_units(scale)
+  nearest = Fraction.from_big(units, scale)
+  proof nearest.ratio_is_units(units.value(), scale.value())
+  nearest
+}
+
 fn Fraction.nearest_units(self, scale: Integer) -> Integer {
+  claim is_nearest(result.value(), @top() * scale.value(), @bottom())
+
   @numerator.mul(scale).div_rounded(@denominator, :half_even)
     else panic("a denominator is never zero")
 }
