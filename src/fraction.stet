@@ -268,8 +268,6 @@ proof fn nearest_converts(whole: Int, top: Int, bottom: Int, new_top: Int, new_b
   require is_nearest(whole, top, bottom), top * new_bottom == new_top * bottom
   require bottom > 0, new_bottom > 0
   claim is_nearest(whole, new_top, new_bottom)
-
-  prove (whole * bottom - top) * new_bottom == (whole * new_bottom - new_top) * bottom
 }
 
 // Returns the number that `to_fixed` writes.
