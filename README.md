@@ -120,7 +120,7 @@ conflict if one pairing's sum of lows is more than each other pairing's sum of h
 
 | Field | What it is |
 |-|-|
-| `tree`, `rooted` | The trees that `reconstruct` gives. |
+| `tree`, `rooted` | The trees that `reconstruct` gives, with the same `places`. |
 | `verdict` | `:unlike_a_tree` if there's a conflict. `:fits` if the tree has no negative length and puts each pair between its low and its high. Otherwise `:undecided`, and some other tree may or may not fit. |
 | `conflict_count` | How many sets of three or four items conflict. |
 | `widest_conflict` | The widest, if any, with its `items`, `sums` and `width`. |
@@ -136,10 +136,63 @@ on noisy tables with six decimal places, 100 items took 0.5 s, 200 took 5 to 13 
 s. Memory grows as the square of the number of items, and not with the conflicts: 200 items took
 under 15 MB, with no conflict or with 65 million. Unrelated ratios cost more here too.
 
+## Rounding the lengths
+
+The exact lengths for measured distances can be long ratios. Give `reconstruct` or `judge` a number
+of decimal `places`, from zero up, and the answer describes a tree that you can read and publish:
+
+```stet
+import local/trees { Fraction, Margin, Table }
+
+const places = 4
+
+fn main() {
+  given = Table.from_csv("""
+    ,a,b,c,d,e
+    a
+    b,0.2514
+    c,0.4498,0.5022
+    d,0.4507,0.4989,0.4012
+    e,0.3991,0.4516,0.3487,0.1503
+    """)
+
+  Console.print(trees.reconstruct(given).rooted.to_newick())
+
+  found = trees.reconstruct(given, places: places)
+  Console.print(found.rooted.to_newick())
+  if found.worst_pairs.first() is some(worst) { Console.print("{worst}") }
+
+  judged = trees.judge(given, Margin { amount: Fraction(3, 1000) }, places: places)
+  Console.print("{judged.verdict}")
+}
+```
+```text
+((a:6011/60000,b:9073/60000):2389/24000,(c:0.2004375,(d:0.1006375,e:0.0496625):0.0993625):12077/240000);
+((a:0.1002,b:0.1512):0.09955,(c:0.2004,(d:0.1006,e:0.0497):0.0994):0.05035);
+b to d is 0.4989, but 0.5011 in the tree
+fits
+```
+
+- The tree is found exactly. Then each length is rounded, with a tie going to the even digit. If a
+  branch between two junctions rounds to zero, they become one. An item always stays a leaf.
+- `rooted` is the rounded tree, hung from its midpoint, so the root's two branches may have one more
+  place. Write it with `to_newick()`, since `to_newick(places)` would round those two again.
+- The worst pairs, the missed pairs, the splits and the verdict are those of the rounded tree. So
+  rounding can turn `:fits` into `:undecided`, or the reverse, and can remove even a firm split.
+- The table and the margin aren't rounded, so the evidence, conflicts and suspects don't change.
+
+Careful: **if a table fits a tree exactly, that tree isn't rounded,** since no other lengths would
+reproduce its distances. That's when there's no `evidence`, as with any table of one or two items.
+Its lengths may then have more places than you asked for, or be ratios such as 1/3.
+
+Rounding takes little time. In our runs, 250 items took 0.1 to 0.3 s, with no rounding or with
+anything from 4 to 5,000 places. Each length holds that many digits, so limit a number of places
+that you don't trust.
+
 ## What's proved
 
-These hold for every table and tree, of any size. The claims are in trees.stet and proved.stet, and
-on the methods of `Table`, `Tree` and `Margin`.
+These hold for every table and tree, of any size, and with any number of `places` or none. The
+claims are in trees.stet and proved.stet, and on the methods of `Table`, `Tree` and `Margin`.
 
 **Making a table**
 - `Table.from_rows`, `Table.measure` and `Table.from_csv` accept every valid table and no other, and
@@ -171,12 +224,20 @@ on the methods of `Table`, `Tree` and `Margin`.
 - If the verdict is `:fits`, both `tree` and `rooted` are such trees.
 - The lows, the highs and the verdict follow the rules above, whatever the `pair_limit`. `judge` is
   refused exactly when the margin is negative.
-- The trees are those of `reconstruct`. With no margin, the verdict is `:fits` if that has no
-  `evidence`, and otherwise `:unlike_a_tree`.
+- The trees are those of `reconstruct`, with the same `places`. With no margin, the verdict is
+  `:fits` if that has no `evidence`, and otherwise `:unlike_a_tree`.
+- Each missed pair has its true distances, in the table and in the tree.
 - There's a `widest_conflict`, and `conflict_count` isn't zero, exactly when there's a conflict. That
   one is a conflict, has its true items, sums and width, and no other is wider.
 - `splits` has each split of `tree` and no other. Each is firm or doubtful by the rule above, and a
   doubt's four items and two sums are true.
+
+**Rounding**
+- If there's `evidence`, each two leaves of `tree` are as far apart as along the exact tree's
+  branches, once each of those is rounded to the nearest, with a tie going to the even digit.
+- If there's none, `tree` is the exact tree. Either way, `places` doesn't change the `evidence`.
+- Each worst or missed pair's distance in the tree is the sum of the branches between its two items,
+  both in `tree` and in `rooted`.
 
 **Using a tree**
 - `Tree.from_branches` accepts exactly the branches that make a tree, and keeps the distances
@@ -204,9 +265,11 @@ panic.
   some lengths are negative.
 - The order of the splits in a comparison, the value of a `distance()` that isn't zero, and a worst
   pair's `error()`.
-- In judging: a `conflict_count` that isn't zero, the `suspects`, the `missed_pairs`, which conflict
-  wins a tie, the order of its items, a doubt's `items()`, and that `splits` are in order and listed
-  once each.
+- In judging: a `conflict_count` that isn't zero, the `suspects`, which `missed_pairs` are listed,
+  their order and their `outside`, which conflict wins a tie, the order of its items, a doubt's
+  `items()`, and that `splits` are in order and listed once each.
+- In rounding: which junctions merge, how many places each branch then has, and that the conflicts
+  and suspects stay the same.
 - Which evidence is chosen, which reason a refusal gives, and the sentences that results print as.
 - That a CSV with many names and few distances takes little memory, and that `measure` stops at the
   first fault.
@@ -219,4 +282,5 @@ panic.
 Most of these are tried against slow, plain versions on generated tables of up to 14 items, with
 ties, negative lengths, noise and up to 40 decimal places. One noisy table of 100 items is compared
 with the textbook method. test/real_size.stet takes 400 items from CSV to Newick, with no noise, a
-little and a lot, and test/judging_size.stet judges 200. `stet test --scripts` runs both.
+little and a lot, and rounds the last. test/judging_size.stet judges 200. `stet test --scripts` runs
+both.

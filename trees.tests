@@ -105,3 +105,20 @@ test "README.md's example judges, drops a suspect and judges again" {
     "Cluny, Durham | the rest is firm",
   ]
 }
+
+test "README.md's example rounds to four places" {
+  given = Table.from_csv("""
+    ,a,b,c,d,e
+    a
+    b,0.2514
+    c,0.4498,0.5022
+    d,0.4507,0.4989,0.4012
+    e,0.3991,0.4516,0.3487,0.1503
+    """)
+
+  found = reconstruct(given, places: 4)
+  expect found.rooted.to_newick()
+    == "((a:0.1002,b:0.1512):0.09955,(c:0.2004,(d:0.1006,e:0.0497):0.0994):0.05035);"
+  expect "{found.worst_pairs[0]}" == "b to d is 0.4989, but 0.5011 in the tree"
+  expect judge(given, Margin { amount: Fraction(3, 1000) }, places: 4).verdict == :fits
+}
