@@ -192,50 +192,58 @@ that you don't trust.
 ## What's proved
 
 These hold for every table and tree, of any size, and with any number of `places` or none. The
-claims are in trees.stet and proved.stet, and on the methods of `Table`, `Tree` and `Margin`.
+claims are in trees.stet and proved.stet, and on the methods of `Table`, `Tree`, `Margin` and
+`Fraction`. They cover the values that you're given. Reading Newick, and the text that any result
+prints as, are only tested.
+
+A *split* is the two groups of leaves that an edge divides. It only counts if each group has two
+leaves or more, and the edge's length isn't zero. So two trees whose lengths are all zero have no
+splits, and compare as the same whatever their shapes.
 
 **Making a table**
 - `Table.from_rows`, `Table.measure` and `Table.from_csv` accept every valid table and no other, and
   keep its names and distances exactly. `distance` and `between` give those back.
 - For `measure`, that covers a function with no side effects.
-- For `from_csv`, it starts at the cells that the csv package finds, and the numbers that
-  `Fraction.parse` reads in them. That's proved to read plain decimals and ratios such as 12.375 and
-  2/3 exactly. Signs and exponents are only tested, and so is refusing what isn't a number.
+- For `from_csv`, the proof starts once the csv package has divided the text into cells. Plain
+  decimals and ratios, such as 12.375 and 2/3, are read exactly. Reading signs and exponents is only
+  tested, and so is refusing what isn't a number.
 - `without` keeps just the items that weren't named, with their order and distances. It's refused
-  exactly when a name is unknown or no item would be left, and a name that it calls unknown is.
+  exactly when a name is unknown or no item would be left. It never calls a known name unknown.
 
 **Reconstructing**
 - If the distances came from a tree with no negative lengths, there's no `evidence`.
 - If there's no `evidence`, both `tree` and `rooted` reproduce every distance exactly, by name or by
   number, and have no negative length.
-- Any `evidence` quotes its sums correctly. Its `items()` are at most four of the table's, and no
-  tree without negative lengths has even the distances among those.
+- Any `evidence` quotes its sums correctly, and names at most four of the table's items. The
+  distances among those alone rule out every tree without negative lengths.
 - Each item is exactly one leaf of `tree` and of `rooted`, and they have no other leaves.
-- Whatever the data, `rooted` has the distances of `tree`, and its root is half their distance from
-  each of two leaves that are farthest apart. If no length is negative, no leaf is farther from it.
-- Each of the worst pairs has its true distances, which differ. They're listed once each, worst
-  first. A pair is only left out if it fits exactly, or the list is full of pairs that fit at least
-  as badly.
+- Whatever the data, `rooted` has the distances of `tree`. Two leaves that are farthest apart are
+  each half that far from its root. If no length is negative, no leaf is farther from the root.
+- Each worst pair quotes its distances in the table and in the tree correctly, and they differ. The
+  pairs are listed once each, worst first. A pair is only left out if it fits exactly, or the list
+  is full of pairs that fit at least as badly.
 
 **Judging**
 - If some tree without negative lengths is within the margin of every distance, the verdict isn't
   `:unlike_a_tree`.
 - Every such tree whose leaves are the items has every split that's called firm.
-- If the verdict is `:fits`, both `tree` and `rooted` are such trees.
+- If the verdict is `:fits`, both `tree` and `rooted` are within the margin, with no negative
+  length.
 - The lows, the highs and the verdict follow the rules above, whatever the `pair_limit`. `judge` is
   refused exactly when the margin is negative.
 - The trees are those of `reconstruct`, with the same `places`. With no margin, the verdict is
-  `:fits` if that has no `evidence`, and otherwise `:unlike_a_tree`.
-- Each missed pair has its true distances, in the table and in the tree.
-- There's a `widest_conflict`, and `conflict_count` isn't zero, exactly when there's a conflict. That
-  one is a conflict, has its true items, sums and width, and no other is wider.
+  `:fits` if `reconstruct` finds no `evidence`, and otherwise `:unlike_a_tree`.
+- Each missed pair quotes its distances in the table and in the tree correctly. That the list has
+  the right pairs is only tested.
+- `conflict_count` is zero, and `widest_conflict` is none, exactly when there's no conflict.
+  Otherwise `widest_conflict` is a real conflict with the right sums and width, and none is wider.
 - `splits` has each split of `tree` and no other. Each is firm or doubtful by the rule above, and a
   doubt's four items and two sums are true.
 
 **Rounding**
-- If there's `evidence`, each two leaves of `tree` are as far apart as along the exact tree's
-  branches, once each of those is rounded to the nearest, with a tie going to the even digit.
-- If there's none, `tree` is the exact tree. Either way, `places` doesn't change the `evidence`.
+- If there's `evidence`, `tree` has the distances that you'd get by rounding each branch of the tree
+  that's found without `places`. A length goes to the nearest, and a tie to the even digit.
+- If there's none, `tree` isn't rounded. Either way, `places` doesn't change the `evidence`.
 - Each worst or missed pair's distance in the tree is the sum of the branches between its two items,
   both in `tree` and in `rooted`.
 
@@ -245,17 +253,18 @@ claims are in trees.stet and proved.stet, and on the methods of `Table`, `Tree` 
 - A tree's `distance` and `between` are the sum of the `branches()` on the path, and `children()`
   agrees with those. Each junction has two children or more.
 - `compare` lists each split of either tree once, in the right list, and nothing else. Its
-  `distance()` is zero exactly when the two trees' edges divide the leaves in the same ways.
+  `distance()` is zero exactly when the two trees have the same splits.
 - `compare` and `worst_pairs` are refused exactly when the names differ.
 - A fraction's `add`, `sub`, `mul`, `div` and `compare` are exact.
 
 **Finishing.** `reconstruct`, `judge`, `worst_pairs`, `compare`, the three ways to make a table,
 `without`, `Tree.from_branches`, `rooted_at_midpoint`, `branches`, `children`, `distance` and
-`between` always finish, and don't panic. Nor does `to_newick` panic. That leaves out a position
-that's out of range, a fault in a function that you pass, counting 2^63 conflicts, and running out
-of memory, or of stack in the big package's arithmetic. It also leaves out that package's `gcd`,
-which is only tested. That its answer divides both numbers is checked on every call, and would
-panic.
+`between` always finish, and don't panic. Nor does `to_newick` panic. How long they take isn't
+proved, and these cases are left out:
+- You pass a position that's out of range, or a function that has a fault.
+- Memory runs out, or the stack does in the big package's arithmetic, or there are 2^63 conflicts.
+- The big package's `gcd` is wrong, since it's only tested. Every call checks that its answer
+  divides both numbers, and panics if it doesn't.
 
 ## What's only tested
 
@@ -275,9 +284,8 @@ panic.
   first fault.
 - That fractions are in lowest terms. `==` relies on that, and so does accepting a table whose two
   halves write the same distance differently.
-- Reading and writing Newick, including that both finish and that reading doesn't panic. So the
-  proofs stop at a `Tree`, and don't cover the text that's printed for it.
-- Printing and rounding fractions, and converting them to and from floats.
+- Reading and writing Newick, including that both finish and that reading doesn't panic.
+- Printing fractions, exactly or with `to_fixed`, and converting them to and from floats.
 
 Most of these are tried against slow, plain versions on generated tables of up to 14 items, with
 ties, negative lengths, noise and up to 40 decimal places. One noisy table of 100 items is compared
