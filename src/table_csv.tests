@@ -1,4 +1,5 @@
 import tasks
+import ./joining
 import ./samples
 
 test "a square and either triangle give the same table" {
@@ -80,4 +81,33 @@ test "the memory to read a table goes by its text, whichever part is filled in" 
     } else {
       none
     }
+}
+
+const bare = "0,3,6,9\n3,0,7,11\n6,7,0,7\n9,11,7,0\n"
+const three = ",a,b,c\na,0,3,6\nb,3,0,7\nc,6,7,0\n"
+
+const names_are_missing =
+  "the names are missing, since the first row is all numbers and begins with zero"
+
+// Returns the tree that a text gives, or why it's refused.
+fn outcome(text: Str) -> Text {
+  given = Table.from_csv(text) catch problem { return "{problem}" }
+  joining.find_tree(given, none).to_newick()
+}
+
+test "a square with no names is refused" {
+  text = each(bare, bare.replace("0", "0.0e+00"), "0")
+  expect outcome(text) == names_are_missing
+}
+
+test "numbers are fair names, and the corner may hold anything, unless it's a zero before numbers" {
+  expect outcome(each("", "0", "3") + three) == "(a:1,b:2,c:5);"
+
+  numbered = ",0,1,2\n0,0,3,6\n1,3,0,7\n2,6,7,0"
+  expect outcome(each("", "3") + numbered) == "(0:1,1:2,2:5);"
+  expect outcome("0" + numbered) == names_are_missing
+}
+
+test "a nameless square with a blank diagonal can't be told from a table of numbered items" {
+  expect Table.from_csv(bare.replace("0", "")).names == ["3", "6", "9"]
 }
