@@ -36,6 +36,13 @@ pub spec fn is_filled(lines: [List<Text>], a: Int, b: Int) -> Bool {
   lines.get(a + 1) is some(line) and line.get(b + 1) is some(cell) and not cell.is_blank()
 }
 
+// Whether a line could be the first item's distances, as it is in a table that has no names.
+pub spec fn could_be_distances(line: [Text]) -> Bool {
+  line.size > 0 and every at, cell in line {
+    Fraction.parse(cell.trim()) is some(number) and (at > 0 or number.top() == 0)
+  }
+}
+
 // The first line and the first column both have these names, and no line is too long.
 pub spec fn are_headings(names: [Text], lines: [List<Text>]) -> Bool {
   lines.size == names.size + 1 and lines[0].size == lines.size and every a, name in names {
@@ -61,6 +68,11 @@ pub spec fn has_distances(lines: [List<Text>]) -> Bool {
   }
 }
 
+// The lines don't look like a table with no names, whose first item would be lost.
+pub spec fn is_clear(lines: [List<Text>]) -> Bool {
+  lines.size > 0 and not could_be_distances(lines[0])
+}
+
 // Whether this table has the names and the numbers that are in these lines.
 pub spec fn Table.is_written_in(self, lines: [List<Text>]) -> Bool {
   are_headings(@names, lines) and has_distances(lines) and every a in 0..@names.size {
@@ -77,14 +89,15 @@ pub fn Table.from_csv(text: Str, separator: csv.Separator = ',') -> Table
   claim terminates
   claim never panics except [fraction.gcd_is_no_factor, "deep recursion"]
   claim if succeeds {
-    csv.rows(text, separator) returns lines and result.is_written_in(lines)
+    csv.rows(text, separator) returns lines and result.is_written_in(lines) and is_clear(lines)
   }
 
   claim every names: List<Text> {
     if csv.rows(text, separator) returns lines
         and naming.are_sound(names)
         and are_headings(names, lines)
-        and has_distances(lines) {
+        and has_distances(lines)
+        and is_clear(lines) {
       never fails
     }
   }

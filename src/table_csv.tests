@@ -1,6 +1,7 @@
+import random
 import tasks
 import ./joining
-import ./samples
+import ./samples { LeafCount }
 
 test "a square and either triangle give the same table" {
   text = each(
@@ -110,4 +111,55 @@ test "numbers are fair names, and the corner may hold anything, unless it's a ze
 
 test "a nameless square with a blank diagonal can't be told from a table of numbered items" {
   expect Table.from_csv(bare.replace("0", "")).names == ["3", "6", "9"]
+}
+
+type Layout = square | lower | upper
+
+// Writes a number in one of the ways that a program might.
+fn spelled(number: Fraction, edit rng: random.Rng) -> Text {
+  hundredfold = "{number.mul(Fraction(100))}"
+  match rng.below(5) {
+    0 => " +{number} "
+    1 => "\"{number.numerator}0/{number.denominator}0\""
+    2 if not hundredfold.has('/') => "{hundredfold}E-02"
+    3 if number.is_zero() => "-0.00"
+    else => "{number}"
+  }
+}
+
+// Returns a table's cells, with a blank corner. Every line has a cell for each item.
+fn cells_of(given: Table, layout: Layout, has_diagonal: Bool, seed: Int) -> List<List<Text>> {
+  var rng = random.stream(seed, 6), lines: List<List<Text>> = [[""] + given.names]
+  for a, name in given.names {
+    var line: List<Text> = [name]
+    for b in 0..given.names.size {
+      is_given = if a == b {
+        has_diagonal
+      } else {
+        layout != if b < a { :upper } else { :lower }
+      }
+
+      line.push(if is_given { spelled(given.between(a, b), edit rng) } else { "" })
+    }
+
+    lines.push(line)
+  }
+
+  lines
+}
+
+fn text_of(lines: [List<Text>]) -> Text { lines.map(line => line.join(",")).join("\n") }
+
+test "no item is lost: a table is read whole with its names, and is refused without them" (
+  seed: Int,
+  count: LeafCount,
+  layout: Layout,
+  first_number: u8,
+) {
+  source = samples.any_table(seed, count)
+  numbers = List.filled_by(count, at => "{at + first_number}")
+  given = Table.measure(each(source.names, numbers), (a, b) => source.between(a, b))
+  lines = cells_of(given, layout, true, seed)
+  expect Table.from_csv(each("", "item", "{count}") + text_of(lines)) == given
+  expect outcome(text_of(lines[1..].map(line => copy line[1..]))) == names_are_missing
 }
