@@ -16,7 +16,8 @@
 6. No pair that's left off the list of worst-fitting pairs fits worse than one that's on it.
 7. Two trees compare as the same exactly when their edges divide the leaves in the same ways,
    wherever they're rooted and however their leaves are ordered.
-8. A valid table is always accepted, keeps the distances that I gave, and gets a result.
+8. A valid table is always accepted, keeps exactly my items and distances, and gets a result. Any
+   other is refused. README.md says what makes a CSV valid.
 9. The distances that a tree gives me are the sums of the branches that it gives me.
 10. If some tree without negative lengths is within my margin of every distance, I'm never told that
     my data is unlike a tree.

@@ -70,6 +70,18 @@ far more. With denominators of up to 1,000, 250 items took 0.3 s. With up to a m
 of decimal places also slows the whole table, so limit the time and memory for input that you don't
 trust, as with `tasks.isolated`.
 
+## Reading CSV
+
+The first row and the first column name the items, in the same order. A distance may be blank if the
+distance back is given, so either triangle is enough.
+
+- **The names have to be there.** A first row that's all numbers and begins with zero is refused,
+  however they're written, since that's how a square with no names begins. Otherwise numbers are
+  fair names, and the corner may hold anything. So a nameless square with a blank diagonal isn't
+  caught, and loses its first item.
+
+A text with several mistakes may be refused for any of them.
+
 ## Judging within a margin
 
 Measured distances almost never fit a tree exactly. `judge(table, margin)` allows for their error.

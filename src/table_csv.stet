@@ -6,6 +6,7 @@ import csv
 
 pub type CsvError =
   | malformed(csv.ParseError)
+  | missing_names
   | wrong_row(Text, Text)     // The name that was expected, and the one that was found.
   | not_a_number(Text, Text)  // The names of the cell's row and column.
   | missing(Text, Text)
@@ -14,6 +15,8 @@ CsvError is Shown {
   fn text(self) -> Text {
     match self {
       :malformed(error) => "{error}"
+      :missing_names =>
+        "the names are missing, since the first row is all numbers and begins with zero"
       :wrong_row(expected, found) => "the row for {expected} should come next, and not {found}"
       :not_a_number(row, column) => "the distance from {row} to {column} isn't a number"
       :missing(a, b) => "no distance is given between {a} and {b}"
@@ -84,6 +87,8 @@ pub spec fn Table.is_written_in(self, lines: [List<Text>]) -> Bool {
 
 // Reads a table whose first row and first column name the items, in the same order. A cell may be
 // blank if it's on the diagonal or its mirror image is filled in, so either triangle is enough.
+//
+// A first row that's all numbers and begins with zero is refused, since it may be distances.
 pub fn Table.from_csv(text: Str, separator: csv.Separator = ',') -> Table
     fails CsvError | NameError | TableError {
   claim terminates
@@ -104,6 +109,8 @@ pub fn Table.from_csv(text: Str, separator: csv.Separator = ',') -> Table
 
   lines = csv.rows(text, separator) catch error { fail CsvError.malformed(error) }
   [[_, ..], ..] = lines else fail NameError.no_names
+  if lacks_names(lines[0]) { fail CsvError.missing_names }
+
   names: List<Text> = lines[0][1..].map(name => name.trim())
   prove every other: List<Text> {
     if are_headings(other, lines) { other == names }
@@ -114,6 +121,16 @@ pub fn Table.from_csv(text: Str, separator: csv.Separator = ',') -> Table
   }
 
   Table.from_rows(names, fill_blanks(read_cells(lines, names), names))
+}
+
+// A square with no names begins with its first item's distances, so that item would be lost.
+fn lacks_names(first_line: [Text]) -> Bool {
+  claim result == could_be_distances(first_line)
+
+  first_line.first() is some(corner)
+    and Fraction.parse(corner.trim()) is some(number)
+    and number.is_zero()
+    and first_line.all(cell => Fraction.parse(cell.trim()) is not none)
 }
 
 // Each row is only as long as its line, or a short text with many names would fill the memory.

@@ -127,7 +127,7 @@ fn spelled(number: Fraction, edit rng: random.Rng) -> Text {
   }
 }
 
-// Returns a table's cells, with a blank corner. Every line has a cell for each item.
+// Returns a table's cells, with a blank corner. No line ends in a blank.
 fn cells_of(given: Table, layout: Layout, has_diagonal: Bool, seed: Int) -> List<List<Text>> {
   var rng = random.stream(seed, 6), lines: List<List<Text>> = [[""] + given.names]
   for a, name in given.names {
@@ -142,6 +142,7 @@ fn cells_of(given: Table, layout: Layout, has_diagonal: Bool, seed: Int) -> List
       line.push(if is_given { spelled(given.between(a, b), edit rng) } else { "" })
     }
 
+    while line.last() == "" { _ = line.pop() }
     lines.push(line)
   }
 
