@@ -1,5 +1,6 @@
 import random
 import tasks
+import ./evidence
 import ./joining
 import ./samples { LeafCount }
 
@@ -163,4 +164,20 @@ test "no item is lost: a table is read whole with its names, and is refused with
   lines = cells_of(given, layout, true, seed)
   expect Table.from_csv(each("", "item", "{count}") + text_of(lines)) == given
   expect outcome(text_of(lines[1..].map(line => copy line[1..]))) == names_are_missing
+}
+
+test "a stray comma doesn't pass for the diagonal" {
+  rows = ",a,b,c\na\nb,800\n"
+  expect outcome(rows + "c,900,1,000") == uneven_diagonal("c")
+  expect outcome(rows + "c,900,1000") == "(a:350,b:450,c:550);"
+  expect evidence.find_evidence(Table.from_csv(rows + "c,900,1000")) is none
+}
+
+test "the diagonal is filled in for every item or for none" {
+  expect outcome(three.replace("b,3,0,7", "b,3,,7")) == uneven_diagonal("b")
+  expect outcome(three.replace("0", "")) == "(a:1,b:2,c:5);"
+}
+
+fn uneven_diagonal(name: Str) -> Text {
+  "the diagonal has to be filled in for every item or none, but {name} differs from the first"
 }
