@@ -71,9 +71,12 @@ pub spec fn has_distances(lines: [List<Text>]) -> Bool {
   }
 }
 
-// The lines don't look like a table with no names, whose first item would be lost.
+// The lines don't look like a table with no names, whose first item would be lost. Nor does just
+// part of the diagonal have cells, which a stray comma may have cut from a distance.
 pub spec fn is_clear(lines: [List<Text>]) -> Bool {
-  lines.size > 0 and not could_be_distances(lines[0])
+  lines.size > 0
+    and not could_be_distances(lines[0])
+    and every a in 0..lines.size - 1 { is_filled(lines, a, a) == is_filled(lines, 0, 0) }
 }
 
 // Whether this table has the names and the numbers that are in these lines.

@@ -181,3 +181,43 @@ test "the diagonal is filled in for every item or for none" {
 fn uneven_diagonal(name: Str) -> Text {
   "the diagonal has to be filled in for every item or none, but {name} differs from the first"
 }
+
+// README.md gives the limit of this, which needs two items that are no distance apart.
+test "a comma in any one of a table's positive distances gets it refused" (
+  seed: Int,
+  count: LeafCount,
+  layout: Layout,
+  has_diagonal: Bool,
+) {
+  var rng = random.new(seed)
+  given = Table.measure(samples.names(count), (_, _) => Fraction(1_000 + 500 * rng.below(4)))
+  lines = cells_of(given, layout, has_diagonal, seed)
+  expect Table.from_csv(text_of(lines)) == given
+
+  for a, line in lines[1..] {
+    for b, cell in line[1..] {
+      if a == b or cell.is_empty() { continue }
+      digits = "{given.between(a, b)}"
+      var damaged = copy lines
+      damaged[a + 1][b + 1] = "{digits[..1]},{digits[1..]}"
+      expect Table.from_csv(text_of(damaged)) fails _
+    }
+  }
+}
+
+test "the first item whose diagonal differs from the first item's is named" (
+  seed: Int,
+  count: LeafCount,
+  filled: [Bool; 12],
+) {
+  given = samples.any_table(seed, count)
+  var lines = cells_of(given, each(Layout.all), true, seed)
+  for item in 0..count {
+    if not filled[item] { lines[item + 1][item + 1] = " " }
+  }
+
+  match filled[..count].find(not filled[0]) {
+    some(item) => expect outcome(text_of(lines)) == uneven_diagonal(given.names[item])
+    none => expect Table.from_csv(text_of(lines)) == given
+  }
+}
