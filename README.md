@@ -79,6 +79,10 @@ distance back is given, so either triangle is enough.
   however they're written, since that's how a square with no names begins. Otherwise numbers are
   fair names, and the corner may hold anything. So a nameless square with a blank diagonal isn't
   caught, and loses its first item.
+- **The diagonal is filled in for every item or for none.** Otherwise the refusal names the first
+  item whose row differs in this from the first item's. That catches a lower triangle's row such as
+  `c,900,1,000`, whose `000` lands on the diagonal. A stray comma isn't caught if it leaves a valid
+  table, as `b,1,000,0` does where the diagonal is filled in and the next item is at zero from b.
 
 A text with several mistakes may be refused for any of them.
 

@@ -69,8 +69,8 @@ test table_refusal {
   ",a,b\nb\na,1"     => "the row for a should come next, and not b"
   ",a,b\na\nb,far"   => "the distance from b to a isn't a number"
   ",a,b\na\nb"       => "no distance is given between a and b"
-  ",a,b\na\nb,1,1"   => "the distance from b to itself isn't zero"
-  ",a,b\na,0,2\nb,1" => "the distance from a to b isn't the same as the distance back"
+  ",a,b\na,0\nb,1,1" => "the distance from b to itself isn't zero"
+  ",a,b\na,,2\nb,1"  => "the distance from a to b isn't the same as the distance back"
   ",a,b\na\nb,-1"    => "the distance from a to b is negative"
 }
 

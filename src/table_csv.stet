@@ -10,6 +10,7 @@ pub type CsvError =
   | wrong_row(Text, Text)     // The name that was expected, and the one that was found.
   | not_a_number(Text, Text)  // The names of the cell's row and column.
   | missing(Text, Text)
+  | uneven_diagonal(Text)  // The first item whose row differs in this from the first item's.
 
 CsvError is Shown {
   fn text(self) -> Text {
@@ -20,6 +21,8 @@ CsvError is Shown {
       :wrong_row(expected, found) => "the row for {expected} should come next, and not {found}"
       :not_a_number(row, column) => "the distance from {row} to {column} isn't a number"
       :missing(a, b) => "no distance is given between {a} and {b}"
+      :uneven_diagonal(name) =>
+        "the diagonal has to be filled in for every item or none, but {name} differs from the first"
     }
   }
 }
@@ -88,8 +91,9 @@ pub spec fn Table.is_written_in(self, lines: [List<Text>]) -> Bool {
   }
 }
 
-// Reads a table whose first row and first column name the items, in the same order. A cell may be
-// blank if it's on the diagonal or its mirror image is filled in, so either triangle is enough.
+// Reads a table whose first row and first column name the items, in the same order. A distance may
+// be blank if its mirror image is filled in, so either triangle is enough. The diagonal has to be
+// filled in for every item or for none.
 //
 // A first row that's all numbers and begins with zero is refused, since it may be distances.
 pub fn Table.from_csv(text: Str, separator: csv.Separator = ',') -> Table
@@ -123,7 +127,9 @@ pub fn Table.from_csv(text: Str, separator: csv.Separator = ',') -> Table
     fail TableError.not_square
   }
 
-  Table.from_rows(names, fill_blanks(read_cells(lines, names), names))
+  cells = read_cells(lines, names)
+  check_diagonal(cells, names)
+  Table.from_rows(names, fill_blanks(cells, names))
 }
 
 // A square with no names begins with its first item's distances, so that item would be lost.
@@ -134,6 +140,18 @@ fn lacks_names(first_line: [Text]) -> Bool {
     and Fraction.parse(corner.trim()) is some(number)
     and number.is_zero()
     and first_line.all(cell => Fraction.parse(cell.trim()) is not none)
+}
+
+// Otherwise the 000 of a last distance that's written 1,000 would pass for the diagonal.
+fn check_diagonal(cells: [List<Fraction?>], names: [Text]) {
+  claim succeeds == every a in 0..names.size {
+    (either_cell(cells, a, a) is none) == (either_cell(cells, 0, 0) is none)
+  }
+
+  is_blank = either_cell(cells, 0, 0) is none
+  for at, name in names {
+    if (either_cell(cells, at, at) is none) != is_blank { fail CsvError.uneven_diagonal(name) }
+  }
 }
 
 // Each row is only as long as its line, or a short text with many names would fill the memory.

@@ -182,7 +182,6 @@ fn uneven_diagonal(name: Str) -> Text {
   "the diagonal has to be filled in for every item or none, but {name} differs from the first"
 }
 
-// README.md gives the limit of this, which needs two items that are no distance apart.
 test "a comma in any one of a table's positive distances gets it refused" (
   seed: Int,
   count: LeafCount,
@@ -220,4 +219,8 @@ test "the first item whose diagonal differs from the first item's is named" (
     some(item) => expect outcome(text_of(lines)) == uneven_diagonal(given.names[item])
     none => expect Table.from_csv(text_of(lines)) == given
   }
+}
+
+test "a stray comma can't be caught if it leaves a valid table" {
+  expect Table.from_csv(",a,b,c\na,0\nb,1,000,0\nc,1000,0,0").distance("a", "b") == Fraction(1)
 }
