@@ -224,3 +224,25 @@ test "the first item whose diagonal differs from the first item's is named" (
 test "a stray comma can't be caught if it leaves a valid table" {
   expect Table.from_csv(",a,b,c\na,0\nb,1,000,0\nc,1000,0,0").distance("a", "b") == Fraction(1)
 }
+
+test "blank lines, and blank cells at the end of a line, are skipped" {
+  text = each(
+    three.replace("\n", ",\n"),
+    three.replace("b,3,0,7", "b,3,0,7,"),
+    ",,,\n{three}",
+    "{three},,,\n",
+    three.replace("\n", "\n  \n"),
+  )
+  expect outcome(text) == "(a:1,b:2,c:5);"
+}
+
+test "blanks don't hide that the names are missing" {
+  expect outcome(each(bare.replace("\n", ",\n"), ",,,\n{bare}")) == names_are_missing
+}
+
+test "a row that's too long, extra or missing is named" {
+  expect outcome(three.replace("b,3,0,7", "b,3,0,7,5")) == "the row for b is too long"
+  expect outcome("{three}d,1,1,1") == "there's an extra row for d"
+  expect outcome("{three},9,10,13") == "there's a row with no name after the last item's"
+  expect outcome(three.replace("c,6,7,0\n", "")) == "the row for c is missing"
+}
