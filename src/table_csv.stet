@@ -42,17 +42,29 @@ pub spec fn is_filled(lines: [List<Text>], a: Int, b: Int) -> Bool {
   lines.get(a + 1) is some(line) and line.get(b + 1) is some(cell) and not cell.is_blank()
 }
 
+// Returns how many cells a line has, not counting the blank ones at its end.
+pub fn width(line: [Text]) -> Size {
+  claim result <= line.size and (result == 0 or not line[result - 1].is_blank())
+  claim every at in result..line.size { line[at].is_blank() }
+
+  last = line.find_last_where(cell => not cell.is_blank()) else return 0
+  last + 1
+}
+
+// The rules below are about these lines.
+pub spec fn filled_lines(rows: [List<Text>]) -> [List<Text>] { rows.filter(row => width(row) > 0) }
+
 // Whether a line could be the first item's distances, as it is in a table that has no names.
-pub spec fn could_be_distances(line: [Text]) -> Bool {
-  line.size > 0 and every at, cell in line {
-    Fraction.parse(cell.trim()) is some(number) and (at > 0 or number.top() == 0)
+pub spec fn could_be_distances(line: List<Text>) -> Bool {
+  width(line) > 0 and every at in 0..width(line) {
+    Fraction.parse(line[at].trim()) is some(number) and (at > 0 or number.top() == 0)
   }
 }
 
 // The first line and the first column both have these names, and no line is too long.
 pub spec fn are_headings(names: [Text], lines: [List<Text>]) -> Bool {
-  lines.size == names.size + 1 and lines[0].size == lines.size and every a, name in names {
-    1 <= lines[a + 1].size <= lines.size
+  lines.size == names.size + 1 and width(lines[0]) == lines.size and every a, name in names {
+    1 <= width(lines[a + 1]) <= lines.size
       and lines[0][a + 1].trim() == name
       and lines[a + 1][0].trim() == name
   }
@@ -101,15 +113,17 @@ pub fn Table.from_csv(text: Str, separator: csv.Separator = ',') -> Table
   claim terminates
   claim never panics except [fraction.gcd_is_no_factor, "deep recursion"]
   claim if succeeds {
-    csv.rows(text, separator) returns lines and result.is_written_in(lines) and is_clear(lines)
+    csv.rows(text, separator) returns rows
+      and result.is_written_in(filled_lines(rows))
+      and is_clear(filled_lines(rows))
   }
 
   claim every names: List<Text> {
-    if csv.rows(text, separator) returns lines
+    if csv.rows(text, separator) returns rows
         and naming.are_sound(names)
-        and are_headings(names, lines)
-        and has_distances(lines)
-        and is_clear(lines) {
+        and are_headings(names, filled_lines(rows))
+        and has_distances(filled_lines(rows))
+        and is_clear(filled_lines(rows)) {
       never fails
     }
   }

@@ -246,3 +246,60 @@ test "a row that's too long, extra or missing is named" {
   expect outcome("{three},9,10,13") == "there's a row with no name after the last item's"
   expect outcome(three.replace("c,6,7,0\n", "")) == "the row for c is missing"
 }
+
+fn some_blanks(edit rng: random.Rng) -> List<Text> {
+  blanks: List<Text> = ["", "", "  ", "\t", "\"\"", "\" \"", "\u{a0}"]
+  count = rng.below(2) * rng.below(16)
+  List.filled_by(count, _ => blanks[rng.below(blanks.size)])
+}
+
+// Adds blank cells to the ends of some lines, and blank lines around them.
+fn padded(lines: [List<Text>], seed: Int) -> Text {
+  var rng = random.stream(seed, 7), all: List<List<Text>> = [some_blanks(edit rng)]
+  for line in lines {
+    all.push(line + some_blanks(edit rng))
+    for _ in 0..rng.below(3) { all.push(some_blanks(edit rng)) }
+  }
+
+  text_of(all)
+}
+
+test "blanks around a table change neither it nor the reason that it's refused" (
+  seed: Int,
+  count: LeafCount,
+  layout: Layout,
+  has_diagonal: Bool,
+) {
+  given = samples.any_table(seed, count)
+  var lines = cells_of(given, layout, has_diagonal, seed)
+  expect Table.from_csv(padded(lines, seed)) == given
+
+  nameless = lines[1..].map(line => copy line[1..])
+  expect outcome(padded(nameless, seed)) == outcome(text_of(nameless))
+
+  var rng = random.new(seed)
+  edit line = lines[rng.below(count + 1)]
+  line[rng.below(line.size)] = each("", "0", "-1", "n0", "1,000")
+  expect outcome(padded(lines, seed)) == outcome(text_of(lines))
+}
+
+test "whichever row is too long, extra or missing, the refusal names its item" (
+  seed: Int,
+  count: LeafCount,
+  layout: Layout,
+  has_diagonal: Bool,
+) {
+  lines = cells_of(samples.random_table(seed, count), layout, has_diagonal, seed)
+  for at in 1..=count {
+    (above, row, below) = (lines[..at], lines[at], lines[at + 1..])
+    too_long = row + List<Text>.filled(count + 1 - row.size, "") + ["5"]
+    stranger: List<Text> = ["stranger", "1"]
+    expect_named(row[0], padded(above + [too_long] + below, seed))
+    expect_named(row[0], padded(above + below, seed))
+    expect_named(row[0], padded(above + [row, row] + below, seed))
+    expect_named("stranger", padded(above + [stranger, row] + below, seed))
+    expect_named("stranger", padded(above + [row, stranger] + below, seed))
+  }
+}
+
+fn expect_named(name: Str, text: Str) { expect outcome(text).words().has(name) }
