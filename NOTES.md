@@ -30,6 +30,9 @@
 - A table is refused if it has no items, a negative distance, a distance that differs from the one
   back, or an item that's not at zero from itself. Two different items may be at zero.
 - Names can't be empty or repeated, and are compared exactly. CSV cells are trimmed first.
+- A CSV cell is blank if it has only white space, even a no-break space, and even in quotes.
+- If a CSV's row is missing or extra before the end, the refusal names both the item that should
+  come next and the one that does.
 - `Table.measure` checks the names before it measures anything, and stops at a negative distance.
 - When pairs tie to be joined, the pair whose later member comes first wins, and then the one whose
   earlier member does. Junctions come after the items. So for data that fits no tree, the order of

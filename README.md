@@ -75,6 +75,11 @@ trust, as with `tasks.isolated`.
 The first row and the first column name the items, in the same order. A distance may be blank if the
 distance back is given, so either triangle is enough.
 
+- **Blanks around the table are skipped,** before the other rules apply. That's each line whose cells
+  are all blank, and the blank cells at the end of any line. A cell of spaces is blank. One that has
+  a filled cell after it still counts, so a blank column at the left or in the middle is refused.
+- **Each item has one row.** If a row is too long, extra or missing, the refusal names its item. Only
+  the first such row is reported.
 - **The names have to be there.** A first row that's all numbers and begins with zero is refused,
   however they're written, since that's how a square with no names begins. Otherwise numbers are
   fair names, and the corner may hold anything. So a nameless square with a blank diagonal isn't

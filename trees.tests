@@ -63,15 +63,19 @@ fn table_refusal(text: Str) -> Text {
 
 test table_refusal {
   ""                 => "there are no items"
-  ",a,\na\n,1"       => "an item has no name"
+  ",,a\n,,1\na"      => "an item has no name"
   ",a,a\na\na,1"     => "two items are named a"
-  ",a,b\na"          => "the table needs one row and one column for each item"
+  ",a,b\na"          => "the row for b is missing"
   ",a,b\nb\na,1"     => "the row for a should come next, and not b"
   ",a,b\na\nb,far"   => "the distance from b to a isn't a number"
   ",a,b\na\nb"       => "no distance is given between a and b"
   ",a,b\na,0\nb,1,1" => "the distance from b to itself isn't zero"
   ",a,b\na,,2\nb,1"  => "the distance from a to b isn't the same as the distance back"
   ",a,b\na\nb,-1"    => "the distance from a to b is negative"
+}
+
+test "rows that aren't a square are refused in words" {
+  expect "{TableError.not_square}" == "the table needs one row and one column for each item"
 }
 
 fn shape_refusal(parents: [Size]) -> Text {

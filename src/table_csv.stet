@@ -7,7 +7,10 @@ import csv
 pub type CsvError =
   | malformed(csv.ParseError)
   | missing_names
-  | wrong_row(Text, Text)     // The name that was expected, and the one that was found.
+  | wrong_row(Text, Text)  // The name that was expected, and the one that was found.
+  | missing_row(Text)
+  | extra_row(Text)
+  | long_row(Text)
   | not_a_number(Text, Text)  // The names of the cell's row and column.
   | missing(Text, Text)
   | uneven_diagonal(Text)  // The first item whose row differs in this from the first item's.
@@ -19,6 +22,10 @@ CsvError is Shown {
       :missing_names =>
         "the names are missing, since the first row is all numbers and begins with zero"
       :wrong_row(expected, found) => "the row for {expected} should come next, and not {found}"
+      :missing_row(name) => "the row for {name} is missing"
+      :extra_row("") => "there's a row with no name after the last item's"
+      :extra_row(name) => "there's an extra row for {name}"
+      :long_row(name) => "the row for {name} is too long"
       :not_a_number(row, column) => "the distance from {row} to {column} isn't a number"
       :missing(a, b) => "no distance is given between {a} and {b}"
       :uneven_diagonal(name) =>
@@ -51,8 +58,17 @@ pub fn width(line: [Text]) -> Size {
   last + 1
 }
 
-// The rules below are about these lines.
-pub spec fn filled_lines(rows: [List<Text>]) -> [List<Text>] { rows.filter(row => width(row) > 0) }
+// Returns the lines that aren't all blank, which are what the rules of a valid CSV are about.
+pub fn filled_lines(text: Str, separator: csv.Separator) -> List<List<Text>> fails CsvError {
+  claim succeeds == (csv.rows(text, separator) returns _)
+  claim if succeeds {
+    csv.rows(text, separator) returns rows and result == rows.filter(row => width(row) > 0)
+  }
+
+  var lines = csv.rows(text, separator) catch error { fail CsvError.malformed(error) }
+  lines.retain(line => width(line) > 0)
+  lines
+}
 
 // Whether a line could be the first item's distances, as it is in a table that has no names.
 pub spec fn could_be_distances(line: List<Text>) -> Bool {
@@ -105,7 +121,8 @@ pub spec fn Table.is_written_in(self, lines: [List<Text>]) -> Bool {
 
 // Reads a table whose first row and first column name the items, in the same order. A distance may
 // be blank if its mirror image is filled in, so either triangle is enough. The diagonal has to be
-// filled in for every item or for none.
+// filled in for every item or for none. Blank lines, and blank cells at the end of a line, are
+// skipped.
 //
 // A first row that's all numbers and begins with zero is refused, since it may be distances.
 pub fn Table.from_csv(text: Str, separator: csv.Separator = ',') -> Table
@@ -113,47 +130,65 @@ pub fn Table.from_csv(text: Str, separator: csv.Separator = ',') -> Table
   claim terminates
   claim never panics except [fraction.gcd_is_no_factor, "deep recursion"]
   claim if succeeds {
-    csv.rows(text, separator) returns rows
-      and result.is_written_in(filled_lines(rows))
-      and is_clear(filled_lines(rows))
+    filled_lines(text, separator) returns lines and result.is_written_in(lines) and is_clear(lines)
   }
 
   claim every names: List<Text> {
-    if csv.rows(text, separator) returns rows
+    if filled_lines(text, separator) returns lines
         and naming.are_sound(names)
-        and are_headings(names, filled_lines(rows))
-        and has_distances(filled_lines(rows))
-        and is_clear(filled_lines(rows)) {
+        and are_headings(names, lines)
+        and has_distances(lines)
+        and is_clear(lines) {
       never fails
     }
   }
 
-  lines = csv.rows(text, separator) catch error { fail CsvError.malformed(error) }
-  [[_, ..], ..] = lines else fail NameError.no_names
-  if lacks_names(lines[0]) { fail CsvError.missing_names }
+  lines = filled_lines(text, separator)
+  first_line = lines.first() else fail NameError.no_names
+  if lacks_names(first_line) { fail CsvError.missing_names }
 
-  names: List<Text> = lines[0][1..].map(name => name.trim())
+  names: List<Text> = first_line[1..width(first_line)].map(name => name.trim())
   prove every other: List<Text> {
     if are_headings(other, lines) { other == names }
   }
 
-  if lines.size != names.size + 1 or not lines.all(line => 1 <= line.size <= lines.size) {
-    fail TableError.not_square
-  }
-
+  check_rows(lines[1..], names)
+  prove are_headings(names, lines)
   cells = read_cells(lines, names)
   check_diagonal(cells, names)
-  Table.from_rows(names, fill_blanks(cells, names))
+  prove is_clear(lines)
+  rows = fill_blanks(cells, names)
+  prove if has_distances(lines) { are_distances(names.size, rows) }
+  prove if are_distances(names.size, rows) { has_distances(lines) }
+  Table.from_rows(names, rows)
 }
 
 // A square with no names begins with its first item's distances, so that item would be lost.
-fn lacks_names(first_line: [Text]) -> Bool {
+fn lacks_names(first_line: List<Text>) -> Bool {
+  proved require width(first_line) > 0
   claim result == could_be_distances(first_line)
 
-  first_line.first() is some(corner)
-    and Fraction.parse(corner.trim()) is some(number)
-    and number.is_zero()
-    and first_line.all(cell => Fraction.parse(cell.trim()) is not none)
+  Fraction.parse(first_line[0].trim()) is some(corner)
+    and corner.is_zero()
+    and first_line[..width(first_line)].all(cell => Fraction.parse(cell.trim()) is not none)
+}
+
+// The rows aren't counted first, since that can't say which one is missing or extra.
+fn check_rows(rows: [List<Text>], names: [Text]) {
+  proved require every row in rows { width(row) > 0 }
+  claim succeeds
+    == (rows.size == names.size and every at, name in names {
+      rows[at][0].trim() == name and width(rows[at]) <= names.size + 1
+    })
+
+  for at, name in names {
+    row = rows.get(at) else fail CsvError.missing_row(name)
+    found = row[0].trim()
+    if found != name { fail CsvError.wrong_row(name, found) }
+    if width(row) > names.size + 1 { fail CsvError.long_row(name) }
+  }
+
+  if rows.get(names.size) is some(row) { fail CsvError.extra_row(row[0].trim()) }
 }
 
 // Otherwise the 000 of a last distance that's written 1,000 would pass for the diagonal.
@@ -171,25 +206,22 @@ fn check_diagonal(cells: [List<Fraction?>], names: [Text]) {
 // Each row is only as long as its line, or a short text with many names would fill the memory.
 fn read_cells(lines: [List<Text>], names: [Text]) -> List<List<Fraction?>> {
   proved require lines.size == names.size + 1
-    and every line in lines { 1 <= line.size <= lines.size }
-  claim succeeds == every a, name in names { is_readable(lines, a, name) }
+    and every line in lines { 1 <= width(line) <= lines.size }
+  claim succeeds == every a in 0..names.size { is_readable(lines, a) }
   claim if succeeds {
     result.size == names.size and every a, row in result { is_row_of(lines, a, row) }
   }
 
   var cells = List<List<Fraction?>>()
-  for at, name in names { cells.push(read_row(lines, at, names)) }
+  for at in 0..names.size { cells.push(read_row(lines, at, names)) }
 
   cells
 }
 
-spec fn is_readable(lines: [List<Text>], a: Int, name: Text) -> Bool {
-  lines.get(a + 1) is some(line)
-    and line.size > 0
-    and line[0].trim() == name
-    and every b in 0..lines.size - 1 {
-      is_filled(lines, a, b) == (number_at(lines, a, b) is not none)
-    }
+spec fn is_readable(lines: [List<Text>], a: Int) -> Bool {
+  every b in 0..lines.size - 1 {
+    is_filled(lines, a, b) == (number_at(lines, a, b) is not none)
+  }
 }
 
 spec fn is_row_of(lines: [List<Text>], a: Int, row: [Fraction?]) -> Bool {
@@ -199,17 +231,14 @@ spec fn is_row_of(lines: [List<Text>], a: Int, row: [Fraction?]) -> Bool {
 fn read_row(lines: [List<Text>], item: Size, names: [Text]) -> List<Fraction?> {
   proved require lines.size == names.size + 1
     and item < names.size
-    and 1 <= lines[item + 1].size <= lines.size
-  claim succeeds == is_readable(lines, item, names[item])
+    and 1 <= width(lines[item + 1]) <= lines.size
+  claim succeeds == is_readable(lines, item)
   claim if succeeds { is_row_of(lines, item, result) }
 
   line = lines[item + 1]
   name = names[item]
-  found = line[0].trim()
-  if found != name { fail CsvError.wrong_row(name, found) }
-
-  var row = List<Fraction?>.filled(line.size - 1, none)
-  for at, cell in line[1..] {
+  var row = List<Fraction?>.filled(width(line) - 1, none)
+  for at, cell in line[1..row.size + 1] {
     if cell.is_blank() { continue }
     distance = Fraction.parse(cell.trim()) else fail CsvError.not_a_number(name, names[at])
     row[at] = distance

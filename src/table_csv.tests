@@ -32,8 +32,10 @@ test "a mistake is reported with the items that it's about" {
 }
 
 test "text of the wrong shape is refused" {
-  expect Table.from_csv(each("", "corner")) fails NameError.no_names
-  expect Table.from_csv(each(",a,b\na,0,1", ",a\na,0,1")) fails TableError.not_square
+  expect Table.from_csv(each("", "corner", ",,\n ")) fails NameError.no_names
+  expect Table.from_csv(",a,b\na,0,1") fails CsvError.missing_row("b")
+  expect Table.from_csv(",a\na,0,1") fails CsvError.long_row("a")
+  expect Table.from_csv(",a,\na\n,1") fails CsvError.extra_row("")
   expect Table.from_csv(",\"a") fails CsvError.malformed(_)
 }
 
