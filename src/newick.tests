@@ -36,6 +36,31 @@ test "parentheses around the whole tree make no branch" {
   expect rewritten("((a,b):0);") == "(a:1,b:1);"
 }
 
+fn expect_unclear_root(text: Str, label: Str) {
+  tree = Tree.from_newick(text) catch ParseError { message, .. } {
+    expect message == "{label} labels a root with one branch, so it may or may not be an item"
+    return
+  }
+
+  panic("it was read as {tree}")
+}
+
+test "a tree that may be rooted at an item is refused" {
+  expect_unclear_root(each("((b:1,(c:1,d:1):1):1)a;", "((c:1,(b:1,d:1):1):1)a;", "(b)a"), "a")
+  expect_unclear_root("((b:1,c:2,d:3):4)root;", "root")
+}
+
+test "any other label is skipped" {
+  text = each(
+    "((b:1,c:2,d:3):4);",
+    "(b:1,c:2,d:3)root;",
+    "((b:1,c:2,d:3):4)'';",
+    "(((b:1,c:2,d:3):4)a);",
+  )
+  expect rewritten(text) == "(b:1,c:2,d:3);"
+  expect rewritten("((b:1)x:2,c:3,d:4);") == "(b:3,c:3,d:4);"
+}
+
 test "text that isn't one tree is refused" {
   text = each(
     "",
