@@ -118,6 +118,16 @@ fn foreign_tokens(tree: Tree, node: Size, edit rng: random.Rng) -> List<Text> {
   tokens + [")", one_of(edit rng, ["", "95/100", "'a (lost), source'"])]
 }
 
+// Joins tokens, with whatever a reader has to skip between them.
+fn foreign_text(tokens: [Text], edit rng: random.Rng) -> Text {
+  var text = one_of(edit rng, ["", "\u{feff}"])
+  for token in tokens {
+    text.add(one_of(edit rng, ["", "", " ", "\t", "\r\n", "[&x=(1,'2):3;]"]) + token)
+  }
+
+  text + one_of(edit rng, ["", ";", ":0.0;", ";\r\n"])
+}
+
 test "a tree reads the same however it's written" (seed: Int, count: LeafCount) {
   tree = samples.random_tree(seed, count, -2)
   var rng = random.stream(seed, 1)
@@ -126,13 +136,24 @@ test "a tree reads the same however it's written" (seed: Int, count: LeafCount) 
     tokens = ["("] + tokens + [one_of(edit rng, ["", ":5"]), ")"]
   }
 
-  var text = one_of(edit rng, ["", "\u{feff}"])
-  for token in tokens {
-    text.add(one_of(edit rng, ["", "", " ", "\t", "\r\n", "[&x=(1,'2):3;]"]) + token)
+  expect_reads_as(foreign_text(tokens, edit rng), tree)
+}
+
+test "an item that's joined to a tree is never lost, whichever end of its branch is the root" (
+  seed: Int,
+  count: LeafCount,
+) {
+  tree = samples.random_tree(seed, count, -2)
+  var rng = random.stream(seed, 1)
+  var rest = foreign_tokens(tree, tree.root(), edit rng)
+  for _ in 0..rng.below(3) {
+    rest = ["("] + rest + [":1", ")", one_of(edit rng, ["", "x"])]
   }
 
-  text.add(one_of(edit rng, ["", ";", ":0.0;", ";\r\n"]))
-  expect_reads_as(text, tree)
+  (label, name) = each(("a", "a"), ("100", "100"), ("'Ely''s (2)'", "Ely's (2)"))
+  as_leaf = foreign_text(["("] + rest + [":5", ",", label, ":0", ")"], edit rng)
+  expect Tree.from_newick(as_leaf).names.sorted() == (tree.names + [name]).sorted()
+  expect_unclear_root(foreign_text(["("] + rest + [":5", ")", label], edit rng), name)
 }
 
 test "a tree is refused if any one branch lacks its length" (seed: Int, count: LeafCount) {
