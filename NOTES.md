@@ -50,9 +50,10 @@
   by size and then by name. It's refused unless both trees have the same names.
 - A fraction prints as a decimal if that's exact, and otherwise as a ratio. An exponent beyond
   ±5,000 isn't read. A float is taken as the decimal that it prints as.
-- Newick needs a length on every branch or on none, and then each is 1. Comments, junction labels
-  and a length above the root are skipped, a group of one is no junction, and underscores are kept.
-  A byte order mark at the start is skipped. Only single quotes quote, so "a,b" is two leaves.
+- Newick needs a length on every branch or on none, and then each is 1. Comments and a length above
+  the root are skipped, a group of one is no junction, and underscores are kept. A byte order mark
+  at the start is skipped. Only single quotes quote, so "a,b" is two leaves.
+- Any label gets an outermost group of one refused, even a number. The empty label '' is no label.
 - Newick is written with underscores unquoted, though a strict reader takes a_b as "a b".
 - Of conflicts that tie as the widest, three items come before four, and then the set whose earliest
   item is first in the table, then its second, and so on. Its items are listed in the table's order.

@@ -91,6 +91,19 @@ distance back is given, so either triangle is enough.
 
 A text with several mistakes may be refused for any of them.
 
+## Reading Newick
+
+A text is refused if its outermost group has a label and just one member, and the refusal names the
+label. In `((b:1,c:2,d:3):4)a;`, a could be either of two things:
+
+| If a is | Write |
+|-|-|
+| An item that the tree is rooted at | `((b:1,c:2,d:3):4,a:0);`, or with no lengths, `(a,b,c,d);` |
+| Only the root's name | `((b:1,c:2,d:3):4);` |
+
+Every other group's label is skipped. So an item that's written as one is still lost, as a is in
+`(b:1,c:2,d:3)a;` and in `(((b:1,c:2,d:3):4)a);`. Write it as a leaf whose length is 0.
+
 ## Judging within a margin
 
 Measured distances almost never fit a tree exactly. `judge(table, margin)` allows for their error.

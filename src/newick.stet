@@ -68,6 +68,9 @@ type NewickReader {
 
 // Reads a tree in Newick. If it has no lengths, each is 1. Comments, the labels of junctions and a
 // length above the root are skipped, and an underscore stays an underscore.
+//
+// It's refused if its outermost group has a label and just one member, since that label may be an
+// item that the tree is rooted at, or only the root's name.
 pub fn Tree.from_newick(text: Str) -> Tree fails ParseError | NameError {
   var reader = NewickReader { input: scan.new(text, scan.Comments { open: "[", close: "]" }) }
   _ = reader.input.eat(byte_order_mark)
@@ -100,7 +103,11 @@ fn NewickReader.read_nodes(edit self) {
       }
 
       @input.expect_token(")")
-      _ = read_label(edit @input)
+      label = read_label(edit @input)
+      if open_groups.is_empty() and group.size == 1 and not label.is_empty() {
+        fail @input.error("{label} labels a root with one branch, so it may or may not be an item")
+      }
+
       @close(group)
     }
   }
