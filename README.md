@@ -70,6 +70,13 @@ far more. With denominators of up to 1,000, 250 items took 0.3 s. With up to a m
 of decimal places also slows the whole table, so limit the time and memory for input that you don't
 trust, as with `tasks.isolated`.
 
+Comparing two trees takes time and memory about in proportion to their leaves plus the names in the
+listed splits. In our runs, a balanced tree of 100,000 leaves, whose splits hold 1.5 million names,
+took 0.4 s and 280 MB to compare with itself. 200,000 leaves took 0.8 s and 580 MB.
+
+Careful: the splits of a ladder, such as `(((a,b),c),d);`, hold far more names, about a quarter of
+the square of its leaves. One of 10,000 leaves took 4 s and 4 GB.
+
 ## Reading CSV
 
 The first row and the first column name the items, in the same order. A distance may be blank if the
@@ -324,5 +331,6 @@ proved, and these cases are left out:
 Most of these are tried against slow, plain versions on generated tables of up to 14 items, with
 ties, negative lengths, noise and up to 40 decimal places. One noisy table of 100 items is compared
 with the textbook method. test/real_size.stet takes 400 items from CSV to Newick, with no noise, a
-little and a lot, and rounds the last. test/judging_size.stet judges 200. `stet test --scripts` runs
-both.
+little and a lot, and rounds the last. test/judging_size.stet judges 200, and
+test/comparing_size.stet times the comparing of 100,000 leaves in several shapes.
+`stet test --scripts` runs all three.

@@ -148,7 +148,8 @@ pub fn worst_pairs(given: Table, tree: Tree, limit: Size = 10) -> List<Misfit> f
   misfits.worst_pairs(given, tree, limit)
 }
 
-// Compares two trees by the ways that their edges divide the leaves, which are matched by name.
+// Compares two trees by the ways that their edges divide the leaves, which are matched by name. The
+// time and memory grow about as the number of names in the listed splits does.
 pub fn compare(first: Tree, second: Tree) -> Comparison fails Unmatched {
   claim terminates
   claim never panics except [fraction.gcd_is_no_factor, "deep recursion"]

@@ -1,6 +1,6 @@
 // Comparing trees by the ways that their edges divide the leaves.
 
-part proofs/splits
+part proofs/center, proofs/splits
 
 import ./naming { Unmatched }
 import ./paths { is_under }
@@ -108,14 +108,24 @@ pub fn splits_of(tree: Tree) -> Set<Split> {
   claim every split: Split { result.has(split) == split.is_in(tree) }
   claim has_each_side(tree)
 
+  // A tree whose only junction is its root has no splits.
+  if tree.root() <= tree.names.size {
+    proof splits_are_complete(tree, [])
+    return Set()
+  }
+
   leaves = leaves_by_name(tree)
+  center = find_center(tree, leaves)
+  sides = far_sides(tree, leaves, center)
+  is_root_canceled = is_canceled_across_root(tree)
   var splits = List<Split>()
   for junction in tree.names.size..tree.root() {
     // Each earlier junction that makes a split has it in the list, which has nothing else.
     invariant are_splits_before(tree, splits, junction)
 
-    if is_canceled_across_root(tree, junction) { continue }
-    split = split_at(tree, leaves, junction)
+    if is_root_canceled and tree.parents[junction] == tree.root() { continue }
+    split = Split { side: sides[junction].map(leaf => tree.names[leaf]) }
+    proof far_side_is_split(tree, leaves, center, junction, split)
     proof junction_divides(tree, junction, split)
     if split.side.size > 1 { splits.push(split) }
   }
@@ -131,47 +141,97 @@ fn leaves_by_name(tree: Tree) -> List<Size> {
   List<Size>.filled_by(tree.names.size, leaf => leaf).sorted_by(leaf => tree.names[leaf][..])
 }
 
-// Returns the split that the branch above a junction makes, even if a side has just one leaf.
-fn split_at(tree: Tree, leaves: [Size], junction: Size) -> Split {
-  proved require are_leaves_by_name(tree, leaves) and junction < tree.root()
-  claim result.is_side_of(tree.names) and cuts_off(tree, junction, result.side)
+// Returns the node that's on the heavier side of every branch. Each leaf weighs 2, but the first by
+// name weighs 1, so the lighter side is always the one that a Split gives.
+fn find_center(tree: Tree, leaves: [Size]) -> Size {
+  proved require are_leaves_by_name(tree, leaves)
+  claim is_center(tree, leaves, result)
 
-  is_below = nodes_below(tree, junction)
-  with_first = leaves.filter(leaf => is_below[leaf] == is_below[leaves[0]])
-  rest = leaves.filter(leaf => is_below[leaf] != is_below[leaves[0]])
-  side = if with_first.size <= rest.size { with_first } else { rest }
-  split = Split { side: side.map(leaf => tree.names[leaf]) }
+  var weights = List.filled(tree.root() + 1, 0)
+  for at, leaf in leaves {
+    invariant are_gathered(tree, leaves[..at], 0, weights)
 
-  spec first_is_below = is_under(tree.parents, leaves[0], junction)
-  prove with_first == on_side(tree, leaves, junction, first_is_below)
-  prove rest == on_side(tree, leaves, junction, not first_is_below)
-  proof smaller_side_is_split(tree, leaves, junction, split)
-  split
+    weights[leaf] += if at == 0 { 1 } else { 2 }
+  }
+
+  for node, parent in tree.parents {
+    invariant are_gathered(tree, leaves, node, weights)
+    invariant every lower in 0..node { not is_heavy(tree, leaves, lower) }
+
+    proof gathering_step(tree, leaves, node)
+    if weights[node] >= leaves.size { return node }
+    weights[parent] += weights[node]
+  }
+
+  proof root_has_all(tree, leaves)
+  tree.root()
+}
+
+// Returns, for each junction, the leaves that its branch cuts off from `center`, in the order
+// given. Each leaf is added along its own path to the center, so the work goes by the size of the
+// answer.
+fn far_sides(tree: Tree, leaves: [Size], center: Size) -> List<List<Size>> {
+  proved require center <= tree.root() and every leaf in leaves { leaf <= tree.root() }
+  claim result.size == tree.root() and every junction in tree.names.size..tree.root() {
+    result[junction] == far_side(tree, leaves, center, junction)
+  }
+
+  var sides = List.filled(tree.root(), List<Size>())
+  for at, leaf in leaves {
+    invariant sides.size == tree.root() and every junction in tree.names.size..tree.root() {
+      sides[junction] == far_side(tree, leaves[..at], center, junction)
+    }
+
+    add_along_path(edit sides, tree, leaf, center)
+  }
+
+  sides
+}
+
+fn add_along_path(edit sides: List<List<Size>>, tree: Tree, leaf: Size, center: Size) {
+  proved require sides.size == tree.root() and leaf <= tree.root() and center <= tree.root()
+  claim sides.size == tree.root() and every junction in tree.names.size..tree.root() {
+    sides[junction]
+      == if separates(tree, junction, leaf, center) {
+        (old sides)[junction] + [leaf]
+      } else {
+        (old sides)[junction]
+      }
+  }
+
+  // The lower of two nodes can't be the other's ancestor, so its branch is on the path.
+  var low = min(leaf, center), high = max(leaf, center)
+  while low != high {
+    invariant 0 <= low <= high <= tree.root() and sides.size == tree.root()
+    invariant every node in low..tree.root() {
+      separates(tree, node, low, high) == separates(tree, node, leaf, center)
+    }
+
+    invariant every junction in tree.names.size..tree.root() {
+      sides[junction]
+        == if junction < low and separates(tree, junction, leaf, center) {
+          (old sides)[junction] + [leaf]
+        } else {
+          (old sides)[junction]
+        }
+    }
+
+    if not tree.is_leaf(low) { sides[low].push(leaf) }
+    parent = tree.parents[low]
+    (low, high) = (min(parent, high), max(parent, high))
+  }
 }
 
 // A root's only two branches are one edge, whose length is zero if one is the other's negative. A
 // Tree has no other edge of length zero between junctions.
-fn is_canceled_across_root(tree: Tree, node: Size) -> Bool {
-  proved require node < tree.root()
-  claim result == is_canceled(tree, node)
+fn is_canceled_across_root(tree: Tree) -> Bool {
+  claim every node, parent in tree.parents {
+    is_canceled(tree, node) == (result and parent == tree.root())
+  }
 
-  if tree.parents[node] != tree.root() { return false }
   tops =
     List<Size>.filled_by(tree.root(), top => top).filter(top => tree.parents[top] == tree.root())
   prove tops == tops_of(tree)
   proof tops_are_siblings(tree)
   tops is [left, right] and tree.between(left, right).is_zero()
-}
-
-// Says of each node whether it's `top` or one of its descendants.
-fn nodes_below(tree: Tree, top: Size) -> List<Bool> {
-  proved require top <= tree.root()
-  claim result.size == tree.root() + 1
-  claim every node, is_below in result { is_below == is_under(tree.parents, node, top) }
-
-  var is_below = List.filled(tree.root() + 1, false)
-  is_below[top] = true
-  for node in reverse 0..top { is_below[node] = is_below[tree.parents[node]] }
-
-  is_below
 }

@@ -72,6 +72,12 @@ test "of two equal halves, the one with the first name is given" {
   expect compared(text, "((a,d),(b,c));").in_both == [Split { side: ["a", "d"] }]
 }
 
+test "the smaller side is given, even if it has the root" {
+  expect compared("(g,(a,(f,(b,(e,(c,d))))));", "(a,b,c,d,e,f,g);").only_in_first
+      .map(split => split.side.join(""))
+    == ["ag", "cd", "afg", "cde"]
+}
+
 // Tries each group that could be a split's side, and keeps it if the branches that cut it off add
 // up to anything. It reads the branches as they were given, before any junctions are merged.
 fn plain_splits(names: [Text], branches: [Branch]) -> List<Split> {
