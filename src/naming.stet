@@ -44,8 +44,7 @@ pub fn check_same(first: [Text], second: [Text]) fails Unmatched {
   claim succeeds == are_same(first, second)
   claim if fails Unmatched { name } { first.has(name) != second.has(name) }
 
-  common = Set.of(first).intersection(Set.of(second))
-  for name in first + second {
-    if not common.has(name) { fail Unmatched { name } }
-  }
+  (in_first, in_second) = (Set.of(first), Set.of(second))
+  if first.first_where(name => not in_second.has(name)) is some(name) { fail Unmatched { name } }
+  if second.first_where(name => not in_first.has(name)) is some(name) { fail Unmatched { name } }
 }

@@ -27,6 +27,7 @@ test "an edge of length zero divides nothing" {
 
 test "trees with different leaves are refused" {
   expect compared("(a,b,c);", "(a,b,d);") fails Unmatched { name: "c" }
+  expect compared("(a,b);", "(a,e,b,d);") fails Unmatched { name: "e" }
 }
 
 test "the root and the order of the leaves make no difference" (seed: Int, count: LeafCount) {
