@@ -152,6 +152,8 @@ pub fn Table.from_csv(text: Str, separator: csv.Separator = ',') -> Table
     if are_headings(other, lines) { other == names }
   }
 
+  // This is first so that a refusal of a row has a name to give.
+  naming.check(names)
   check_rows(lines[1..], names)
   prove are_headings(names, lines)
   cells = read_cells(lines, names)

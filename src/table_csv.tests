@@ -242,6 +242,10 @@ test "blanks don't hide that the names are missing" {
   expect outcome(each(bare.replace("\n", ",\n"), ",,,\n{bare}")) == names_are_missing
 }
 
+test "a blank column that's before a filled one isn't skipped" {
+  expect outcome(each(",,a,b\n,a,0,1\n,b,1,0", ",a,,b\na,0,,1\nb,1,,0")) == "an item has no name"
+}
+
 test "a row that's too long, extra or missing is named" {
   expect outcome(three.replace("b,3,0,7", "b,3,0,7,5")) == "the row for b is too long"
   expect outcome("{three}d,1,1,1") == "there's an extra row for d"
