@@ -1,14 +1,11 @@
 # Notes
 
 ## Open questions
-- Should a number of places also round the tree of a table that fits a tree exactly? The ticket on
-  rounding makes no exception, but it doesn't set rule 1 aside, and changing any length of such a
-  tree would break that rule. Two items that are 1 apart would be 0 apart, to 0 places. So rule 1 is
-  kept, and that tree isn't rounded, even if it has more places or a ratio such as 1/3. To round it
-  too, rule 1 would have to say "unless I ask for a number of places".
+None.
 
 ## Rules that must always hold
-1. If my distances came from a tree, the tree that I get back reproduces every one exactly.
+1. If my distances came from a tree, the tree that I get back reproduces every one exactly, whatever
+   the number of places.
 2. Each of my items is exactly one leaf, and there are no other leaves.
 3. My data is only called unlike a tree along with at most four items whose distances prove it.
 4. If my data isn't called unlike a tree, then it really fits one.

@@ -224,7 +224,9 @@ fits
 
 Careful: **if a table fits a tree exactly, that tree isn't rounded,** since no other lengths would
 reproduce its distances. That's when there's no `evidence`, as with any table of one or two items.
-Its lengths may then have more places than you asked for, or be ratios such as 1/3.
+Its lengths may then have more places than you asked for, or be ratios such as 1/3. For a program
+that can't read ratios, write that tree with `to_newick(places)`. `(x:1/6,y:1/6,z:1/6);` then becomes
+`(x:0.17,y:0.17,z:0.17);`, to 2 places. Only the text is rounded, and its distances aren't exact.
 
 Rounding takes little time. In our runs, 250 items took 0.1 to 0.3 s, with no rounding or with
 anything from 4 to 5,000 places. Each length holds that many digits, so limit a number of places
@@ -245,9 +247,10 @@ splits, and compare as the same whatever their shapes.
 - `Table.from_rows`, `Table.measure` and `Table.from_csv` accept every valid table and no other, and
   keep its names and distances exactly. `distance` and `between` give those back.
 - For `measure`, that covers a function with no side effects.
-- For `from_csv`, the proof starts once the csv package has divided the text into cells. Plain
-  decimals and ratios, such as 12.375 and 2/3, are read exactly. Reading signs and exponents is only
-  tested, and so is refusing what isn't a number.
+- For `from_csv`, being valid includes the rules under "Reading CSV". The proof starts once the csv
+  package has divided the text into cells. Plain decimals and ratios, such as 12.375 and 2/3, are
+  read exactly. Reading signs and exponents is only tested, in the first row as elsewhere, and so is
+  telling what isn't a number.
 - `without` keeps just the items that weren't named, with their order and distances. It's refused
   exactly when a name is unknown or no item would be left. It never calls a known name unknown.
 
@@ -320,12 +323,14 @@ proved, and these cases are left out:
   `items()`, and that `splits` are in order and listed once each.
 - In rounding: which junctions merge, how many places each branch then has, and that the conflicts
   and suspects stay the same.
-- Which evidence is chosen, which reason a refusal gives, and the sentences that results print as.
+- Which evidence is chosen, which reason a refusal gives and which item it names, and the sentences
+  that results print as.
 - That a CSV with many names and few distances takes little memory, and that `measure` stops at the
   first fault.
 - That fractions are in lowest terms. `==` relies on that, and so does accepting a table whose two
   halves write the same distance differently.
-- Reading and writing Newick, including that both finish and that reading doesn't panic.
+- Reading and writing Newick, including which texts are refused, that both finish and that reading
+  doesn't panic.
 - Printing fractions, exactly or with `to_fixed`, and converting them to and from floats.
 
 Most of these are tried against slow, plain versions on generated tables of up to 14 items, with

@@ -126,3 +126,9 @@ test "README.md's example rounds to four places" {
   expect "{found.worst_pairs[0]}" == "b to d is 0.4989, but 0.5011 in the tree"
   expect judge(given, Margin { amount: Fraction(3, 1000) }, places: 4).verdict == :fits
 }
+
+test "an exact tree stays unrounded, and can still be written without ratios" {
+  found = reconstruct(Table.from_csv(",x,y,z\nx\ny,1/3\nz,1/3,1/3"), places: 2)
+  expect found.rooted.to_newick() == "(x:1/6,y:1/6,z:1/6);"
+  expect found.rooted.to_newick(2) == "(x:0.17,y:0.17,z:0.17);"
+}
