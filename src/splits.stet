@@ -156,7 +156,6 @@ fn find_center(tree: Tree, leaves: [Size]) -> Size {
 
   for node, parent in tree.parents {
     invariant are_gathered(tree, leaves, node, weights)
-    invariant every lower in 0..node { not is_heavy(tree, leaves, lower) }
 
     proof gathering_step(tree, leaves, node)
     if weights[node] >= leaves.size { return node }

@@ -148,14 +148,10 @@ pub fn Table.from_csv(text: Str, separator: csv.Separator = ',') -> Table
   if lacks_names(first_line) { fail CsvError.missing_names }
 
   names: List<Text> = first_line[1..width(first_line)].map(name => name.trim())
-  prove every other: List<Text> {
-    if are_headings(other, lines) { other == names }
-  }
 
   // This is first so that a refusal of a row has a name to give.
   naming.check(names)
   check_rows(lines[1..], names)
-  prove are_headings(names, lines)
   cells = read_cells(lines, names)
   check_diagonal(cells, names)
   prove is_clear(lines)

@@ -90,6 +90,8 @@ proof fn far_side_is_split(tree: Tree, leaves: [Int], center: Int, junction: Int
   claim split.is_side_of(tree.names) and cuts_off(tree, junction, split.side)
 
   if center <= junction { weights_nest(tree, leaves, center, junction) }
+
+  // The heavy nodes are just the center and those above it.
   prove is_heavy(tree, leaves, junction) == is_under(tree.parents, center, junction)
   sides_keep_order(tree, leaves, junction, true)
   smaller_side_is_split(tree, leaves, junction, split)
