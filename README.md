@@ -82,11 +82,12 @@ the square of its leaves. One of 10,000 leaves took 4 s and 4 GB.
 The first row and the first column name the items, in the same order. A distance may be blank if the
 distance back is given, so either triangle is enough.
 
-- **Blanks around the table are skipped,** before the other rules apply. That's each line whose cells
-  are all blank, and the blank cells at the end of any line. A cell of spaces is blank. One that has
-  a filled cell after it still counts, so a blank column at the left or in the middle is refused.
-- **Each item has one row.** If a row is too long, extra or missing, the refusal names its item. Only
-  the first such row is reported.
+- **Blanks around the table are skipped,** before the other rules apply. That's each line whose
+  cells are all blank, and the blank cells at the end of any line. A cell of spaces is blank. One
+  that has a filled cell after it still counts, so a blank column at the left or in the middle gets
+  the table refused.
+- **Each item has one row.** If a row is too long, extra or missing, the refusal names its item.
+  Only the first such row is reported.
 - **The names have to be there.** A first row that's all numbers and begins with zero is refused,
   however they're written, since that's how a square with no names begins. Otherwise numbers are
   fair names, and the corner may hold anything. So a nameless square with a blank diagonal isn't
@@ -225,8 +226,9 @@ fits
 Careful: **if a table fits a tree exactly, that tree isn't rounded,** since no other lengths would
 reproduce its distances. That's when there's no `evidence`, as with any table of one or two items.
 Its lengths may then have more places than you asked for, or be ratios such as 1/3. For a program
-that can't read ratios, write that tree with `to_newick(places)`. `(x:1/6,y:1/6,z:1/6);` then becomes
-`(x:0.17,y:0.17,z:0.17);`, to 2 places. Only the text is rounded, and its distances aren't exact.
+that can't read ratios, write that tree with `to_newick(places)`. To 2 places,
+`(x:1/6,y:1/6,z:1/6);` becomes `(x:0.17,y:0.17,z:0.17);`. That rounds only the text, which then no
+longer has your exact distances.
 
 Rounding takes little time. In our runs, 250 items took 0.1 to 0.3 s, with no rounding or with
 anything from 4 to 5,000 places. Each length holds that many digits, so limit a number of places
