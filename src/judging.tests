@@ -200,3 +200,45 @@ test "rounding changes no conflict, and the pairs and splits are the rounded tre
     }
   }
 }
+
+test "the first suspect may be innocent, if the contaminated item has a copy" {
+  given = Table.from_csv("""
+    ,Arras,Bern,Cluny,Durham,Ely,Fulda,Ely2
+    Arras
+    Bern,5
+    Cluny,9,10
+    Durham,9,10,8
+    Ely,8,5,7,3
+    Fulda,5,6,8,8,3
+    Ely2,8,5,7,3,0,3
+    """)
+
+  found = trees.judge(given, margin("0.5", "0"))
+  expect found.conflict_count == 20
+  expect found.suspects.map(suspect => "{suspect.name} {suspect.conflict_count}")
+    == ["Durham 14", "Bern 11", "Ely 11", "Fulda 11", "Ely2 11", "Arras 10", "Cluny 8"]
+  expect trees.judge(given.without(["Ely", "Ely2"]), margin("0.5", "0")).verdict == :fits
+}
+
+test "the order of the items can change the verdict between fits and undecided" {
+  forward = Table.from_csv(",a,b,c,d,e\na\nb,6\nc,5,4\nd,6,4,6\ne,5,6,4,6")
+  expect trees.judge(forward, margin("0.75", "0")).verdict == :fits
+
+  backward = Table.from_csv(",e,d,c,b,a\ne\nd,6\nc,4,6\nb,6,4,4\na,5,6,5,6")
+  found = trees.judge(backward, margin("0.75", "0"))
+  expect found.verdict == :undecided
+  expect "{found.missed_pairs}"
+    == "[c to b is 4, but 59/12 in the tree, which is 1/6 outside the margin]"
+}
+
+test "rounding can remove a firm split, and leave a table that fits undecided" {
+  given = Table.from_csv(",a,b,c,d\na\nb,2\nc,2.4,2.4\nd,2.4,2.41,2")
+  exact = trees.judge(given, margin("0.05", "0"))
+  expect exact.verdict == :fits and firm_sides(exact) == ["a b"]
+
+  rounded = trees.judge(given, margin("0.05", "0"), places: 0)
+  expect "{rounded.tree}" == "(a:1,b:1,c:1,d:1);" and rounded.splits.is_empty()
+  expect rounded.verdict == :undecided
+  expect rounded.missed_pairs.map(pair => "{pair.first} {pair.second} {pair.outside}")
+    == ["b d 0.36", "a c 0.35", "a d 0.35", "b c 0.35"]
+}

@@ -8,6 +8,12 @@ test "errors in both directions are ranked by size, and exact pairs are left out
   expect worst.map(pair => pair.error()) == [Fraction(-1), Fraction(1, 2)]
 }
 
+test "in a tree with no lengths, each branch counts as 1, so its root matters" {
+  (text, in_tree) = each(("((a,b),(c,d));", 4), ("(a,b,(c,d));", 3))
+  expect "{worst_pairs(samples.four(), Tree.from_newick(text), 1)}"
+    == "[b to d is 11, but {in_tree} in the tree]"
+}
+
 test "a tree with other items is refused" {
   given = Table.from_csv(",a,b\na\nb,1")
   expect worst_pairs(given, Tree.from_newick("a;"), 1) fails Unmatched { name: "b" }

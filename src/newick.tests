@@ -29,6 +29,10 @@ test "a tree with no lengths has branches of 1" {
   expect rewritten("a;") == "a;"
 }
 
+test "only single quotes quote" {
+  expect Tree.from_newick("(\"a,b\",c,d);").names == ["\"a", "b\"", "c", "d"]
+}
+
 test "a group of one is no junction" { expect rewritten("(((a:1):2,b:1):5);") == "(a:3,b:1);" }
 
 test "parentheses around the whole tree make no branch" {

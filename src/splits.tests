@@ -25,6 +25,17 @@ test "an edge of length zero divides nothing" {
   expect compared("((a:1,b:1):2,(c:1,d:9):-2);", "(a,b,c,d);").distance() == 0
 }
 
+test "trees whose lengths are all zero compare as the same, but not those with no lengths" {
+  expect compared("((a:0,b:0):0,(c:0,d:0):0);", "((a:0,c:0):0,(b:0,d:0):0);").distance() == 0
+  expect compared("((a,b),(c,d));", "((a,c),(b,d));").distance() == 2
+}
+
+test "names sort by their bytes, within a split and between two" {
+  expect compared("((b,a9),(B,a10),(c,d));", "(b,a9,B,a10,c,d);").only_in_first
+      .map(split => split.side.join(" "))
+    == ["B a10", "a9 b", "c d"]
+}
+
 test "trees with different leaves are refused" {
   expect compared("(a,b,c);", "(a,b,d);") fails Unmatched { name: "c" }
   expect compared("(a,b);", "(a,e,b,d);") fails Unmatched { name: "e" }

@@ -242,6 +242,12 @@ test "blanks don't hide that the names are missing" {
   expect outcome(each(bare.replace("\n", ",\n"), ",,,\n{bare}")) == names_are_missing
 }
 
+test "blanks are skipped and names are needed whatever the separator" {
+  tabbed = Table.from_csv("\t\t\t\n" + three.replace(",", "\t").replace("\n", "\t\n"), '\t')
+  expect joining.find_tree(tabbed, none).to_newick() == "(a:1,b:2,c:5);"
+  expect Table.from_csv("0\t3\t6\n3\t0\t7\n6\t7\t0\n", '\t') fails CsvError.missing_names
+}
+
 test "a blank column that's before a filled one isn't skipped" {
   expect outcome(each(",,a,b\n,a,0,1\n,b,1,0", ",a,,b\na,0,,1\nb,1,,0")) == "an item has no name"
 }
