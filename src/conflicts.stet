@@ -33,7 +33,7 @@ pub Conflict is Shown {
 }
 
 // These widths are times the margin's scale, and are positive just where there's a conflict.
-pub spec fn detour_width(given: Table, margin: Margin, from: Int, stop: Int, to: Int) -> Int {
+pub spec fn shortcut_width(given: Table, margin: Margin, from: Int, stop: Int, to: Int) -> Int {
   margin.low(given, from, to) - margin.high(given, from, stop) - margin.high(given, stop, to)
 }
 
@@ -50,8 +50,8 @@ pub spec fn width_of_three(given: Table, margin: Margin, a: Int, b: Int, c: Int)
   opaque
 
   max(
-    detour_width(given, margin, b, a, c),
-    max(detour_width(given, margin, a, b, c), detour_width(given, margin, a, c, b)),
+    shortcut_width(given, margin, b, a, c),
+    max(shortcut_width(given, margin, a, b, c), shortcut_width(given, margin, a, c, b)),
   )
 }
 
@@ -90,7 +90,7 @@ pub spec fn Sums.are_true_of(self, given: Table, margin: Margin, width: Int) -> 
           margin.high(given, from, stop) + margin.high(given, stop, to),
           scale,
         )
-        and width == detour_width(given, margin, from, stop, to)
+        and width == shortcut_width(given, margin, from, stop, to)
     }
     :quartet(found) => {
       (a, b) = (place_of(names, found.a), place_of(names, found.b))
@@ -178,7 +178,7 @@ fn Tally.add_threes(edit self, ranges: Ranges) {
       for c in b + 1..count {
         invariant @is_sound(ranges) and threes_are_within(ranges, @width.value(), a, b, c)
 
-        @add([a, b, c], widest_detour(ranges, a, b, c).width, proof_only(ranges))
+        @add([a, b, c], widest_shortcut(ranges, a, b, c).width, proof_only(ranges))
       }
     }
   }
@@ -221,21 +221,27 @@ fn Tally.add(edit self, items: [Size], width: Integer, ranges: ProofOnly<Ranges>
 // No proof rules out an overflow here, though counting that far would take centuries.
 pub fn one_more(count: Int) -> Int { count + 1 }
 
-// `width` is how far the straight way's low is above the highs by way of `stop`.
-type Detour { from: Size, stop: Size, to: Size, width: Integer }
+// `width` is how much is saved by way of `stop`, taking the highs there and the straight way's low.
+// That's the opposite of `Grid.detour`, which is how much it costs.
+type Shortcut { from: Size, stop: Size, to: Size, width: Integer }
 
-fn Detour.new(ranges: Ranges, from: Size, stop: Size, to: Size) -> Detour {
+fn Shortcut.new(ranges: Ranges, from: Size, stop: Size, to: Size) -> Shortcut {
   proved require are_three(ranges.count(), from, stop, to)
   claim result.from == from
     and result.stop == stop
     and result.to == to
     and result.is_true_of(ranges)
 
-  Detour { from, stop, to, width: ranges.low(from, to).sub(ranges.high_sum(from, stop, stop, to)) }
+  Shortcut {
+    from,
+    stop,
+    to,
+    width: ranges.low(from, to).sub(ranges.high_sum(from, stop, stop, to)),
+  }
 }
 
 // Returns the way in which three items conflict, if they do. There can't be two.
-fn widest_detour(ranges: Ranges, a: Size, b: Size, c: Size) -> Detour {
+fn widest_shortcut(ranges: Ranges, a: Size, b: Size, c: Size) -> Shortcut {
   proved require are_three(ranges.count(), a, b, c)
   claim result.is_true_of(ranges)
     and every item in [result.from, result.stop, result.to] { item == a or item == b or item == c }
@@ -245,11 +251,11 @@ fn widest_detour(ranges: Ranges, a: Size, b: Size, c: Size) -> Detour {
   proof ranges.margin.low_is_under_high(ranges.given, a, b)
   proof ranges.margin.low_is_under_high(ranges.given, a, c)
   proof ranges.margin.low_is_under_high(ranges.given, b, c)
-  by_a = Detour(ranges, b, a, c)
+  by_a = Shortcut(ranges, b, a, c)
   if by_a.width.sign() > 0 { return by_a }
-  by_b = Detour(ranges, a, b, c)
+  by_b = Shortcut(ranges, a, b, c)
   if by_b.width.sign() > 0 { return by_b }
-  Detour(ranges, a, c, b)
+  Shortcut(ranges, a, c, b)
 }
 
 // This pairs a with b and c with d. `width` is how far its lows are above each other's highs.
@@ -300,8 +306,8 @@ fn describe(ranges: Ranges, items: [Size]) -> Conflict? {
   names = ranges.given.names
   (sums, width) = match items {
     [a, b, c] => {
-      detour = widest_detour(ranges, a, b, c)
-      (Sums.triangle(detour.sums(ranges)), detour.width)
+      shortcut = widest_shortcut(ranges, a, b, c)
+      (Sums.triangle(shortcut.sums(ranges)), shortcut.width)
     }
     [a, b, c, d] => {
       pairing = longest_pairing(ranges, a, b, c, d)
@@ -315,7 +321,7 @@ fn describe(ranges: Ranges, items: [Size]) -> Conflict? {
   found
 }
 
-fn Detour.sums(self, ranges: Ranges) -> Triangle {
+fn Shortcut.sums(self, ranges: Ranges) -> Triangle {
   proved require @is_true_of(ranges)
   claim Sums.triangle(result).are_true_of(ranges.given, ranges.margin, @width.value())
   claim result.from == ranges.given.names[@from]

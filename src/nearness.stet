@@ -1,7 +1,7 @@
 // What it means for a tree to be within a margin of a table, and what follows from that. Nothing
 // here is ever compiled.
 
-import ./conflicts { are_four, are_three, detour_width, none_is_wider, pairing_width }
+import ./conflicts { are_four, are_three, shortcut_width, none_is_wider, pairing_width }
 import ./four_point
 import ./joining
 import ./margins { Margin }
@@ -37,9 +37,9 @@ pub proof fn rules_out_conflicts(given: Table, margin: Margin, source: Tree, pla
       every c in b + 1..count { conflicts.width_of_three(given, margin, a, b, c) <= 0 }
     }
   } by {
-    detour_fits(given, margin, source, places, b, a, c)
-    detour_fits(given, margin, source, places, a, b, c)
-    detour_fits(given, margin, source, places, a, c, b)
+    shortcut_fits(given, margin, source, places, b, a, c)
+    shortcut_fits(given, margin, source, places, a, b, c)
+    shortcut_fits(given, margin, source, places, a, c, b)
   }
 
   prove every a in 0..count {
@@ -55,7 +55,7 @@ pub proof fn rules_out_conflicts(given: Table, margin: Margin, source: Tree, pla
   }
 }
 
-proof fn detour_fits(
+proof fn shortcut_fits(
   given: Table,
   margin: Margin,
   source: Tree,
@@ -65,7 +65,7 @@ proof fn detour_fits(
   to: Int,
 ) {
   require is_within(given, margin, source, places), are_three(places.size, from, stop, to)
-  claim detour_width(given, margin, from, stop, to) <= 0
+  claim shortcut_width(given, margin, from, stop, to) <= 0
 
   (x, y, z) = (places[from], places[stop], places[to])
   four_point.paths_fit(source.parents, source.lengths(), x, z, y, y)
@@ -227,15 +227,15 @@ proof fn ordered_four_fit(given: Table, margin: Margin, a: Int, b: Int, c: Int, 
     given.is_not_negative(middle, d)
     given.is_not_negative(a, d)
     unfold conflicts.width_of_three(given, margin, a, middle, d)
-    exact_detour(given, margin, middle, a, d)
-    exact_detour(given, margin, a, middle, d)
-    exact_detour(given, margin, a, d, middle)
+    exact_shortcut(given, margin, middle, a, d)
+    exact_shortcut(given, margin, a, middle, d)
+    exact_shortcut(given, margin, a, d, middle)
   }
 }
 
-proof fn exact_detour(given: Table, margin: Margin, from: Int, stop: Int, to: Int) {
+proof fn exact_shortcut(given: Table, margin: Margin, from: Int, stop: Int, to: Int) {
   require margin.is_zero()
-  claim (detour_width(given, margin, from, stop, to) <= 0)
+  claim (shortcut_width(given, margin, from, stop, to) <= 0)
     == (given.units.extra(from, stop, to) >= 0)
 
   margin.zero_leaves_no_range(given, from, to)

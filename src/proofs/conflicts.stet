@@ -2,9 +2,9 @@
 
 part of conflicts
 
-spec fn Detour.is_true_of(self, ranges: Ranges) -> Bool {
+spec fn Shortcut.is_true_of(self, ranges: Ranges) -> Bool {
   are_three(ranges.count(), @from, @stop, @to)
-    and @width.value() == detour_width(ranges.given, ranges.margin, @from, @stop, @to)
+    and @width.value() == shortcut_width(ranges.given, ranges.margin, @from, @stop, @to)
 }
 
 spec fn Pairing.is_true_of(self, ranges: Ranges) -> Bool {
