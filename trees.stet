@@ -7,6 +7,7 @@
 
 pub module
 
+import ./src/bounds
 import ./src/conflicts
 import ./src/evidence as checking
 import ./src/firmness
@@ -28,8 +29,8 @@ pub type Tree = shape.Tree
 pub type Branch = shape.Branch
 
 pub type Evidence = checking.Evidence
-pub type Triangle = checking.Triangle
-pub type Quartet = checking.Quartet
+pub type Triangle = bounds.Triangle
+pub type Quartet = bounds.Quartet
 pub type Misfit = misfits.Misfit
 pub type Comparison = splits.Comparison
 pub type Split = splits.Split

@@ -1,9 +1,13 @@
 // The sets of three or four items whose distances no tree could have, even within a margin.
+//
+// Evidence only has to show that there's one such set, so its search can skip most of them. This
+// one counts them all and finds the widest, so it tries every set. Its items always differ, and
+// three are tried by themselves.
 
 part proofs/conflicts
 
 import big { Integer }
-import ./evidence { Quartet, Triangle }
+import ./bounds { Pairing, Quartet, Triangle }
 import ./fraction { Fraction }
 import ./margins { Margin, Ranges }
 import ./misfits { place_of }
@@ -12,8 +16,8 @@ import ./tables { Table }
 // `items` are in the table's order. `width` is how far the lows are above the larger sum of highs.
 pub data Conflict { items: List<Text>, sums: Sums, width: Fraction }
 
-// A triangle's `straight` is a low, and a quartet's `ab_cd` is a sum of lows. The others are sums
-// of highs.
+// The long way's lows, and the other ways' highs. This has the cases of Evidence, but is a type of
+// its own, since Evidence says that its sums are the table's, and prints them that way.
 pub type Sums = triangle(Triangle) | quartet(Quartet)
 
 pub Conflict is Shown {
@@ -163,7 +167,7 @@ pub fn survey(ranges: Ranges) -> Survey {
   tally.add_fours(ranges)
   Survey {
     count: tally.count,
-    widest: describe(ranges, tally.widest),
+    widest: conflict_among(ranges, tally.widest),
     suspects: suspects_of(ranges.given.names, tally.by_item),
   }
 }
@@ -199,7 +203,7 @@ fn Tally.add_fours(edit self, ranges: Ranges) {
         for d in c + 1..count {
           invariant fours_are_within(ranges, @width.value(), a, b, c, d)
 
-          @add([a, b, c, d], longest_pairing(ranges, a, b, c, d).width, proof_only(ranges))
+          @add([a, b, c, d], widest_pairing(ranges, a, b, c, d).width, proof_only(ranges))
         }
       }
     }
@@ -258,37 +262,22 @@ fn widest_shortcut(ranges: Ranges, a: Size, b: Size, c: Size) -> Shortcut {
   Shortcut(ranges, a, c, b)
 }
 
-// This pairs a with b and c with d. `width` is how far its lows are above each other's highs.
-type Pairing { a: Size, b: Size, c: Size, d: Size, width: Integer }
-
-// Returns the pairing with the greatest sum of highs. No other can conflict, since its lows would
-// have to be more than that sum.
-fn longest_pairing(ranges: Ranges, a: Size, b: Size, c: Size, d: Size) -> Pairing {
+// Returns the way in which four items conflict, if they do. There can't be two. This and
+// `longest_pairing` are inline because they run for every four items.
+inline fn widest_pairing(ranges: Ranges, a: Size, b: Size, c: Size, d: Size) -> Pairing {
   proved require are_four(ranges.count(), a, b, c, d)
-  claim result.is_true_of(ranges) and every item in [result.a, result.b, result.c, result.d] {
+  claim is_true_pairing(result, ranges) and every item in [result.a, result.b, result.c, result.d] {
     item == a or item == b or item == c or item == d
   }
 
   claim max(result.width.value(), 0)
     == max(width_of_four(ranges.given, ranges.margin, a, b, c, d), 0)
 
-  with_b = ranges.high_sum(a, b, c, d)
-  with_c = ranges.high_sum(a, c, b, d)
-  with_d = ranges.high_sum(a, d, b, c)
-  if with_b.compare(with_c) >= 0 and with_b.compare(with_d) >= 0 {
-    Pairing { a, b, c, d, width: ranges.low_sum(a, b, c, d).sub(larger(with_c, with_d)) }
-  } else if with_c.compare(with_d) >= 0 {
-    Pairing { a, b: c, c: b, d, width: ranges.low_sum(a, c, b, d).sub(larger(with_b, with_d)) }
-  } else {
-    Pairing { a, b: d, c: b, d: c, width: ranges.low_sum(a, d, b, c).sub(larger(with_b, with_c)) }
-  }
+  ranges.bounds().longest_pairing(a, b, c, d)
 }
 
-fn larger(a: Integer, b: Integer) -> read Integer {
-  if a.compare(b) >= 0 { a } else { b }
-}
-
-fn describe(ranges: Ranges, items: [Size]) -> Conflict? {
+// Returns the conflict among three or four items, or none for no items.
+fn conflict_among(ranges: Ranges, items: [Size]) -> Conflict? {
   spec given = ranges.given
   spec margin = ranges.margin
   spec units = width_of(ranges, items)
@@ -306,12 +295,13 @@ fn describe(ranges: Ranges, items: [Size]) -> Conflict? {
   names = ranges.given.names
   (sums, width) = match items {
     [a, b, c] => {
-      shortcut = widest_shortcut(ranges, a, b, c)
-      (Sums.triangle(shortcut.sums(ranges)), shortcut.width)
+      Shortcut { from, stop, to, width } = widest_shortcut(ranges, a, b, c)
+      (Sums.triangle(ranges.bounds().triangle(from, stop, to)), width)
     }
     [a, b, c, d] => {
-      pairing = longest_pairing(ranges, a, b, c, d)
-      (Sums.quartet(pairing.sums(ranges)), pairing.width)
+      pairing = widest_pairing(ranges, a, b, c, d)
+      quartet = ranges.bounds().quartet(pairing.a, pairing.b, pairing.c, pairing.d)
+      (Sums.quartet(quartet), pairing.width)
     }
     else => return none
   }
@@ -319,43 +309,6 @@ fn describe(ranges: Ranges, items: [Size]) -> Conflict? {
   found = Conflict { items: items.map(item => names[item]), sums, width: ranges.to_fraction(width) }
   proof found.width.ratio_is_units(units, margin.scale(given))
   found
-}
-
-fn Shortcut.sums(self, ranges: Ranges) -> Triangle {
-  proved require @is_true_of(ranges)
-  claim Sums.triangle(result).are_true_of(ranges.given, ranges.margin, @width.value())
-  claim result.from == ranges.given.names[@from]
-    and result.stop == ranges.given.names[@stop]
-    and result.to == ranges.given.names[@to]
-
-  names = ranges.given.names
-  Triangle {
-    from: names[@from],
-    stop: names[@stop],
-    to: names[@to],
-    straight: ranges.to_fraction(ranges.low(@from, @to)),
-    by_stop: ranges.to_fraction(ranges.high_sum(@from, @stop, @stop, @to)),
-  }
-}
-
-fn Pairing.sums(self, ranges: Ranges) -> Quartet {
-  proved require @is_true_of(ranges)
-  claim Sums.quartet(result).are_true_of(ranges.given, ranges.margin, @width.value())
-  claim result.a == ranges.given.names[@a]
-    and result.b == ranges.given.names[@b]
-    and result.c == ranges.given.names[@c]
-    and result.d == ranges.given.names[@d]
-
-  names = ranges.given.names
-  Quartet {
-    a: names[@a],
-    b: names[@b],
-    c: names[@c],
-    d: names[@d],
-    ab_cd: ranges.to_fraction(ranges.low_sum(@a, @b, @c, @d)),
-    ac_bd: ranges.to_fraction(ranges.high_sum(@a, @c, @b, @d)),
-    ad_bc: ranges.to_fraction(ranges.high_sum(@a, @d, @b, @c)),
-  }
 }
 
 // The sort is stable, so ties keep the table's order.

@@ -31,6 +31,8 @@ pub spec fn Grid.cell(self, row: Int, column: Int) -> Int {
   }
 }
 
+pub spec fn Grid.sum_at(self, a: Int, b: Int, c: Int, d: Int) -> Int { @at(a, b) + @at(c, d) }
+
 pub spec fn Grid.extra(self, from: Int, stop: Int, to: Int) -> Int {
   @at(from, stop) + @at(stop, to) - @at(from, to)
 }
@@ -40,6 +42,14 @@ pub fn Grid.get(self, a: Int, b: Int) -> read Integer {
   claim result.value() == @at(a, b)
 
   if a == b { zero } else { @rows[max(a, b)][min(a, b)] }
+}
+
+// Returns the distance from a to b plus that from c to d.
+pub fn Grid.pair_sum(self, a: Int, b: Int, c: Int, d: Int) -> Integer {
+  proved require @has(a) and @has(b) and @has(c) and @has(d)
+  claim result.value() == @sum_at(a, b, c, d)
+
+  @get(a, b).add(@get(c, d))
 }
 
 // Returns how much longer it is to go by way of `stop` than straight. In a tree, that's twice the

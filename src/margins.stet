@@ -3,6 +3,7 @@
 part proofs/margins
 
 import big { Integer }
+import ./bounds { Bounds }
 import ./fraction { Fraction }
 import ./grid { Grid }
 import ./tables { Table }
@@ -130,6 +131,42 @@ fn at_least_zero(take number: Integer) -> Integer {
 }
 
 pub fn Ranges.count(self) -> Size { @given.names.size }
+
+pub fn Ranges.bounds(self) -> Bounds {
+  claim @are_in(result)
+
+  prove every a in 0..@count() {
+    every b in 0..@count() {
+      if a != b {
+        @lows.at(a, b) == @margin.low(@given, a, b)
+          and @highs.at(a, b) == @margin.high(@given, a, b)
+          and @lows.at(a, b) <= @highs.at(a, b)
+      }
+    }
+  } by {
+    prove @low(a, b).value() <= @high(a, b).value()
+    unfold @lows.cell(max(a, b), min(a, b))
+    unfold @highs.cell(max(a, b), min(a, b))
+  }
+
+  Bounds { names: @given.names, lows: @lows, highs: @highs, scale: @scale }
+}
+
+// Whether some bounds have these items, lows and highs.
+pub spec fn Ranges.are_in(self, bounds: Bounds) -> Bool {
+  bounds.names == @given.names
+    and bounds.scale.value() == @margin.scale(@given)
+    and (every item in 0..@count() { bounds.lows.has(item) and bounds.highs.has(item) })
+    and every a in 0..@count() {
+      every b in 0..@count() {
+        if a != b {
+          bounds.lows.at(a, b) == @margin.low(@given, a, b)
+            and bounds.highs.at(a, b) == @margin.high(@given, a, b)
+            and bounds.lows.at(a, b) <= bounds.highs.at(a, b)
+        }
+      }
+    }
+}
 
 // These two are in units.
 pub fn Ranges.low(self, a: Size, b: Size) -> read Integer {

@@ -7,9 +7,10 @@ spec fn Shortcut.is_true_of(self, ranges: Ranges) -> Bool {
     and @width.value() == shortcut_width(ranges.given, ranges.margin, @from, @stop, @to)
 }
 
-spec fn Pairing.is_true_of(self, ranges: Ranges) -> Bool {
-  are_four(ranges.count(), @a, @b, @c, @d)
-    and @width.value() == pairing_width(ranges.given, ranges.margin, @a, @b, @c, @d)
+spec fn is_true_pairing(pairing: Pairing, ranges: Ranges) -> Bool {
+  Pairing { a, b, c, d, width } = pairing
+  are_four(ranges.count(), a, b, c, d)
+    and width.value() == pairing_width(ranges.given, ranges.margin, a, b, c, d)
 }
 
 spec fn width_of(ranges: Ranges, items: [Int]) -> Int {
