@@ -62,10 +62,10 @@ test "three items win a tie with four, even four that come first" {
 }
 
 // Returns the conflict among some items, by trying each of the three ways that they could conflict.
-fn plain_conflict(given: Table, margin: Margin, places: [Size]) -> Conflict? {
+fn plain_conflict(given: Table, margin: Margin, positions: [Size]) -> Conflict? {
   names = given.names
-  items = places.map(at => names[at])
-  if places is [x, y, z] {
+  items = positions.map(at => names[at])
+  if positions is [x, y, z] {
     for (from, stop, to) in [(y, x, z), (x, y, z), (x, z, y)] {
       straight = plain_low(given, margin, from, to)
       by_stop = plain_high(given, margin, from, stop).add(plain_high(given, margin, stop, to))
@@ -76,7 +76,7 @@ fn plain_conflict(given: Table, margin: Margin, places: [Size]) -> Conflict? {
     }
   }
 
-  [w, x, y, z] = places else return none
+  [w, x, y, z] = positions else return none
   for (a, b, c, d) in [(w, x, y, z), (w, y, x, z), (w, z, x, y)] {
     ab_cd = plain_low(given, margin, a, b).add(plain_low(given, margin, c, d))
     ac_bd = plain_high(given, margin, a, c).add(plain_high(given, margin, b, d))
@@ -94,8 +94,8 @@ fn plain_conflict(given: Table, margin: Margin, places: [Size]) -> Conflict? {
 test "a survey agrees with listing every conflict" (seed: Int, count: LeafCount) {
   given = samples.any_table(seed, count)
   margin = samples.random_margin(seed)
-  places = List<Size>.filled_by(count, at => at)
-  sets = List.filled_by(1 << count, set => places.filter(at => ((set >> at) & 1) == 1))
+  positions = List<Size>.filled_by(count, at => at)
+  sets = List.filled_by(1 << count, set => positions.filter(at => ((set >> at) & 1) == 1))
   all = sets
     .sorted_by(set => (set.size, set[..]))
     .filter_map(set => plain_conflict(given, margin, set))

@@ -122,10 +122,10 @@ proof fn misses_decide_fit(ranges: Ranges, tree: Tree) {
     == (tree.has_no_negative_length()
       and misses.none_is_missed_before(ranges, tree, ranges.count(), 0))
 
-  places = range_list(0, ranges.count())
-  prove every a in 0..places.size {
-    every b in 0..places.size {
-      ranges.margin.allows(given, a, b, tree.path(places[a], places[b]), scale)
+  leaves = range_list(0, ranges.count())
+  prove every a in 0..leaves.size {
+    every b in 0..leaves.size {
+      ranges.margin.allows(given, a, b, tree.path(leaves[a], leaves[b]), scale)
         == ranges.margin.allows(given, min(a, b), max(a, b), tree.path(min(a, b), max(a, b)), scale)
     }
   }

@@ -9,15 +9,14 @@ import ./tables { Table }
 import ./tree { Tree }
 
 // The tree has no negative length, and puts every two items between their low and their high.
-// `places` has each item's node, which needn't be a leaf.
-pub spec fn is_within(given: Table, margin: Margin, source: Tree, places: [Int]) -> Bool {
+// `nodes` has each item's node, which needn't be a leaf.
+pub spec fn is_within(given: Table, margin: Margin, source: Tree, nodes: [Int]) -> Bool {
   source.has_no_negative_length()
-    and places.size == given.names.size
-    and (every place in places { 0 <= place <= source.root() })
-    and every a in 0..places.size {
-      every b in 0..places.size {
-        a == b
-          or margin.allows(given, a, b, source.path(places[a], places[b]), source.scale.value())
+    and nodes.size == given.names.size
+    and (every node in nodes { 0 <= node <= source.root() })
+    and every a in 0..nodes.size {
+      every b in 0..nodes.size {
+        a == b or margin.allows(given, a, b, source.path(nodes[a], nodes[b]), source.scale.value())
       }
     }
 }
@@ -27,19 +26,19 @@ pub spec fn fits(given: Table, margin: Margin, found: Tree) -> Bool {
   found.names == given.names and is_within(given, margin, found, range_list(0, given.names.size))
 }
 
-pub proof fn rules_out_conflicts(given: Table, margin: Margin, source: Tree, places: [Int]) {
-  require is_within(given, margin, source, places)
+pub proof fn rules_out_conflicts(given: Table, margin: Margin, source: Tree, nodes: [Int]) {
+  require is_within(given, margin, source, nodes)
   claim none_is_wider(given, margin, 0)
 
-  count = places.size
+  count = nodes.size
   prove every a in 0..count {
     every b in a + 1..count {
       every c in b + 1..count { conflicts.width_of_three(given, margin, a, b, c) <= 0 }
     }
   } by {
-    shortcut_fits(given, margin, source, places, b, a, c)
-    shortcut_fits(given, margin, source, places, a, b, c)
-    shortcut_fits(given, margin, source, places, a, c, b)
+    shortcut_fits(given, margin, source, nodes, b, a, c)
+    shortcut_fits(given, margin, source, nodes, a, b, c)
+    shortcut_fits(given, margin, source, nodes, a, c, b)
   }
 
   prove every a in 0..count {
@@ -49,9 +48,9 @@ pub proof fn rules_out_conflicts(given: Table, margin: Margin, source: Tree, pla
       }
     }
   } by {
-    pairing_fits(given, margin, source, places, a, b, c, d)
-    pairing_fits(given, margin, source, places, a, c, b, d)
-    pairing_fits(given, margin, source, places, a, d, b, c)
+    pairing_fits(given, margin, source, nodes, a, b, c, d)
+    pairing_fits(given, margin, source, nodes, a, c, b, d)
+    pairing_fits(given, margin, source, nodes, a, d, b, c)
   }
 }
 
@@ -59,15 +58,15 @@ proof fn shortcut_fits(
   given: Table,
   margin: Margin,
   source: Tree,
-  places: [Int],
+  nodes: [Int],
   from: Int,
   stop: Int,
   to: Int,
 ) {
-  require is_within(given, margin, source, places), are_three(places.size, from, stop, to)
+  require is_within(given, margin, source, nodes), are_three(nodes.size, from, stop, to)
   claim shortcut_width(given, margin, from, stop, to) <= 0
 
-  (x, y, z) = (places[from], places[stop], places[to])
+  (x, y, z) = (nodes[from], nodes[stop], nodes[to])
   four_point.paths_fit(source.parents, source.lengths(), x, z, y, y)
   unfold margin.allows(given, from, to, source.path(x, z), source.scale.value())
   unfold margin.allows(given, from, stop, source.path(x, y), source.scale.value())
@@ -86,18 +85,18 @@ proof fn pairing_fits(
   given: Table,
   margin: Margin,
   source: Tree,
-  places: [Int],
+  nodes: [Int],
   a: Int,
   b: Int,
   c: Int,
   d: Int,
 ) {
-  require is_within(given, margin, source, places), are_four(places.size, a, b, c, d)
+  require is_within(given, margin, source, nodes), are_four(nodes.size, a, b, c, d)
   claim pairing_width(given, margin, a, b, c, d) <= 0
 
-  four_point.paths_fit(source.parents, source.lengths(), places[a], places[b], places[c], places[d])
-  sums_carry_over(given, margin, source, places, a, b, c, d)
-  sums_carry_over(given, margin, source, places, a, b, d, c)
+  four_point.paths_fit(source.parents, source.lengths(), nodes[a], nodes[b], nodes[c], nodes[d])
+  sums_carry_over(given, margin, source, nodes, a, b, c, d)
+  sums_carry_over(given, margin, source, nodes, a, b, d, c)
 }
 
 // If one pairing's lows are more than another's highs, then so are its paths in the tree.
@@ -105,25 +104,25 @@ pub proof fn sums_carry_over(
   given: Table,
   margin: Margin,
   source: Tree,
-  places: [Int],
+  nodes: [Int],
   a: Int,
   b: Int,
   c: Int,
   d: Int,
 ) {
-  require is_within(given, margin, source, places), are_four(places.size, a, b, c, d)
+  require is_within(given, margin, source, nodes), are_four(nodes.size, a, b, c, d)
 
   spec lows = margin.low(given, a, b) + margin.low(given, c, d)
   spec highs = margin.high(given, a, c) + margin.high(given, b, d)
-  spec with_b = source.path(places[a], places[b]) + source.path(places[c], places[d])
-  spec with_c = source.path(places[a], places[c]) + source.path(places[b], places[d])
+  spec with_b = source.path(nodes[a], nodes[b]) + source.path(nodes[c], nodes[d])
+  spec with_c = source.path(nodes[a], nodes[c]) + source.path(nodes[b], nodes[d])
   claim if lows > highs { with_b > with_c }
 
   scale = source.scale.value()
-  unfold margin.allows(given, a, b, source.path(places[a], places[b]), scale)
-  unfold margin.allows(given, c, d, source.path(places[c], places[d]), scale)
-  unfold margin.allows(given, a, c, source.path(places[a], places[c]), scale)
-  unfold margin.allows(given, b, d, source.path(places[b], places[d]), scale)
+  unfold margin.allows(given, a, b, source.path(nodes[a], nodes[b]), scale)
+  unfold margin.allows(given, c, d, source.path(nodes[c], nodes[d]), scale)
+  unfold margin.allows(given, a, c, source.path(nodes[a], nodes[c]), scale)
+  unfold margin.allows(given, b, d, source.path(nodes[b], nodes[d]), scale)
   order_carries_over(lows, with_b, with_c, highs, margin.scale(given), scale)
 }
 

@@ -10,28 +10,28 @@ import ./tables { Table }
 import ./tree { Tree }
 
 // The table's distances are those between some nodes of a tree that has no negative length.
-// `places` has each item's node, which needn't be a leaf.
-pub spec fn came_from(given: Table, source: Tree, places: [Size]) -> Bool {
+// `nodes` has each item's node, which needn't be a leaf.
+pub spec fn came_from(given: Table, source: Tree, nodes: [Size]) -> Bool {
   source.has_no_negative_length()
-    and places.size == given.names.size
-    and (every place in places { place <= source.root() })
-    and every a in 0..places.size {
-      every b in 0..places.size {
-        source.path(places[a], places[b]) * given.scale.value()
+    and nodes.size == given.names.size
+    and (every node in nodes { node <= source.root() })
+    and every a in 0..nodes.size {
+      every b in 0..nodes.size {
+        source.path(nodes[a], nodes[b]) * given.scale.value()
           == given.units.at(a, b) * source.scale.value()
       }
     }
 }
 
 // The same, but for just the distances among some of the items.
-pub spec fn items_came_from(given: Table, source: Tree, places: [Size], items: [Text]) -> Bool {
+pub spec fn items_came_from(given: Table, source: Tree, nodes: [Size], items: [Text]) -> Bool {
   source.has_no_negative_length()
-    and places.size == given.names.size
-    and (every place in places { place <= source.root() })
+    and nodes.size == given.names.size
+    and (every node in nodes { node <= source.root() })
     and every a, first in given.names {
       every b, second in given.names {
         if items.has(first) and items.has(second) {
-          source.path(places[a], places[b]) * given.scale.value()
+          source.path(nodes[a], nodes[b]) * given.scale.value()
             == given.units.at(a, b) * source.scale.value()
         }
       }
@@ -41,14 +41,14 @@ pub spec fn items_came_from(given: Table, source: Tree, places: [Size], items: [
 pub proof fn names_fit(
   given: Table,
   source: Tree,
-  places: [Size],
+  nodes: [Size],
   items: [Text],
   a: Text,
   b: Text,
   c: Text,
   d: Text,
 ) {
-  require items_came_from(given, source, places, items)
+  require items_came_from(given, source, nodes, items)
   require given.names.has(a), given.names.has(b), given.names.has(c), given.names.has(d)
   require items.has(a), items.has(b), items.has(c), items.has(d)
   claim given.units_between(a, b) + given.units_between(c, d) <= max(
@@ -59,12 +59,12 @@ pub proof fn names_fit(
   names = given.names
   if (names.find(a), names.find(b), names.find(c), names.find(d))
       is (some(w), some(x), some(y), some(z)) {
-    items_fit(given, source, places, items, w, x, y, z)
+    items_fit(given, source, nodes, items, w, x, y, z)
   }
 }
 
-pub proof fn source_is_tree_like(given: Table, source: Tree, places: [Size]) {
-  require came_from(given, source, places)
+pub proof fn source_is_tree_like(given: Table, source: Tree, nodes: [Size]) {
+  require came_from(given, source, nodes)
   claim given.is_tree_like()
 
   count = given.names.size
@@ -75,50 +75,50 @@ pub proof fn source_is_tree_like(given: Table, source: Tree, places: [Size]) {
       }
     }
   } by {
-    items_fit(given, source, places, given.names, a, b, c, d)
+    items_fit(given, source, nodes, given.names, a, b, c, d)
   }
 }
 
 proof fn items_fit(
   given: Table,
   source: Tree,
-  places: [Size],
+  nodes: [Size],
   items: [Text],
   a: Int,
   b: Int,
   c: Int,
   d: Int,
 ) {
-  require items_came_from(given, source, places, items)
-  require 0 <= min(min(a, b), min(c, d)), max(max(a, b), max(c, d)) < places.size
+  require items_came_from(given, source, nodes, items)
+  require 0 <= min(min(a, b), min(c, d)), max(max(a, b), max(c, d)) < nodes.size
   require every at in [a, b, c, d] { items.has(given.names[at]) }
   claim four_point.fits(given.units, a, b, c, d)
 
-  (w, x, y, z) = (places[a], places[b], places[c], places[d])
+  (w, x, y, z) = (nodes[a], nodes[b], nodes[c], nodes[d])
   four_point.paths_fit(source.parents, source.lengths(), w, x, y, z)
-  order_carries_over(given, source, places, items, a, b, c, d)
-  order_carries_over(given, source, places, items, a, b, d, c)
+  order_carries_over(given, source, nodes, items, a, b, c, d)
+  order_carries_over(given, source, nodes, items, a, b, d, c)
 }
 
 // The table and the tree have different units, but agree on which of two sums is greater.
 proof fn order_carries_over(
   given: Table,
   source: Tree,
-  places: [Size],
+  nodes: [Size],
   items: [Text],
   a: Int,
   b: Int,
   c: Int,
   d: Int,
 ) {
-  require items_came_from(given, source, places, items)
-  require 0 <= min(min(a, b), min(c, d)), max(max(a, b), max(c, d)) < places.size
+  require items_came_from(given, source, nodes, items)
+  require 0 <= min(min(a, b), min(c, d)), max(max(a, b), max(c, d)) < nodes.size
   require every at in [a, b, c, d] { items.has(given.names[at]) }
 
-  spec in_tree = source.path(places[a], places[b])
-    + source.path(places[c], places[d])
-    - source.path(places[a], places[c])
-    - source.path(places[b], places[d])
+  spec in_tree = source.path(nodes[a], nodes[b])
+    + source.path(nodes[c], nodes[d])
+    - source.path(nodes[a], nodes[c])
+    - source.path(nodes[b], nodes[d])
   spec in_table =
     given.units.at(a, b) + given.units.at(c, d) - given.units.at(a, c) - given.units.at(b, d)
   claim (in_tree <= 0) == (in_table <= 0)

@@ -249,28 +249,29 @@ pub fn Table.without(self, omitted: [Text]) -> Table fails OmissionError {
   kept = @names.filter(name => not omitted.has(name))
   if kept.is_empty() { fail :nothing_left }
 
-  places = kept.map(name => @names.find(name) else panic("each kept name is the table's"))
-  rows = List.filled_by(kept.size, b => places[..b].map(a => @between(a, places[b])))
+  positions = kept.map(name => @names.find(name) else panic("each kept name is the table's"))
+  rows = List.filled_by(kept.size, b => positions[..b].map(a => @between(a, positions[b])))
   prove every b in 0..kept.size {
     every a in 0..b {
-      @has_distance(places[a], places[b], rows[b][a]) and rows[b][a].top() >= 0
+      @has_distance(positions[a], positions[b], rows[b][a]) and rows[b][a].top() >= 0
     }
   } by {
-    @is_not_negative(places[a], places[b])
+    @is_not_negative(positions[a], positions[b])
   }
 
   // This finds the scale afresh, which `==` relies on.
   rest = from_triangle(kept, rows) catch _ { panic("part of a valid table is valid") }
-  prove every a in 0..places.size {
-    every b in 0..places.size {
-      rest.units.at(a, b) * @scale.value() == @units.at(places[a], places[b]) * rest.scale.value()
+  prove every a in 0..positions.size {
+    every b in 0..positions.size {
+      rest.units.at(a, b) * @scale.value()
+        == @units.at(positions[a], positions[b]) * rest.scale.value()
     }
   } by {
     if a != b {
       rows[max(a, b)][min(a, b)].ratios_agree(
         rest.units.at(a, b),
         rest.scale.value(),
-        @units.at(places[a], places[b]),
+        @units.at(positions[a], positions[b]),
         @scale.value(),
       )
     }

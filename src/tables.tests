@@ -58,10 +58,10 @@ test "nothing is measured if a name is repeated" {
   expect calls == 0
 }
 
-test "measuring stops as soon as the table is sure to be refused" (count: LeafCount, place: u8) {
+test "measuring stops as soon as the table is sure to be refused" (count: LeafCount, choice: u8) {
   var names = samples.names(count)
-  names[Int(place) % count] = each("other", "", "n0")
-  bad_pair = each((-1, -1), (Int(place) / count % count, Int(place) % count))
+  names[Int(choice) % count] = each("other", "", "n0")
+  bad_pair = each((-1, -1), (Int(choice) / count % count, Int(choice) % count))
 
   var is_invalid = names.has("") or Set.of(names).size < count
   _ = Table.measure(names, (a, b) => {
