@@ -10,7 +10,7 @@ import big { Integer }
 import ./bounds { Pairing, Quartet, Triangle }
 import ./fraction { Fraction }
 import ./margins { Margin, Ranges }
-import ./misfits { place_of }
+import ./naming { position_of }
 import ./tables { Table }
 
 // `items` are in the table's order. `width` is how far the lows are above the larger sum of highs.
@@ -86,8 +86,11 @@ pub spec fn Sums.are_true_of(self, given: Table, margin: Margin, width: Int) -> 
   (names, scale) = (given.names, margin.scale(given))
   match self {
     :triangle(found) => {
-      (from, stop, to) =
-        (place_of(names, found.from), place_of(names, found.stop), place_of(names, found.to))
+      (from, stop, to) = (
+        position_of(names, found.from),
+        position_of(names, found.stop),
+        position_of(names, found.to),
+      )
       are_three(names.size, from, stop, to)
         and found.straight.is_ratio(margin.low(given, from, to), scale)
         and found.by_stop.is_ratio(
@@ -97,8 +100,8 @@ pub spec fn Sums.are_true_of(self, given: Table, margin: Margin, width: Int) -> 
         and width == shortcut_width(given, margin, from, stop, to)
     }
     :quartet(found) => {
-      (a, b) = (place_of(names, found.a), place_of(names, found.b))
-      (c, d) = (place_of(names, found.c), place_of(names, found.d))
+      (a, b) = (position_of(names, found.a), position_of(names, found.b))
+      (c, d) = (position_of(names, found.c), position_of(names, found.d))
       are_four(names.size, a, b, c, d)
         and found.ab_cd.is_ratio(margin.low(given, a, b) + margin.low(given, c, d), scale)
         and found.ac_bd.is_ratio(margin.high(given, a, c) + margin.high(given, b, d), scale)

@@ -6,8 +6,7 @@ import big { Integer }
 import ./conflicts { are_four }
 import ./fraction { Fraction }
 import ./margins { Margin, Ranges }
-import ./misfits { place_of }
-import ./naming
+import ./naming { position_of }
 import ./nearness
 import ./paths { is_under }
 import ./separation
@@ -74,8 +73,8 @@ pub spec fn is_firm(given: Table, margin: Margin, split: Split) -> Bool {
 
 // Whether this names four items for which a split isn't firm, and gives their true sums.
 pub spec fn Doubt.is_true_of(self, given: Table, margin: Margin, split: Split) -> Bool {
-  (a, b) = (place_of(given.names, @a), place_of(given.names, @b))
-  (c, d) = (place_of(given.names, @c), place_of(given.names, @d))
+  (a, b) = (position_of(given.names, @a), position_of(given.names, @b))
+  (c, d) = (position_of(given.names, @c), position_of(given.names, @d))
   are_across(given, split, a, b, c, d)
     and not is_clear(given, margin, a, b, c, d)
     and @ab_cd.is_ratio(margin.high(given, a, b) + margin.high(given, c, d), margin.scale(given))
@@ -124,7 +123,7 @@ fn find_doubt(ranges: Ranges, split: Split) -> Doubt? {
   inside = items.filter(item => split.side.has(names[item]))
   outside = items.filter(item => not split.side.has(names[item]))
   prove every item, name in names {
-    place_of(names, name) == item
+    position_of(names, name) == item
       and inside.has(item) == split.side.has(name)
       and outside.has(item) != split.side.has(name)
   }

@@ -4,7 +4,7 @@ part proofs/misfits
 
 import big { Integer }
 import ./fraction { Fraction }
-import ./naming { Unmatched }
+import ./naming { Unmatched, position_of }
 import ./tables { Table }
 import ./tree { Tree }
 
@@ -20,13 +20,10 @@ pub Misfit is Shown {
   }
 }
 
-// Where a name is in a list that has it.
-pub spec fn place_of(names: [Text], name: Text) -> Int { names.find(name) else -1 }
-
 // The length of the path between the leaves for two of a table's items, times the tree's scale.
 pub spec fn path_between(given: Table, tree: Tree, a: Int, b: Int) -> Int {
   if given.names.get(a) is some(first) and given.names.get(b) is some(second) {
-    tree.path(place_of(tree.names, first), place_of(tree.names, second))
+    tree.path(position_of(tree.names, first), position_of(tree.names, second))
   } else {
     0
   }
@@ -52,7 +49,7 @@ pub spec fn fit_worse(given: Table, tree: Tree, a: Int, b: Int, c: Int, d: Int) 
 
 // Whether this names two of the items, and gives their two distances, which differ.
 pub spec fn Misfit.is_true_of(self, given: Table, tree: Tree) -> Bool {
-  (a, b) = (place_of(given.names, @first), place_of(given.names, @second))
+  (a, b) = (position_of(given.names, @first), position_of(given.names, @second))
   0 <= a < b
     and given.has_distance(a, b, @in_table)
     and @in_tree.is_ratio(path_between(given, tree, a, b), tree.scale.value())
@@ -60,7 +57,7 @@ pub spec fn Misfit.is_true_of(self, given: Table, tree: Tree) -> Bool {
 }
 
 pub spec fn Misfit.is_worse_than(self, given: Table, tree: Tree, a: Int, b: Int) -> Bool {
-  fit_worse(given, tree, place_of(given.names, @first), place_of(given.names, @second), a, b)
+  fit_worse(given, tree, position_of(given.names, @first), position_of(given.names, @second), a, b)
 }
 
 // The pairs are true, and worst first. Any other pair either fits exactly, or is crowded out by
@@ -73,8 +70,8 @@ pub spec fn are_worst(pairs: [Misfit], given: Table, tree: Tree, limit: Int) -> 
         pairs[earlier].is_worse_than(
           given,
           tree,
-          place_of(given.names, pair.first),
-          place_of(given.names, pair.second),
+          position_of(given.names, pair.first),
+          position_of(given.names, pair.second),
         )
       }
     })

@@ -3,7 +3,7 @@
 import big { Integer }
 import ./fraction { Fraction }
 import ./margins { Ranges }
-import ./misfits { place_of }
+import ./naming { position_of }
 import ./tables { Table }
 import ./tree { Tree }
 
@@ -27,7 +27,7 @@ pub MissedPair is Shown {
 // Whether this names two of the items, and gives their two distances. The tree's leaves have to be
 // in the table's order.
 pub spec fn MissedPair.is_true_of(self, given: Table, tree: Tree) -> Bool {
-  (a, b) = (place_of(given.names, @first), place_of(given.names, @second))
+  (a, b) = (position_of(given.names, @first), position_of(given.names, @second))
   0 <= a < b
     and given.has_distance(a, b, @in_table)
     and @in_tree.is_ratio(tree.path(a, b), tree.scale.value())

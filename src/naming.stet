@@ -17,6 +17,9 @@ pub spec fn are_sound(names: [Text]) -> Bool {
   names.size > 0 and every at, name in names { not name.is_empty() and not names[..at].has(name) }
 }
 
+// Where a name is in a list, or -1 if it isn't there.
+pub spec fn position_of(names: [Text], name: Text) -> Int { names.find(name) else -1 }
+
 pub fn check(names: [Text]) fails NameError {
   claim succeeds == are_sound(names)
 

@@ -4,7 +4,7 @@
 import ./four_point
 import ./fraction { Fraction }
 import ./joining
-import ./misfits { place_of }
+import ./naming { position_of }
 import ./paths
 import ./tables { Table }
 import ./tree { Tree }
@@ -166,7 +166,7 @@ pub spec fn adds_up(tree: Tree, from: Text, to: Text, length: Fraction) -> Bool 
 }
 
 pub proof fn both_add_up(tree: Tree, rooted: Tree, from: Text, to: Text, length: Fraction) {
-  spec (a, b) = (place_of(tree.names, from), place_of(tree.names, to))
+  spec (a, b) = (position_of(tree.names, from), position_of(tree.names, to))
 
   require rooted.has_same_distances(tree), 0 <= a < b
   require length.is_ratio(tree.path(a, b), tree.scale.value())

@@ -29,7 +29,7 @@ spec fn are_cleared(ranges: Ranges, inside: [Int], outside: [Int], a: Int, d: In
 
 // The leaf of a tree for each of a table's items.
 pub spec fn leaves_of(given: Table, source: Tree) -> [Int] {
-  given.names.map(name => place_of(source.names, name))
+  given.names.map(name => position_of(source.names, name))
 }
 
 pub proof fn near_tree_has_firm_split(
@@ -47,9 +47,9 @@ pub proof fn near_tree_has_firm_split(
   inside = given.names.filter(name => split.side.has(name))
   outside = given.names.filter(name => not split.side.has(name))
   prove inside.all_distinct(name => name) and outside.all_distinct(name => name)
-  (a, c) = (place_of(source.names, inside[0]), place_of(source.names, outside[0]))
-  with_a = inside[1..].map(name => place_of(source.names, name))
-  with_c = outside[1..].map(name => place_of(source.names, name))
+  (a, c) = (position_of(source.names, inside[0]), position_of(source.names, outside[0]))
+  with_a = inside[1..].map(name => position_of(source.names, name))
+  with_c = outside[1..].map(name => position_of(source.names, name))
   prove every i, b in with_a {
     every j, d in with_c { separation.are_set_apart(source, a, b, c, d) }
   } by {
@@ -71,7 +71,7 @@ pub proof fn near_tree_has_firm_split(
     split.side.has(name)
       == (is_under(source.parents, leaf, node) == is_under(source.parents, a, node))
   } by {
-    prove place_of(source.names, name) == leaf
+    prove position_of(source.names, name) == leaf
     if inside.find(name) is some(at) and at > 0 {
       prove separation.separates(source, node, a, with_a[at - 1], c, with_c[0])
     }
@@ -105,14 +105,14 @@ proof fn names_are_set_apart(
   require split.side.has(a), split.side.has(b), not split.side.has(c), not split.side.has(d)
   claim separation.are_set_apart(
     source,
-    place_of(source.names, a),
-    place_of(source.names, b),
-    place_of(source.names, c),
-    place_of(source.names, d),
+    position_of(source.names, a),
+    position_of(source.names, b),
+    position_of(source.names, c),
+    position_of(source.names, d),
   )
 
-  (w, x) = (place_of(given.names, a), place_of(given.names, b))
-  (y, z) = (place_of(given.names, c), place_of(given.names, d))
+  (w, x) = (position_of(given.names, a), position_of(given.names, b))
+  (y, z) = (position_of(given.names, c), position_of(given.names, d))
   prove are_across(given, split, w, x, y, z)
   prove is_clear(given, margin, w, x, y, z)
   nearness.sums_carry_over(given, margin, source, leaves_of(given, source), w, y, x, z)

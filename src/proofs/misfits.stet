@@ -179,9 +179,9 @@ proof fn ranked_are_worst(
 
   claim are_worst(pairs, given, tree, limit)
 
-  prove every at, name in given.names { place_of(given.names, name) == at }
+  prove every at, name in given.names { position_of(given.names, name) == at }
   prove every at, pair in pairs {
-    place_of(given.names, pair.first) == ranked[at].first
-      and place_of(given.names, pair.second) == ranked[at].second
+    position_of(given.names, pair.first) == ranked[at].first
+      and position_of(given.names, pair.second) == ranked[at].second
   }
 }
