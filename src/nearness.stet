@@ -5,20 +5,17 @@ import ./conflicts { are_four, are_three, shortcut_width, none_is_wider, pairing
 import ./four_point
 import ./joining
 import ./margins { Margin }
+import ./origins { is_possible_source }
 import ./tables { Table }
 import ./tree { Tree }
 
-// The tree has no negative length, and puts every two items between their low and their high.
-// `nodes` has each item's node, which needn't be a leaf.
+// The tree is a possible source, and puts every two items' nodes between their low and their high.
 pub spec fn is_within(given: Table, margin: Margin, source: Tree, nodes: [Int]) -> Bool {
-  source.has_no_negative_length()
-    and nodes.size == given.names.size
-    and (every node in nodes { 0 <= node <= source.root() })
-    and every a in 0..nodes.size {
-      every b in 0..nodes.size {
-        a == b or margin.allows(given, a, b, source.path(nodes[a], nodes[b]), source.scale.value())
-      }
+  is_possible_source(given, source, nodes) and every a in 0..nodes.size {
+    every b in 0..nodes.size {
+      a == b or margin.allows(given, a, b, source.path(nodes[a], nodes[b]), source.scale.value())
     }
+  }
 }
 
 // The same, for a tree whose leaves are the table's items, in their order.

@@ -9,33 +9,34 @@ import ./paths
 import ./tables { Table }
 import ./tree { Tree }
 
-// The table's distances are those between some nodes of a tree that has no negative length.
-// `nodes` has each item's node, which needn't be a leaf.
-pub spec fn came_from(given: Table, source: Tree, nodes: [Size]) -> Bool {
+// A table could only have come from a tree that has no negative length, and a node for each item.
+// `nodes` has those, which needn't be leaves.
+pub spec fn is_possible_source(given: Table, source: Tree, nodes: [Int]) -> Bool {
   source.has_no_negative_length()
     and nodes.size == given.names.size
-    and (every node in nodes { node <= source.root() })
-    and every a in 0..nodes.size {
-      every b in 0..nodes.size {
-        source.path(nodes[a], nodes[b]) * given.scale.value()
-          == given.units.at(a, b) * source.scale.value()
-      }
+    and every node in nodes { 0 <= node <= source.root() }
+}
+
+// Each of the table's distances is that between the two items' nodes.
+pub spec fn came_from(given: Table, source: Tree, nodes: [Size]) -> Bool {
+  is_possible_source(given, source, nodes) and every a in 0..nodes.size {
+    every b in 0..nodes.size {
+      source.path(nodes[a], nodes[b]) * given.scale.value()
+        == given.units.at(a, b) * source.scale.value()
     }
+  }
 }
 
 // The same, but for just the distances among some of the items.
 pub spec fn items_came_from(given: Table, source: Tree, nodes: [Size], items: [Text]) -> Bool {
-  source.has_no_negative_length()
-    and nodes.size == given.names.size
-    and (every node in nodes { node <= source.root() })
-    and every a, first in given.names {
-      every b, second in given.names {
-        if items.has(first) and items.has(second) {
-          source.path(nodes[a], nodes[b]) * given.scale.value()
-            == given.units.at(a, b) * source.scale.value()
-        }
+  is_possible_source(given, source, nodes) and every a, first in given.names {
+    every b, second in given.names {
+      if items.has(first) and items.has(second) {
+        source.path(nodes[a], nodes[b]) * given.scale.value()
+          == given.units.at(a, b) * source.scale.value()
       }
     }
+  }
 }
 
 pub proof fn names_fit(
