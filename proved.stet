@@ -5,7 +5,9 @@
 import ./src/firmness { leaves_of }
 import ./src/naming
 import ./src/nearness { is_within }
-import ./src/origins { adds_up, came_from, items_came_from, names_fit, source_is_tree_like }
+import ./src/origins {
+  adds_up, came_from, items_came_from, condition_holds_for_names, source_is_tree_like,
+}
 import ./trees { Evidence, Margin, Table, Tree }
 
 // If the distances came from a tree, the result reproduces every one exactly, and the data isn't
@@ -77,9 +79,11 @@ pub proof fn evidence_rules_out_every_tree(
 
   if evidence.items() returns items and items_came_from(given, source, nodes, items) {
     match evidence {
-      :triangle(found) =>
-        names_fit(given, source, nodes, items, found.from, found.to, found.stop, found.stop)
-      :quartet(found) => names_fit(given, source, nodes, items, found.a, found.b, found.c, found.d)
+      :triangle(found) => condition_holds_for_names(
+        given, source, nodes, items, found.from, found.to, found.stop, found.stop,
+      )
+      :quartet(found) =>
+        condition_holds_for_names(given, source, nodes, items, found.a, found.b, found.c, found.d)
     }
   }
 }

@@ -8,7 +8,7 @@ part proofs/evidence
 
 import big { Integer }
 import ./bounds { Bounds, Pairing, Quartet, Triangle }
-import ./four_point { fits, fits_each_way }
+import ./four_point { holds_each_way }
 import ./fraction { Fraction }
 import ./grid { Grid }
 import ./tables { Table }
@@ -62,7 +62,7 @@ pub Evidence is Shown {
 
 spec fn is_violation(pairing: Pairing, units: Grid, count: Int) -> Bool {
   Pairing { a, b, c, d, .. } = pairing
-  max(max(a, b), max(c, d)) < count and not fits(units, a, b, c, d)
+  max(max(a, b), max(c, d)) < count and not four_point.holds(units, a, b, c, d)
 }
 
 // Returns items whose distances show that the table fits no tree, or none if it does fit one.
@@ -98,7 +98,7 @@ fn find_violation(given: Table) -> Pairing? {
     invariant if widest is some(found) {
       is_violation(found, units, count)
     } else {
-      fits_with_first(units, item)
+      holds_with_first(units, item)
     }
 
     invariant greatest_width.value() >= 0 and (widest is not none or greatest_width.value() == 0)
@@ -108,8 +108,8 @@ fn find_violation(given: Table) -> Pairing? {
       invariant if widest is some(found) {
         is_violation(found, units, count)
       } else {
-        fits_with_first(units, item)
-          and every done in 0..other { fits_each_way(units, 0, relative, done, item) }
+        holds_with_first(units, item)
+          and every done in 0..other { holds_each_way(units, 0, relative, done, item) }
       }
 
       pairing = exact.longest_pairing(0, relative, other, item)
@@ -119,7 +119,7 @@ fn find_violation(given: Table) -> Pairing? {
       }
     }
 
-    proof if widest is none { one_more_fits(units, item, relative) }
+    proof if widest is none { holds_for_one_more(units, item, relative) }
   }
 
   proof if widest is none { first_item_is_enough(units, count) }

@@ -4,13 +4,13 @@ import ./grid { Grid }
 import ./paths { leads_to_root, path_length }
 
 // Pairing a with b and c with d doesn't give a greater sum than both of the other pairings do.
-pub spec fn fits(units: Grid, a: Int, b: Int, c: Int, d: Int) -> Bool {
+pub spec fn holds(units: Grid, a: Int, b: Int, c: Int, d: Int) -> Bool {
   units.at(a, b) + units.at(c, d)
     <= max(units.at(a, c) + units.at(b, d), units.at(a, d) + units.at(b, c))
 }
 
-pub spec fn fits_each_way(units: Grid, a: Int, b: Int, c: Int, d: Int) -> Bool {
-  fits(units, a, b, c, d) and fits(units, a, c, b, d) and fits(units, a, d, b, c)
+pub spec fn holds_each_way(units: Grid, a: Int, b: Int, c: Int, d: Int) -> Bool {
+  holds(units, a, b, c, d) and holds(units, a, c, b, d) and holds(units, a, d, b, c)
 }
 
 pub spec fn is_tree_like(units: Grid, points: [Int]) -> Bool {
@@ -19,20 +19,20 @@ pub spec fn is_tree_like(units: Grid, points: [Int]) -> Bool {
   every a in points {
     every b in points {
       every c in points {
-        every d in points { fits(units, a, b, c, d) }
+        every d in points { holds(units, a, b, c, d) }
       }
     }
   }
 }
 
-pub proof fn these_fit(units: Grid, points: [Int], a: Int, b: Int, c: Int, d: Int) {
+pub proof fn holds_among(units: Grid, points: [Int], a: Int, b: Int, c: Int, d: Int) {
   require is_tree_like(units, points), points.has(a), points.has(b), points.has(c), points.has(d)
-  claim fits_each_way(units, a, b, c, d)
+  claim holds_each_way(units, a, b, c, d)
 }
 
 // Moving the lowest of the four nodes up to its parent takes the same from each sum. Where some are
 // the same node, they move together, which takes at least as much from the other two sums.
-pub proof fn paths_fit(parents: [Int], lengths: [Int], a: Int, b: Int, c: Int, d: Int) {
+pub proof fn holds_for_paths(parents: [Int], lengths: [Int], a: Int, b: Int, c: Int, d: Int) {
   require leads_to_root(parents),
     lengths.size == parents.size,
     every length in lengths { length >= 0 }
@@ -45,7 +45,7 @@ pub proof fn paths_fit(parents: [Int], lengths: [Int], a: Int, b: Int, c: Int, d
 
   low = min(min(a, b), min(c, d))
   if low == parents.size { return }
-  paths_fit(
+  holds_for_paths(
     parents,
     lengths,
     raised(parents, low, a),

@@ -4,7 +4,7 @@ part proofs/exactness, proofs/joining
 
 import big { Integer }
 import ./evidence
-import ./four_point { is_tree_like, these_fit }
+import ./four_point { holds_among, is_tree_like }
 import ./fraction { Fraction }
 import ./grid { Grid }
 import ./neighbors { total }
@@ -145,7 +145,7 @@ fn Clusters.new(given: Table) -> Clusters {
   active = List<Size>.filled_by(given.names.size, leaf => leaf)
   units = given.units.times(2)
   totals = active.map(leaf => units.total(leaf, active))
-  proof if given.is_tree_like() { doubling_keeps_fit(given, units) }
+  proof if given.is_tree_like() { doubling_keeps_condition(given, units) }
   Clusters { active, units, totals, scale: given.scale.mul_int(2) }
 }
 

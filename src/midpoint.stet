@@ -47,7 +47,7 @@ pub proof fn Tree.midpoint_is_nearest_to_all(self, a: Size, b: Size, leaf: Size)
       }
     }
   } by {
-    four_point.paths_fit(@parents, @lengths(), x, y, leaf, @root())
+    four_point.holds_for_paths(@parents, @lengths(), x, y, leaf, @root())
   }
 }
 

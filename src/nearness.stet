@@ -18,7 +18,8 @@ pub spec fn is_within(given: Table, margin: Margin, source: Tree, nodes: [Int]) 
   }
 }
 
-// The same, for a tree whose leaves are the table's items, in their order.
+// The same, for a tree whose leaves are the table's items, in their order. That's what the verdict
+// `:fits` means.
 pub spec fn fits(given: Table, margin: Margin, found: Tree) -> Bool {
   found.names == given.names and is_within(given, margin, found, range_list(0, given.names.size))
 }
@@ -33,9 +34,9 @@ pub proof fn rules_out_conflicts(given: Table, margin: Margin, source: Tree, nod
       every c in b + 1..count { conflicts.width_of_three(given, margin, a, b, c) <= 0 }
     }
   } by {
-    shortcut_fits(given, margin, source, nodes, b, a, c)
-    shortcut_fits(given, margin, source, nodes, a, b, c)
-    shortcut_fits(given, margin, source, nodes, a, c, b)
+    shortcut_is_no_conflict(given, margin, source, nodes, b, a, c)
+    shortcut_is_no_conflict(given, margin, source, nodes, a, b, c)
+    shortcut_is_no_conflict(given, margin, source, nodes, a, c, b)
   }
 
   prove every a in 0..count {
@@ -45,13 +46,13 @@ pub proof fn rules_out_conflicts(given: Table, margin: Margin, source: Tree, nod
       }
     }
   } by {
-    pairing_fits(given, margin, source, nodes, a, b, c, d)
-    pairing_fits(given, margin, source, nodes, a, c, b, d)
-    pairing_fits(given, margin, source, nodes, a, d, b, c)
+    pairing_is_no_conflict(given, margin, source, nodes, a, b, c, d)
+    pairing_is_no_conflict(given, margin, source, nodes, a, c, b, d)
+    pairing_is_no_conflict(given, margin, source, nodes, a, d, b, c)
   }
 }
 
-proof fn shortcut_fits(
+proof fn shortcut_is_no_conflict(
   given: Table,
   margin: Margin,
   source: Tree,
@@ -64,7 +65,7 @@ proof fn shortcut_fits(
   claim shortcut_width(given, margin, from, stop, to) <= 0
 
   (x, y, z) = (nodes[from], nodes[stop], nodes[to])
-  four_point.paths_fit(source.parents, source.lengths(), x, z, y, y)
+  four_point.holds_for_paths(source.parents, source.lengths(), x, z, y, y)
   unfold margin.allows(given, from, to, source.path(x, z), source.scale.value())
   unfold margin.allows(given, from, stop, source.path(x, y), source.scale.value())
   unfold margin.allows(given, stop, to, source.path(y, z), source.scale.value())
@@ -78,7 +79,7 @@ proof fn shortcut_fits(
   )
 }
 
-proof fn pairing_fits(
+proof fn pairing_is_no_conflict(
   given: Table,
   margin: Margin,
   source: Tree,
@@ -91,7 +92,14 @@ proof fn pairing_fits(
   require is_within(given, margin, source, nodes), are_four(nodes.size, a, b, c, d)
   claim pairing_width(given, margin, a, b, c, d) <= 0
 
-  four_point.paths_fit(source.parents, source.lengths(), nodes[a], nodes[b], nodes[c], nodes[d])
+  four_point.holds_for_paths(
+    source.parents,
+    source.lengths(),
+    nodes[a],
+    nodes[b],
+    nodes[c],
+    nodes[d],
+  )
   sums_carry_over(given, margin, source, nodes, a, b, c, d)
   sums_carry_over(given, margin, source, nodes, a, b, d, c)
 }
@@ -177,37 +185,44 @@ pub proof fn no_conflict_is_tree_like(given: Table, margin: Margin) {
   prove every a in 0..count {
     every b in 0..count {
       every c in 0..count {
-        every d in 0..count { four_point.fits(given.units, a, b, c, d) }
+        every d in 0..count { four_point.holds(given.units, a, b, c, d) }
       }
     }
   } by {
-    any_four_fit(given, margin, a, b, c, d)
+    condition_holds_in_any_order(given, margin, a, b, c, d)
   }
 }
 
 // Each step swaps two neighbors that are out of order.
-proof fn any_four_fit(given: Table, margin: Margin, a: Int, b: Int, c: Int, d: Int) {
+proof fn condition_holds_in_any_order(
+  given: Table,
+  margin: Margin,
+  a: Int,
+  b: Int,
+  c: Int,
+  d: Int,
+) {
   require margin.is_zero(), none_is_wider(given, margin, 0)
   require 0 <= min(min(a, b), min(c, d)), max(max(a, b), max(c, d)) < given.names.size
   decreases 3 * a + 2 * b + c
-  claim four_point.fits_each_way(given.units, a, b, c, d)
+  claim four_point.holds_each_way(given.units, a, b, c, d)
 
   if a > b {
-    any_four_fit(given, margin, b, a, c, d)
+    condition_holds_in_any_order(given, margin, b, a, c, d)
   } else if b > c {
-    any_four_fit(given, margin, a, c, b, d)
+    condition_holds_in_any_order(given, margin, a, c, b, d)
   } else if c > d {
-    any_four_fit(given, margin, a, b, d, c)
+    condition_holds_in_any_order(given, margin, a, b, d, c)
   } else {
-    ordered_four_fit(given, margin, a, b, c, d)
+    condition_holds_in_order(given, margin, a, b, c, d)
   }
 }
 
-proof fn ordered_four_fit(given: Table, margin: Margin, a: Int, b: Int, c: Int, d: Int) {
+proof fn condition_holds_in_order(given: Table, margin: Margin, a: Int, b: Int, c: Int, d: Int) {
   require margin.is_zero(),
     none_is_wider(given, margin, 0),
     0 <= a <= b <= c <= d < given.names.size
-  claim four_point.fits_each_way(given.units, a, b, c, d)
+  claim four_point.holds_each_way(given.units, a, b, c, d)
 
   if a < b < c < d {
     unfold conflicts.width_of_four(given, margin, a, b, c, d)
@@ -241,7 +256,7 @@ proof fn exact_shortcut(given: Table, margin: Margin, from: Int, stop: Int, to: 
 
 proof fn exact_pairing(given: Table, margin: Margin, a: Int, b: Int, c: Int, d: Int) {
   require margin.is_zero()
-  claim (pairing_width(given, margin, a, b, c, d) <= 0) == four_point.fits(given.units, a, b, c, d)
+  claim (pairing_width(given, margin, a, b, c, d) <= 0) == four_point.holds(given.units, a, b, c, d)
 
   // Each low and high is the distance times one positive factor.
   margin.zero_leaves_no_range(given, a, b)

@@ -5,7 +5,7 @@
 // places, and at one of the two outermost, at most half of the points do. If that's one point, it
 // and the near end of the path have a lower score. If it's more, the deepest pair among them does.
 
-import ./four_point { is_tree_like, these_fit }
+import ./four_point { holds_among, is_tree_like }
 import ./grid { Grid }
 
 pub spec fn are_distinct(points: [Int]) -> Bool {
@@ -205,7 +205,7 @@ proof fn lone_point_scores_lower(units: Grid, points: [Int], a: Int, b: Int, c: 
   leaving_out(rest, c, point => gain(units, a, b, a, c, point))
   leaving_out(rest, c, point => vote(units, a, b, fork, point))
   prove every point in except(rest, c) { gain(units, a, b, a, c, point) >= 1 } by {
-    these_fit(units, points, a, b, c, point)
+    holds_among(units, points, a, b, c, point)
   }
 
   majority_wins(
@@ -241,7 +241,7 @@ proof fn deepest_pair_scores_lower(units: Grid, points: [Int], a: Int, b: Int, c
   leaving_out(except(rest, c), d, point => vote(units, a, b, fork, point))
 
   weight = depth(units, a, b, c, d) + 1
-  prove weight > 0 by { these_fit(units, points, a, b, c, d) }
+  prove weight > 0 by { holds_among(units, points, a, b, c, d) }
   prove every point in others {
     gain(units, a, b, c, d, point) >= weight * vote(units, a, b, fork, point)
   } by {
@@ -279,6 +279,6 @@ proof fn gain_follows_vote(units: Grid, points: [Int], a: Int, b: Int, c: Int, d
   claim gain(units, a, b, c, d, point)
     >= (depth(units, a, b, c, d) + 1) * vote(units, a, b, fork, point)
 
-  these_fit(units, points, a, b, c, point)
-  these_fit(units, points, a, b, d, point)
+  holds_among(units, points, a, b, c, point)
+  holds_among(units, points, a, b, d, point)
 }

@@ -39,7 +39,7 @@ pub spec fn items_came_from(given: Table, source: Tree, nodes: [Size], items: [T
   }
 }
 
-pub proof fn names_fit(
+pub proof fn condition_holds_for_names(
   given: Table,
   source: Tree,
   nodes: [Size],
@@ -60,7 +60,7 @@ pub proof fn names_fit(
   names = given.names
   if (names.find(a), names.find(b), names.find(c), names.find(d))
       is (some(w), some(x), some(y), some(z)) {
-    items_fit(given, source, nodes, items, w, x, y, z)
+    condition_holds_for_items(given, source, nodes, items, w, x, y, z)
   }
 }
 
@@ -72,15 +72,15 @@ pub proof fn source_is_tree_like(given: Table, source: Tree, nodes: [Size]) {
   prove every a in 0..count {
     every b in 0..count {
       every c in 0..count {
-        every d in 0..count { four_point.fits(given.units, a, b, c, d) }
+        every d in 0..count { four_point.holds(given.units, a, b, c, d) }
       }
     }
   } by {
-    items_fit(given, source, nodes, given.names, a, b, c, d)
+    condition_holds_for_items(given, source, nodes, given.names, a, b, c, d)
   }
 }
 
-proof fn items_fit(
+proof fn condition_holds_for_items(
   given: Table,
   source: Tree,
   nodes: [Size],
@@ -93,10 +93,10 @@ proof fn items_fit(
   require items_came_from(given, source, nodes, items)
   require 0 <= min(min(a, b), min(c, d)), max(max(a, b), max(c, d)) < nodes.size
   require every at in [a, b, c, d] { items.has(given.names[at]) }
-  claim four_point.fits(given.units, a, b, c, d)
+  claim four_point.holds(given.units, a, b, c, d)
 
   (w, x, y, z) = (nodes[a], nodes[b], nodes[c], nodes[d])
-  four_point.paths_fit(source.parents, source.lengths(), w, x, y, z)
+  four_point.holds_for_paths(source.parents, source.lengths(), w, x, y, z)
   order_carries_over(given, source, nodes, items, a, b, c, d)
   order_carries_over(given, source, nodes, items, a, b, d, c)
 }

@@ -82,8 +82,8 @@ proof fn both_paths_cross(tree: Tree, node: Int, a: Int, b: Int, c: Int, d: Int)
   paths.path_passes_through(parents, lengths, b, node, d)
   paths.path_step(parents, lengths, node, c)
   paths.path_step(parents, lengths, node, d)
-  four_point.paths_fit(parents, lengths, a, b, node, node)
-  four_point.paths_fit(parents, lengths, c, d, parents[node], parents[node])
+  four_point.holds_for_paths(parents, lengths, a, b, node, node)
+  four_point.holds_for_paths(parents, lengths, c, d, parents[node], parents[node])
 }
 
 // Of some nodes, the one that leaves the path between `from` and `to` last.

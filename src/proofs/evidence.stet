@@ -2,11 +2,11 @@
 
 part of evidence
 
-// Any three of the first `count` items fit together with item 0.
-spec fn fits_with_first(units: Grid, count: Int) -> Bool {
+// The four-point condition holds for item 0 with any three of the first `count` items.
+spec fn holds_with_first(units: Grid, count: Int) -> Bool {
   every a in 0..count {
     every b in 0..count {
-      every c in 0..count { fits_each_way(units, 0, a, b, c) }
+      every c in 0..count { holds_each_way(units, 0, a, b, c) }
     }
   }
 }
@@ -17,40 +17,40 @@ spec fn is_nearest_relative(units: Grid, item: Int, relative: Int) -> Bool {
   }
 }
 
-proof fn one_more_fits(units: Grid, item: Int, relative: Int) {
-  require fits_with_first(units, item), is_nearest_relative(units, item, relative)
-  require every other in 0..item + 1 { fits_each_way(units, 0, relative, other, item) }
-  claim fits_with_first(units, item + 1)
+proof fn holds_for_one_more(units: Grid, item: Int, relative: Int) {
+  require holds_with_first(units, item), is_nearest_relative(units, item, relative)
+  require every other in 0..item + 1 { holds_each_way(units, 0, relative, other, item) }
+  claim holds_with_first(units, item + 1)
 
   prove every a in 0..item + 1 {
     every b in 0..item + 1 {
-      fits_each_way(units, 0, a, b, item)
-        and fits_each_way(units, 0, a, item, b)
-        and fits_each_way(units, 0, item, a, b)
+      holds_each_way(units, 0, a, b, item)
+        and holds_each_way(units, 0, a, item, b)
+        and holds_each_way(units, 0, item, a, b)
     }
   }
 }
 
 proof fn first_item_is_enough(units: Grid, count: Int) {
-  require fits_with_first(units, count)
+  require holds_with_first(units, count)
   claim four_point.is_tree_like(units, range_list(0, count))
 
   prove every a in 0..count {
     every b in 0..count {
       every c in 0..count {
-        every d in 0..count { fits(units, a, b, c, d) }
+        every d in 0..count { four_point.holds(units, a, b, c, d) }
       }
     }
   } by {
-    // Four items fit if each three of them fit with item 0.
-    fits_without_first(units, a, b, c, d)
+    // It holds for four items if it does for item 0 with each three of them.
+    holds_without_first(units, a, b, c, d)
   }
 }
 
-proof fn fits_without_first(units: Grid, a: Int, b: Int, c: Int, d: Int) {
-  require fits(units, 0, c, a, b),
-    fits(units, 0, d, a, b),
-    fits(units, 0, a, c, d),
-    fits(units, 0, b, c, d)
-  claim fits(units, a, b, c, d)
+proof fn holds_without_first(units: Grid, a: Int, b: Int, c: Int, d: Int) {
+  require four_point.holds(units, 0, c, a, b),
+    four_point.holds(units, 0, d, a, b),
+    four_point.holds(units, 0, a, c, d),
+    four_point.holds(units, 0, b, c, d)
+  claim four_point.holds(units, a, b, c, d)
 }

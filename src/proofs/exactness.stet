@@ -138,10 +138,10 @@ proof fn Clusters.closest_are_neighbors(self, a: Size, b: Size, lowest: Int) {
   unfold @limb(b, a)
   if without_pair(@active, a, b).first() is some(other) {
     neighbors.lowest_score_is_neighbors(@units, @active, a, b, other)
-    these_fit(@units, @active, a, a, b, other)
-    these_fit(@units, @active, b, b, a, other)
+    holds_among(@units, @active, a, a, b, other)
+    holds_among(@units, @active, b, b, a, other)
   } else {
-    these_fit(@units, @active, a, a, b, b)
+    holds_among(@units, @active, a, a, b, b)
   }
 }
 
@@ -247,10 +247,10 @@ proof fn Clusters.joined_distance(self, after: Clusters, a: Size, b: Size, x: In
       - if (x == @totals.size) != (y == @totals.size) { @limb(a, b) } else { 0 }
   claim after.units.extra(x, @totals.size, y) >= 0
 
-  these_fit(@units, @active, a, b, @former(a, x), @former(a, y))
+  holds_among(@units, @active, a, b, @former(a, x), @former(a, y))
 }
 
-proof fn Clusters.join_keeps_fit(
+proof fn Clusters.join_keeps_condition(
   self,
   after: Clusters,
   a: Size,
@@ -262,7 +262,7 @@ proof fn Clusters.join_keeps_fit(
 ) {
   require @joins_into(after, a, b)
   require after.active.has(w), after.active.has(x), after.active.has(y), after.active.has(z)
-  claim four_point.fits(after.units, w, x, y, z) and after.units.extra(w, x, y) % 2 == 0
+  claim four_point.holds(after.units, w, x, y, z) and after.units.extra(w, x, y) % 2 == 0
 
   // Each of the six distances is an old one, less the limb if just one of its ends is the junction.
   @joined_distance(after, a, b, w, x)
@@ -271,7 +271,7 @@ proof fn Clusters.join_keeps_fit(
   @joined_distance(after, a, b, x, z)
   @joined_distance(after, a, b, w, z)
   @joined_distance(after, a, b, x, y)
-  these_fit(@units, @active, @former(a, w), @former(a, x), @former(a, y), @former(a, z))
+  holds_among(@units, @active, @former(a, w), @former(a, x), @former(a, y), @former(a, z))
   detour_is_even(@units, @active, @former(a, w), @former(a, x), @former(a, y))
 }
 
@@ -295,11 +295,11 @@ proof fn Clusters.join_stays_exact(self, after: Clusters, a: Size, b: Size) {
   prove every w in after.active {
     every x in after.active {
       every y in after.active {
-        every z in after.active { four_point.fits(after.units, w, x, y, z) }
+        every z in after.active { four_point.holds(after.units, w, x, y, z) }
       }
     }
   } by {
-    @join_keeps_fit(after, a, b, w, x, y, z)
+    @join_keeps_condition(after, a, b, w, x, y, z)
   }
 
   unfold has_even_detours(after.units, after.active)
@@ -308,7 +308,7 @@ proof fn Clusters.join_stays_exact(self, after: Clusters, a: Size, b: Size) {
       every z in after.active { after.units.extra(x, y, z) % 2 == 0 }
     }
   } by {
-    @join_keeps_fit(after, a, b, x, y, z, z)
+    @join_keeps_condition(after, a, b, x, y, z, z)
   }
 
   prove every node in others {
@@ -397,7 +397,7 @@ proof fn Clusters.join_stays_faithful(
   }
 }
 
-proof fn doubling_keeps_fit(given: Table, units: Grid) {
+proof fn doubling_keeps_condition(given: Table, units: Grid) {
   spec items = range_list(0, given.names.size)
 
   require given.is_tree_like(),
@@ -410,10 +410,10 @@ proof fn doubling_keeps_fit(given: Table, units: Grid) {
   prove every a in items {
     every b in items {
       every c in items {
-        every d in items { four_point.fits(units, a, b, c, d) }
+        every d in items { four_point.holds(units, a, b, c, d) }
       }
     }
   } by {
-    these_fit(given.units, items, a, b, c, d)
+    holds_among(given.units, items, a, b, c, d)
   }
 }
