@@ -50,7 +50,9 @@ pub spec fn are_across(given: Table, split: Split, a: Int, b: Int, c: Int, d: In
     and not split.side.has(given.names[d])
 }
 
-pub spec fn is_clear(given: Table, margin: Margin, a: Int, b: Int, c: Int, d: Int) -> Bool {
+// Whether it's shorter to pair a with b and c with d than a with c and b with d, wherever in their
+// ranges those distances are.
+pub spec fn are_surely_apart(given: Table, margin: Margin, a: Int, b: Int, c: Int, d: Int) -> Bool {
   opaque
 
   margin.high(given, a, b) + margin.high(given, c, d)
@@ -64,7 +66,7 @@ pub spec fn is_firm(given: Table, margin: Margin, split: Split) -> Bool {
     every b in 0..count {
       every c in 0..count {
         every d in 0..count {
-          if are_across(given, split, a, b, c, d) { is_clear(given, margin, a, b, c, d) }
+          if are_across(given, split, a, b, c, d) { are_surely_apart(given, margin, a, b, c, d) }
         }
       }
     }
@@ -76,7 +78,7 @@ pub spec fn Doubt.is_true_of(self, given: Table, margin: Margin, split: Split) -
   (a, b) = (position_of(given.names, @a), position_of(given.names, @b))
   (c, d) = (position_of(given.names, @c), position_of(given.names, @d))
   are_across(given, split, a, b, c, d)
-    and not is_clear(given, margin, a, b, c, d)
+    and not are_surely_apart(given, margin, a, b, c, d)
     and @ab_cd.is_ratio(margin.high(given, a, b) + margin.high(given, c, d), margin.scale(given))
     and @ac_bd.is_ratio(margin.low(given, a, c) + margin.low(given, b, d), margin.scale(given))
 }
@@ -130,16 +132,17 @@ fn find_doubt(ranges: Ranges, split: Split) -> Doubt? {
 
   for done, a in inside {
     invariant every x in inside[..done] {
-      every z in outside { are_cleared(ranges, inside, outside, x, z) }
+      every z in outside { are_beyond_doubt(ranges, inside, outside, x, z) }
     }
 
     for tried, d in outside {
-      invariant every z in outside[..tried] { are_cleared(ranges, inside, outside, a, z) }
+      invariant every z in outside[..tried] { are_beyond_doubt(ranges, inside, outside, a, z) }
 
       b = try loosest_partner(ranges, inside, a, d)
       c = try loosest_partner(ranges, outside, d, a)
       (together, apart) = (ranges.high_sum(a, b, c, d), ranges.low_sum(a, c, b, d))
-      prove (together.value() < apart.value()) == is_clear(ranges.given, ranges.margin, a, b, c, d)
+      prove (together.value() < apart.value())
+        == are_surely_apart(ranges.given, ranges.margin, a, b, c, d)
       if together.compare(apart) >= 0 {
         return Doubt {
           a: names[a],

@@ -69,7 +69,7 @@ proof fn shortcut_is_no_conflict(
   unfold margin.allows(given, from, to, source.path(x, z), source.scale.value())
   unfold margin.allows(given, from, stop, source.path(x, y), source.scale.value())
   unfold margin.allows(given, stop, to, source.path(y, z), source.scale.value())
-  order_carries_over(
+  gap_survives_scaling(
     margin.low(given, from, to),
     source.path(x, z),
     source.path(x, y) + source.path(y, z),
@@ -128,11 +128,18 @@ pub proof fn sums_carry_over(
   unfold margin.allows(given, c, d, source.path(nodes[c], nodes[d]), scale)
   unfold margin.allows(given, a, c, source.path(nodes[a], nodes[c]), scale)
   unfold margin.allows(given, b, d, source.path(nodes[b], nodes[d]), scale)
-  order_carries_over(lows, with_b, with_c, highs, margin.scale(given), scale)
+  gap_survives_scaling(lows, with_b, with_c, highs, margin.scale(given), scale)
 }
 
 // `low` and `high` are in our units, and `first` and `second` are in theirs.
-proof fn order_carries_over(low: Int, first: Int, second: Int, high: Int, ours: Int, theirs: Int) {
+proof fn gap_survives_scaling(
+  low: Int,
+  first: Int,
+  second: Int,
+  high: Int,
+  ours: Int,
+  theirs: Int,
+) {
   require ours > 0, theirs > 0, low * theirs <= first * ours, second * ours <= high * theirs
   claim if low > high { first > second }
 }

@@ -97,12 +97,12 @@ proof fn condition_holds_for_items(
 
   (w, x, y, z) = (nodes[a], nodes[b], nodes[c], nodes[d])
   four_point.holds_for_paths(source.parents, source.lengths(), w, x, y, z)
-  order_carries_over(given, source, nodes, items, a, b, c, d)
-  order_carries_over(given, source, nodes, items, a, b, d, c)
+  sums_compare_alike(given, source, nodes, items, a, b, c, d)
+  sums_compare_alike(given, source, nodes, items, a, b, d, c)
 }
 
 // The table and the tree have different units, but agree on which of two sums is greater.
-proof fn order_carries_over(
+proof fn sums_compare_alike(
   given: Table,
   source: Tree,
   nodes: [Size],

@@ -12,7 +12,7 @@ pub spec fn are_set_apart(tree: Tree, a: Int, b: Int, c: Int, d: Int) -> Bool {
 
 // Whether the branch above `node` has a positive length, a and b on one side, and c and d on the
 // other.
-pub spec fn separates(tree: Tree, node: Int, a: Int, b: Int, c: Int, d: Int) -> Bool {
+pub spec fn sets_apart(tree: Tree, node: Int, a: Int, b: Int, c: Int, d: Int) -> Bool {
   0 <= node < tree.root()
     and tree.lengths()[node] > 0
     and is_under(tree.parents, a, node) == is_under(tree.parents, b, node)
@@ -24,28 +24,28 @@ pub spec fn are_nodes(tree: Tree, nodes: [Int]) -> Bool {
   every node in nodes { 0 <= node <= tree.root() }
 }
 
-// The first node from `first` on whose branch separates them. No other branch can add more to the
+// The first node from `first` on whose branch sets them apart. No other branch can add more to the
 // second pairing than to the first.
-spec fn separating_node(tree: Tree, a: Int, b: Int, c: Int, d: Int, first: Int) -> Int {
+spec fn node_setting_apart(tree: Tree, a: Int, b: Int, c: Int, d: Int, first: Int) -> Int {
   opaque
 
   require tree.has_no_negative_length(), 0 <= first <= tree.root()
   decreases tree.root() - first
-  claim separates(tree, result, a, b, c, d)
+  claim sets_apart(tree, result, a, b, c, d)
     or separating_length(tree.parents, tree.lengths(), a, b, first)
         + separating_length(tree.parents, tree.lengths(), c, d, first)
       >= separating_length(tree.parents, tree.lengths(), a, c, first)
         + separating_length(tree.parents, tree.lengths(), b, d, first)
 
-  if first == tree.root() or separates(tree, first, a, b, c, d) { return first }
-  separating_node(tree, a, b, c, d, first + 1)
+  if first == tree.root() or sets_apart(tree, first, a, b, c, d) { return first }
+  node_setting_apart(tree, a, b, c, d, first + 1)
 }
 
-proof fn apart_are_separated(tree: Tree, a: Int, b: Int, c: Int, d: Int) {
+proof fn some_branch_sets_apart(tree: Tree, a: Int, b: Int, c: Int, d: Int) {
   require tree.has_no_negative_length(),
     are_nodes(tree, [a, b, c, d]),
     are_set_apart(tree, a, b, c, d)
-  claim separates(tree, separating_node(tree, a, b, c, d, 0), a, b, c, d)
+  claim sets_apart(tree, node_setting_apart(tree, a, b, c, d, 0), a, b, c, d)
 
   // Each of the four paths is the sum of the branches that separate its ends.
   paths.path_is_what_separates(tree.parents, tree.lengths(), a, b, 0)
@@ -54,10 +54,10 @@ proof fn apart_are_separated(tree: Tree, a: Int, b: Int, c: Int, d: Int) {
   paths.path_is_what_separates(tree.parents, tree.lengths(), b, d, 0)
 }
 
-proof fn separated_are_apart(tree: Tree, node: Int, a: Int, b: Int, c: Int, d: Int) {
+proof fn branch_is_enough(tree: Tree, node: Int, a: Int, b: Int, c: Int, d: Int) {
   require tree.has_no_negative_length(),
     are_nodes(tree, [a, b, c, d]),
-    separates(tree, node, a, b, c, d)
+    sets_apart(tree, node, a, b, c, d)
   claim are_set_apart(tree, a, b, c, d)
 
   if is_under(tree.parents, a, node) {
@@ -71,7 +71,7 @@ proof fn separated_are_apart(tree: Tree, node: Int, a: Int, b: Int, c: Int, d: I
 proof fn both_paths_cross(tree: Tree, node: Int, a: Int, b: Int, c: Int, d: Int) {
   require tree.has_no_negative_length(),
     are_nodes(tree, [a, b, c, d]),
-    separates(tree, node, a, b, c, d)
+    sets_apart(tree, node, a, b, c, d)
   require is_under(tree.parents, a, node)
   claim are_set_apart(tree, a, b, c, d)
 
@@ -113,23 +113,23 @@ pub spec fn node_between(tree: Tree, a: Int, with_a: [Int], c: Int, with_c: [Int
   }
 
   claim every b in with_a {
-    every d in with_c { separates(tree, result, a, b, c, d) }
+    every d in with_c { sets_apart(tree, result, a, b, c, d) }
   }
 
   last_b = last_to_leave(tree, a, c, with_a)
   last_d = last_to_leave(tree, c, a, with_c)
-  node = separating_node(tree, a, last_b, c, last_d, 0)
-  proof apart_are_separated(tree, a, last_b, c, last_d)
+  node = node_setting_apart(tree, a, last_b, c, last_d, 0)
+  proof some_branch_sets_apart(tree, a, last_b, c, last_d)
   prove every b in with_a {
     is_under(tree.parents, b, node) == is_under(tree.parents, a, node)
   } by {
-    if separates(tree, node, a, last_b, b, c) { separated_are_apart(tree, node, a, last_b, b, c) }
+    if sets_apart(tree, node, a, last_b, b, c) { branch_is_enough(tree, node, a, last_b, b, c) }
   }
 
   prove every d in with_c {
     is_under(tree.parents, d, node) == is_under(tree.parents, c, node)
   } by {
-    if separates(tree, node, c, last_d, d, a) { separated_are_apart(tree, node, c, last_d, d, a) }
+    if sets_apart(tree, node, c, last_d, d, a) { branch_is_enough(tree, node, c, last_d, d, a) }
   }
 
   node

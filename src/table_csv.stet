@@ -104,7 +104,7 @@ pub spec fn has_distances(lines: [List<Text>]) -> Bool {
 
 // The lines don't look like a table with no names, whose first item would be lost. Nor does just
 // part of the diagonal have cells, which a stray comma may have cut from a distance.
-pub spec fn is_clear(lines: [List<Text>]) -> Bool {
+pub spec fn is_unambiguous(lines: [List<Text>]) -> Bool {
   lines.size > 0
     and not could_be_distances(lines[0])
     and every a in 0..lines.size - 1 { is_filled(lines, a, a) == is_filled(lines, 0, 0) }
@@ -130,7 +130,9 @@ pub fn Table.from_csv(text: Str, separator: csv.Separator = ',') -> Table
   claim terminates
   claim never panics except [fraction.gcd_is_no_factor, "deep recursion"]
   claim if succeeds {
-    filled_lines(text, separator) returns lines and result.is_written_in(lines) and is_clear(lines)
+    filled_lines(text, separator) returns lines
+      and result.is_written_in(lines)
+      and is_unambiguous(lines)
   }
 
   claim every names: List<Text> {
@@ -138,7 +140,7 @@ pub fn Table.from_csv(text: Str, separator: csv.Separator = ',') -> Table
         and naming.are_sound(names)
         and are_headings(names, lines)
         and has_distances(lines)
-        and is_clear(lines) {
+        and is_unambiguous(lines) {
       never fails
     }
   }
@@ -154,7 +156,7 @@ pub fn Table.from_csv(text: Str, separator: csv.Separator = ',') -> Table
   check_rows(lines[1..], names)
   cells = read_cells(lines, names)
   check_diagonal(cells, names)
-  prove is_clear(lines)
+  prove is_unambiguous(lines)
   rows = fill_blanks(cells, names)
   prove if has_distances(lines) { are_distances(names.size, rows) }
   prove if are_distances(names.size, rows) { has_distances(lines) }

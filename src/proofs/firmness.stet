@@ -19,10 +19,10 @@ spec fn is_loosest(loosest: Size?, ranges: Ranges, side: [Int], item: Int, oppos
 }
 
 // Whether a and d are in no doubt, with any partners from their sides.
-spec fn are_cleared(ranges: Ranges, inside: [Int], outside: [Int], a: Int, d: Int) -> Bool {
+spec fn are_beyond_doubt(ranges: Ranges, inside: [Int], outside: [Int], a: Int, d: Int) -> Bool {
   every b in inside {
     every c in outside {
-      b == a or c == d or is_clear(ranges.given, ranges.margin, a, b, c, d)
+      b == a or c == d or are_surely_apart(ranges.given, ranges.margin, a, b, c, d)
     }
   }
 }
@@ -66,18 +66,18 @@ pub proof fn near_tree_has_firm_split(
   }
 
   node = separation.node_between(source, a, with_a, c, with_c)
-  prove separation.separates(source, node, a, with_a[0], c, with_c[0])
+  prove separation.sets_apart(source, node, a, with_a[0], c, with_c[0])
   prove every leaf, name in source.names {
     split.side.has(name)
       == (is_under(source.parents, leaf, node) == is_under(source.parents, a, node))
   } by {
     prove position_of(source.names, name) == leaf
     if inside.find(name) is some(at) and at > 0 {
-      prove separation.separates(source, node, a, with_a[at - 1], c, with_c[0])
+      prove separation.sets_apart(source, node, a, with_a[at - 1], c, with_c[0])
     }
 
     if outside.find(name) is some(at) and at > 0 {
-      prove separation.separates(source, node, a, with_a[0], c, with_c[at - 1])
+      prove separation.sets_apart(source, node, a, with_a[0], c, with_c[at - 1])
     }
   }
 
@@ -114,6 +114,6 @@ proof fn names_are_set_apart(
   (w, x) = (position_of(given.names, a), position_of(given.names, b))
   (y, z) = (position_of(given.names, c), position_of(given.names, d))
   prove are_across(given, split, w, x, y, z)
-  prove is_clear(given, margin, w, x, y, z)
+  prove are_surely_apart(given, margin, w, x, y, z)
   nearness.sums_carry_over(given, margin, source, leaves_of(given, source), w, y, x, z)
 }
