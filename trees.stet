@@ -15,8 +15,8 @@ import ./src/fraction
 import ./src/joining
 import ./src/judging
 import ./src/margins
-import ./src/misfits
-import ./src/misses
+import ./src/worst_fitting
+import ./src/outside_margin
 import ./src/naming
 import ./src/nearness
 import ./src/splits
@@ -31,7 +31,7 @@ pub type Branch = shape.Branch
 pub type Evidence = checking.Evidence
 pub type Triangle = bounds.Triangle
 pub type Quartet = bounds.Quartet
-pub type Misfit = misfits.Misfit
+pub type Misfit = worst_fitting.Misfit
 pub type Comparison = splits.Comparison
 pub type Split = splits.Split
 
@@ -41,7 +41,7 @@ pub type Verdict = judging.Verdict
 pub type Conflict = conflicts.Conflict
 pub type Sums = conflicts.Sums
 pub type Suspect = conflicts.Suspect
-pub type MissedPair = misses.MissedPair
+pub type MissedPair = outside_margin.MissedPair
 pub type JudgedSplit = firmness.JudgedSplit
 pub type Doubt = firmness.Doubt
 
@@ -74,7 +74,7 @@ pub fn reconstruct(given: Table, pair_limit: Size = 10, places: Size? = none) ->
   claim result.tree.names == given.names and result.rooted.names == given.names
 
   claim result.rooted.has_same_distances(result.tree) and result.rooted.is_rooted_at_midpoint()
-  claim misfits.are_worst(result.worst_pairs, given, result.tree, pair_limit)
+  claim worst_fitting.are_worst(result.worst_pairs, given, result.tree, pair_limit)
 
   claim (result.evidence is none) == given.is_tree_like()
   claim if result.evidence is some(evidence) { evidence.is_true_of(given) }
@@ -144,9 +144,9 @@ pub fn worst_pairs(given: Table, tree: Tree, limit: Size = 10) -> List<Misfit> f
   claim terminates
   claim never panics except [fraction.gcd_is_no_factor, "deep recursion"]
   claim succeeds == naming.are_same(given.names, tree.names)
-  claim if succeeds { misfits.are_worst(result, given, tree, limit) }
+  claim if succeeds { worst_fitting.are_worst(result, given, tree, limit) }
 
-  misfits.worst_pairs(given, tree, limit)
+  worst_fitting.worst_pairs(given, tree, limit)
 }
 
 // Compares two trees by the ways that their edges divide the leaves, which are matched by name. The

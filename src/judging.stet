@@ -4,7 +4,7 @@ import ./conflicts { Conflict, Suspect }
 import ./firmness { JudgedSplit }
 import ./joining
 import ./margins { Margin, MarginError, Ranges }
-import ./misses { MissedPair }
+import ./outside_margin { MissedPair }
 import ./nearness
 import ./tables { Table }
 import ./tree { Tree }
@@ -78,7 +78,7 @@ pub fn judge(given: Table, margin: Margin, pair_limit: Size, places: Size?) -> J
   ranges = Ranges(given, margin)
   tree = joining.find_tree(given, places)
   survey = conflicts.survey(ranges)
-  missed = misses.find_misses(ranges, tree)
+  missed = outside_margin.find_misses(ranges, tree)
   is_within = missed.is_empty() and not has_negative_length(tree)
   proof misses_decide_fit(ranges, tree)
   proof if is_within {
@@ -99,7 +99,7 @@ pub fn judge(given: Table, margin: Margin, pair_limit: Size, places: Size?) -> J
     conflict_count: survey.count,
     widest_conflict: survey.widest,
     suspects: survey.suspects,
-    missed_pairs: misses.farthest(missed, ranges, tree, pair_limit),
+    missed_pairs: outside_margin.farthest(missed, ranges, tree, pair_limit),
     splits: firmness.judge_splits(ranges, tree),
     tree,
   }
@@ -120,7 +120,7 @@ proof fn misses_decide_fit(ranges: Ranges, tree: Tree) {
 
   claim nearness.fits(given, ranges.margin, tree)
     == (tree.has_no_negative_length()
-      and misses.none_is_missed_before(ranges, tree, ranges.count(), 0))
+      and outside_margin.none_is_missed_before(ranges, tree, ranges.count(), 0))
 
   leaves = range_list(0, ranges.count())
   prove every a in 0..leaves.size {

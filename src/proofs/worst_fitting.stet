@@ -1,6 +1,6 @@
 // Why a heap that drops its lowest candidate ends up with the worst pairs.
 
-part of misfits
+part of worst_fitting
 
 spec fn is_below(a: Candidate, b: Candidate) -> Bool {
   a.error.value() < b.error.value()

@@ -1,6 +1,6 @@
 // The pairs of items whose distances a tree fits worst.
 
-part proofs/misfits
+part proofs/worst_fitting
 
 import big { Integer }
 import ./fraction { Fraction }
