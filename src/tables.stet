@@ -148,35 +148,42 @@ pub fn Table.from_rows(take names: List<Text>, rows: [List<Fraction>]) -> Table
     }
   }
 
+  naming.check(names)
+  check_signs(names, rows)
   from_triangle(names, rows)
 }
 
-// Reads just the cells below the diagonal.
-fn from_triangle(take names: List<Text>, rows: [List<Fraction>]) -> Table {
-  require rows.size == names.size
-  proved require every later, row in rows { row.size >= later }
-  claim succeeds == (naming.are_sound(old names) and none_is_negative(rows, rows.size))
-  claim if succeeds { result.names == old names }
-  claim if succeeds {
-    every later in 0..result.names.size {
-      every earlier in 0..later { result.has_distance(later, earlier, rows[later][earlier]) }
+fn check_signs(names: [Text], rows: [List<Fraction>]) {
+  proved require is_square(names.size, rows)
+  claim succeeds == none_is_negative(rows, rows.size)
+
+  for later, name in names {
+    invariant none_is_negative(rows, later)
+
+    if rows[later][..later].find_where(distance => distance.is_negative()) is some(earlier) {
+      fail TableError.negative(names[earlier], name)
     }
   }
+}
 
-  naming.check(names)
+// Makes a table from names and distances that are known to be valid. It reads just the cells below
+// the diagonal.
+fn from_triangle(take names: List<Text>, rows: [List<Fraction>]) -> Table {
+  proved require naming.are_sound(names) and rows.size == names.size
+  proved require none_is_negative(rows, rows.size)
+  claim result.names == old names
+  claim every later in 0..result.names.size {
+    every earlier in 0..later { result.has_distance(later, earlier, rows[later][earlier]) }
+  }
 
   var scale = Integer.from_int(1)
-  for later, name in names {
+  for later in 0..names.size {
     invariant scale.value() > 0 and fit_scale(rows, later, scale.value())
-    invariant none_is_negative(rows, later)
 
     for earlier, distance in rows[later][..later] {
       invariant scale.value() > 0 and fit_scale(rows, later, scale.value())
-      invariant every done in 0..earlier {
-        rows[later][done].fits_scale(scale.value()) and rows[later][done].top() >= 0
-      }
+      invariant every done in 0..earlier { rows[later][done].fits_scale(scale.value()) }
 
-      if distance.is_negative() { fail TableError.negative(names[earlier], name) }
       scale = distance.widen_scale(scale)
     }
   }
@@ -260,7 +267,7 @@ pub fn Table.without(self, omitted: [Text]) -> Table fails OmissionError {
   }
 
   // This finds the scale afresh, which `==` relies on.
-  rest = from_triangle(kept, rows) catch _ { panic("part of a valid table is valid") }
+  rest = from_triangle(kept, rows)
   prove every a in 0..positions.size {
     every b in 0..positions.size {
       rest.units.at(a, b) * @scale.value()
