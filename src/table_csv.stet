@@ -1,4 +1,4 @@
-// Reading a table from CSV.
+// Reading a table from CSV. The rules that it has to follow are in csv_rules.stet.
 
 part of tables
 
@@ -34,91 +34,6 @@ CsvError is Shown {
   }
 }
 
-// The number in the cell for two items, or none if that's blank or has something else.
-pub spec fn number_at(lines: [List<Text>], a: Int, b: Int) -> Fraction? {
-  opaque
-
-  if lines.get(a + 1) is some(line) and line.get(b + 1) is some(cell) and not cell.is_blank() {
-    Fraction.parse(cell.trim())
-  } else {
-    none
-  }
-}
-
-pub spec fn is_filled(lines: [List<Text>], a: Int, b: Int) -> Bool {
-  lines.get(a + 1) is some(line) and line.get(b + 1) is some(cell) and not cell.is_blank()
-}
-
-// Returns how many cells a line has, not counting the blank ones at its end.
-pub fn width(line: [Text]) -> Size {
-  claim result <= line.size and (result == 0 or not line[result - 1].is_blank())
-  claim every at in result..line.size { line[at].is_blank() }
-
-  last = line.find_last_where(cell => not cell.is_blank()) else return 0
-  last + 1
-}
-
-// Returns the lines that aren't all blank, which are what the rules of a valid CSV are about.
-pub fn filled_lines(text: Str, separator: csv.Separator) -> List<List<Text>> fails CsvError {
-  claim succeeds == (csv.rows(text, separator) returns _)
-  claim if succeeds {
-    csv.rows(text, separator) returns rows and result == rows.filter(row => width(row) > 0)
-  }
-
-  var lines = csv.rows(text, separator) catch error { fail CsvError.malformed(error) }
-  lines.retain(line => width(line) > 0)
-  lines
-}
-
-// Whether a line could be the first item's distances, as it is in a table that has no names.
-pub spec fn could_be_distances(line: List<Text>) -> Bool {
-  width(line) > 0 and every at in 0..width(line) {
-    Fraction.parse(line[at].trim()) is some(number) and (at > 0 or number.top() == 0)
-  }
-}
-
-// The first line and the first column both have these names, and no line is too long.
-pub spec fn are_headings(names: [Text], lines: [List<Text>]) -> Bool {
-  lines.size == names.size + 1 and width(lines[0]) == lines.size and every a, name in names {
-    1 <= width(lines[a + 1]) <= lines.size
-      and lines[0][a + 1].trim() == name
-      and lines[a + 1][0].trim() == name
-  }
-}
-
-// Each cell that's filled in is a distance, which its mirror image doesn't contradict, and each
-// pair of items has one.
-pub spec fn has_distances(lines: [List<Text>]) -> Bool {
-  every a in 0..lines.size - 1 {
-    every b in 0..lines.size - 1 {
-      if is_filled(lines, a, b) {
-        number_at(lines, a, b) is some(distance)
-          and (if a == b { distance.top() == 0 } else { distance.top() >= 0 })
-          and (not is_filled(lines, b, a) or number_at(lines, b, a) == distance)
-      } else {
-        a == b or is_filled(lines, b, a)
-      }
-    }
-  }
-}
-
-// The lines don't look like a table with no names, whose first item would be lost. Nor does just
-// part of the diagonal have cells, which a stray comma may have cut from a distance.
-pub spec fn is_unambiguous(lines: [List<Text>]) -> Bool {
-  lines.size > 0
-    and not could_be_distances(lines[0])
-    and every a in 0..lines.size - 1 { is_filled(lines, a, a) == is_filled(lines, 0, 0) }
-}
-
-// Whether this table has the names and the numbers that are in these lines.
-pub spec fn Table.is_written_in(self, lines: [List<Text>]) -> Bool {
-  are_headings(@names, lines) and has_distances(lines) and every a in 0..@names.size {
-    every b in 0..@names.size {
-      if number_at(lines, a, b) is some(distance) { @has_distance(a, b, distance) }
-    }
-  }
-}
-
 // Reads a table whose first row and first column name the items, in the same order. A distance may
 // be blank if its mirror image is filled in, so either triangle is enough. The diagonal has to be
 // filled in for every item or for none. Blank lines, and blank cells at the end of a line, are
@@ -131,125 +46,135 @@ pub fn Table.from_csv(text: Str, separator: csv.Separator = ',') -> Table
   claim never panics except [fraction.gcd_is_no_factor, "deep recursion"]
   claim if succeeds {
     filled_lines(text, separator) returns lines
+      and is_valid_csv(result.names, lines)
       and result.is_written_in(lines)
-      and is_unambiguous(lines)
   }
 
   claim every names: List<Text> {
-    if filled_lines(text, separator) returns lines
-        and naming.are_sound(names)
-        and are_headings(names, lines)
-        and has_distances(lines)
-        and is_unambiguous(lines) {
-      never fails
-    }
+    if filled_lines(text, separator) returns lines and is_valid_csv(names, lines) { never fails }
   }
 
   lines = filled_lines(text, separator)
-  first_line = lines.first() else fail NameError.no_names
-  if lacks_names(first_line) { fail CsvError.missing_names }
+  heading = lines.first() else fail NameError.no_names
+  rows = lines[1..]
+  if lacks_names(heading) { fail CsvError.missing_names }
 
-  names: List<Text> = first_line[1..width(first_line)].map(name => name.trim())
+  names: List<Text> = heading[1..].map(name => name.trim())
 
   // This is first so that a refusal of a row has a name to give.
   naming.check(names)
-  check_rows(lines[1..], names)
-  cells = read_cells(lines, names)
+  check_rows(rows, names)
+  cells = read_cells(rows, names)
   check_diagonal(cells, names)
-  prove is_unambiguous(lines)
-  rows = fill_blanks(cells, names)
-  prove if has_distances(lines) { are_distances(names.size, rows) }
-  prove if are_distances(names.size, rows) { has_distances(lines) }
-  Table.from_rows(names, rows)
+  prove has_even_diagonal(rows)
+  square = fill_blanks(cells, names)
+  prove if has_distances(rows) { are_distances(names.size, square) }
+  prove if are_distances(names.size, square) { has_distances(rows) }
+  Table.from_rows(names, square)
 }
 
-// A square with no names begins with its first item's distances, so that item would be lost.
-fn lacks_names(first_line: List<Text>) -> Bool {
-  proved require width(first_line) > 0
-  claim result == could_be_distances(first_line)
+// Returns the lines that aren't all blank, without the blank cells at their ends.
+pub fn filled_lines(text: Str, separator: csv.Separator) -> List<List<Text>> fails CsvError {
+  claim succeeds == (csv.rows(text, separator) returns _)
+  claim if succeeds {
+    csv.rows(text, separator) returns all
+      and result == all.map(line => line[..width(line)]).filter(line => line.size > 0)
+  }
 
-  Fraction.parse(first_line[0].trim()) is some(corner)
+  var lines = csv.rows(text, separator) catch error { fail CsvError.malformed(error) }
+  for edit line in lines { line.truncate(width(line)) }
+  lines.retain(line => line.size > 0)
+  lines
+}
+
+// Returns how many cells a line has, not counting the blank ones at its end.
+pub fn width(line: [Text]) -> Size {
+  claim result <= line.size and (result == 0 or not line[result - 1].is_blank())
+  claim every at in result..line.size { line[at].is_blank() }
+
+  last = line.find_last_where(cell => not cell.is_blank()) else return 0
+  last + 1
+}
+
+fn lacks_names(heading: [Text]) -> Bool {
+  proved require heading.size > 0
+  claim result == could_be_distances(heading)
+
+  Fraction.parse(heading[0].trim()) is some(corner)
     and corner.is_zero()
-    and first_line[..width(first_line)].all(cell => Fraction.parse(cell.trim()) is not none)
+    and heading.all(cell => Fraction.parse(cell.trim()) is not none)
 }
 
 // The rows aren't counted first, since that can't say which one is missing or extra.
 fn check_rows(rows: [List<Text>], names: [Text]) {
-  proved require every row in rows { width(row) > 0 }
-  claim succeeds
-    == (rows.size == names.size and every at, name in names {
-      rows[at][0].trim() == name and width(rows[at]) <= names.size + 1
-    })
+  proved require every row in rows { row.size > 0 }
+  claim succeeds == are_rows_for(names, rows)
 
   for at, name in names {
     row = rows.get(at) else fail CsvError.missing_row(name)
     found = row[0].trim()
     if found != name { fail CsvError.wrong_row(name, found) }
-    if width(row) > names.size + 1 { fail CsvError.long_row(name) }
+    if row[1..].size > names.size { fail CsvError.long_row(name) }
   }
 
   if rows.get(names.size) is some(row) { fail CsvError.extra_row(row[0].trim()) }
 }
 
-// Otherwise the 000 of a last distance that's written 1,000 would pass for the diagonal.
-fn check_diagonal(cells: [List<Fraction?>], names: [Text]) {
-  claim succeeds == every a in 0..names.size {
-    (either_cell(cells, a, a) is none) == (either_cell(cells, 0, 0) is none)
-  }
-
-  is_blank = either_cell(cells, 0, 0) is none
-  for at, name in names {
-    if (either_cell(cells, at, at) is none) != is_blank { fail CsvError.uneven_diagonal(name) }
-  }
-}
-
-// Each row is only as long as its line, or a short text with many names would fill the memory.
-fn read_cells(lines: [List<Text>], names: [Text]) -> List<List<Fraction?>> {
-  proved require lines.size == names.size + 1
-    and every line in lines { 1 <= width(line) <= lines.size }
-  claim succeeds == every a in 0..names.size { is_readable(lines, a) }
+// Each row stays as short as it was written, or a short text with many names would fill the memory.
+fn read_cells(rows: [List<Text>], names: [Text]) -> List<List<Fraction?>> {
+  proved require are_rows_for(names, rows)
+  claim succeeds == every a in 0..names.size { is_readable(rows, a) }
   claim if succeeds {
-    result.size == names.size and every a, row in result { is_row_of(lines, a, row) }
+    result.size == names.size and every a, numbers in result { are_read_from(rows, a, numbers) }
   }
 
   var cells = List<List<Fraction?>>()
-  for at in 0..names.size { cells.push(read_row(lines, at, names)) }
+  for item in 0..names.size { cells.push(read_row(rows, item, names)) }
 
   cells
 }
 
-spec fn is_readable(lines: [List<Text>], a: Int) -> Bool {
-  every b in 0..lines.size - 1 {
-    is_filled(lines, a, b) == (number_at(lines, a, b) is not none)
-  }
+spec fn is_readable(rows: [List<Text>], a: Int) -> Bool {
+  every b in 0..rows.size { is_filled(rows, a, b) == (number_at(rows, a, b) is not none) }
 }
 
-spec fn is_row_of(lines: [List<Text>], a: Int, row: [Fraction?]) -> Bool {
-  every b in 0..lines.size - 1 { (row.get(b) else none) == number_at(lines, a, b) }
+spec fn are_read_from(rows: [List<Text>], a: Int, numbers: [Fraction?]) -> Bool {
+  every b in 0..rows.size { (numbers.get(b) else none) == number_at(rows, a, b) }
 }
 
-fn read_row(lines: [List<Text>], item: Size, names: [Text]) -> List<Fraction?> {
-  proved require lines.size == names.size + 1
-    and item < names.size
-    and 1 <= width(lines[item + 1]) <= lines.size
-  claim succeeds == is_readable(lines, item)
-  claim if succeeds { is_row_of(lines, item, result) }
+fn read_row(rows: [List<Text>], item: Size, names: [Text]) -> List<Fraction?> {
+  proved require are_rows_for(names, rows) and item < names.size
+  claim succeeds == is_readable(rows, item)
+  claim if succeeds { are_read_from(rows, item, result) }
 
-  line = lines[item + 1]
-  name = names[item]
-  var row = List<Fraction?>.filled(width(line) - 1, none)
-  for at, cell in line[1..row.size + 1] {
+  written = rows[item][1..]
+  var numbers = List<Fraction?>.filled(written.size, none)
+  for at, cell in written {
     if cell.is_blank() { continue }
-    distance = Fraction.parse(cell.trim()) else fail CsvError.not_a_number(name, names[at])
-    row[at] = distance
+    distance = Fraction.parse(cell.trim()) else fail CsvError.not_a_number(names[item], names[at])
+    numbers[at] = distance
   }
 
-  row
+  numbers
 }
+
+fn check_diagonal(cells: [List<Fraction?>], names: [Text]) {
+  claim succeeds == every a in 0..names.size {
+    (cell_at(cells, a, a) is none) == (cell_at(cells, 0, 0) is none)
+  }
+
+  is_blank = cell_at(cells, 0, 0) is none
+  for at, name in names {
+    if (cell_at(cells, at, at) is none) != is_blank { fail CsvError.uneven_diagonal(name) }
+  }
+}
+
+// Returns a's cell for b, or none if that's blank or past the end of its row.
+fn cell_at(cells: [List<Fraction?>], a: Int, b: Int) -> Fraction? { cells.get(a)?.get(b) else none }
 
 // Returns the cell for two items, or else its mirror image.
 fn either_cell(cells: [List<Fraction?>], a: Int, b: Int) -> Fraction? {
-  (cells.get(a)?.get(b) else none) else (cells.get(b)?.get(a) else none)
+  cell_at(cells, a, b) else cell_at(cells, b, a)
 }
 
 // A row has each item's cell, or else its mirror image, or else a zero on the diagonal.

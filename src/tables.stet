@@ -1,6 +1,6 @@
 // A table of the distances between named items.
 
-part table_csv
+part csv_rules, table_csv
 
 import big { Integer }
 import ./four_point
