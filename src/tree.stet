@@ -3,7 +3,14 @@
 // Nodes are numbered. The leaves come first, in the order of their names, each junction comes after
 // its children, and the root is last. So nothing needs recursion, however deep a tree is.
 
-part merging, midpoint, newick, rounding, proofs/merging, proofs/midpoint, proofs/rooting
+part merging
+part midpoint
+part newick
+part renumbering
+part rounding
+part proofs/merging
+part proofs/midpoint
+part proofs/rooting
 
 import big { Integer }
 import ./four_point
