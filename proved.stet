@@ -2,12 +2,12 @@
 // `places` is any number of decimal places to round to, or none. `source` is a tree that the
 // distances may have come from, and `nodes` has each item's node in it.
 
+import ./src/branch_sums { adds_up }
 import ./src/firmness { leaves_of }
 import ./src/naming
 import ./src/nearness { is_within }
-import ./src/origins {
-  adds_up, came_from, items_came_from, condition_holds_for_names, source_is_tree_like,
-}
+import ./src/origins { came_from, items_came_from, condition_holds_for_names, source_is_tree_like }
+import ./src/reproduction
 import ./trees { Evidence, Margin, Table, Tree }
 
 // If the distances came from a tree, the result reproduces every one exactly, and the data isn't
@@ -32,7 +32,7 @@ pub proof fn distances_are_reproduced(
   if trees.reconstruct(given, places: places) returns found
       and found.tree.between(a, b) returns in_tree
       and given.between(a, b) returns in_table {
-    origins.fractions_agree(found.tree, given, a, b, in_tree, in_table)
+    reproduction.fractions_agree(found.tree, given, a, b, in_tree, in_table)
   }
 }
 
@@ -58,8 +58,8 @@ pub proof fn distances_are_reproduced_by_name(
   source_is_tree_like(given, source, nodes)
   if trees.reconstruct(given, places: places) returns found {
     // Both trees reproduce the table in units, and so in what a lookup returns.
-    origins.lookups_agree(found.tree, given, from, to)
-    origins.lookups_agree(found.rooted, given, from, to)
+    reproduction.lookups_agree(found.tree, given, from, to)
+    reproduction.lookups_agree(found.rooted, given, from, to)
   }
 }
 
@@ -167,7 +167,7 @@ pub proof fn listed_pairs_add_up(given: Table, margin: Margin, limit: Size, plac
       adds_up(found.tree, pair.first, pair.second, pair.in_tree)
         and adds_up(found.rooted, pair.first, pair.second, pair.in_tree)
     } by {
-      origins.both_add_up(found.tree, found.rooted, pair.first, pair.second, pair.in_tree)
+      branch_sums.both_add_up(found.tree, found.rooted, pair.first, pair.second, pair.in_tree)
     }
   }
 
@@ -176,7 +176,7 @@ pub proof fn listed_pairs_add_up(given: Table, margin: Margin, limit: Size, plac
       adds_up(found.tree, pair.first, pair.second, pair.in_tree)
         and adds_up(found.rooted, pair.first, pair.second, pair.in_tree)
     } by {
-      origins.both_add_up(found.tree, found.rooted, pair.first, pair.second, pair.in_tree)
+      branch_sums.both_add_up(found.tree, found.rooted, pair.first, pair.second, pair.in_tree)
     }
   }
 }

@@ -19,6 +19,7 @@ import ./src/worst_fitting
 import ./src/outside_margin
 import ./src/naming
 import ./src/nearness
+import ./src/reproduction { reproduces }
 import ./src/splits
 import ./src/tables
 import ./src/tree as shape
@@ -78,13 +79,13 @@ pub fn reconstruct(given: Table, pair_limit: Size = 10, places: Size? = none) ->
 
   claim (result.evidence is none) == given.is_tree_like()
   claim if result.evidence is some(evidence) { evidence.is_true_of(given) }
-  claim if result.evidence is none { joining.reproduces(result.rooted, given) } by {
+  claim if result.evidence is none { reproduces(result.rooted, given) } by {
     // The rooted tree has the distances of the other one, which has the table's.
-    joining.same_distances_reproduce(result.rooted, result.tree, given)
+    reproduction.same_distances_reproduce(result.rooted, result.tree, given)
   }
 
   claim if result.evidence is none {
-    joining.reproduces(result.tree, given)
+    reproduces(result.tree, given)
       and result.tree.has_no_negative_length()
       and result.rooted.has_no_negative_length()
   }

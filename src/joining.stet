@@ -9,6 +9,7 @@ import ./fraction { Fraction }
 import ./grid { Grid }
 import ./neighbors { total }
 import ./paths { is_ascending }
+import ./reproduction { reproduces }
 import ./tables { Table }
 import ./tree { Branch, Tree, lengths_of, parents_of, path_along }
 
@@ -27,20 +28,6 @@ spec fn Clusters.is_sound(self) -> Bool {
     and is_ascending(@active)
     and @units.has_all(@active)
     and @scale.value() > 0
-}
-
-// Whether each of a table's distances is exactly the length of the path between those two leaves.
-pub spec fn reproduces(found: Tree, given: Table) -> Bool {
-  found.names == given.names and every a in 0..given.names.size {
-    every b in 0..given.names.size {
-      found.path(a, b) * given.scale.value() == given.units.at(a, b) * found.scale.value()
-    }
-  }
-}
-
-pub proof fn same_distances_reproduce(moved: Tree, found: Tree, given: Table) {
-  require moved.has_same_distances(found), reproduces(found, given)
-  claim reproduces(moved, given)
 }
 
 // Returns the tree that callers are given. It's rounded to any number of `places`, unless the table

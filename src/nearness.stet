@@ -3,9 +3,9 @@
 
 import ./conflicts { are_four, are_three, shortcut_width, none_is_wider, pairing_width }
 import ./four_point
-import ./joining
 import ./margins { Margin }
 import ./origins { is_possible_source }
+import ./reproduction { reproduces }
 import ./tables { Table }
 import ./tree { Tree }
 
@@ -171,7 +171,7 @@ pub proof fn same_distances_fit(given: Table, margin: Margin, found: Tree, moved
 
 // A tree that has a table's very distances is within any margin of it.
 pub proof fn exact_tree_fits(given: Table, margin: Margin, found: Tree) {
-  require margin.is_valid(), joining.reproduces(found, given), found.has_no_negative_length()
+  require margin.is_valid(), reproduces(found, given), found.has_no_negative_length()
   claim fits(given, margin, found)
 
   prove every a in 0..given.names.size {

@@ -2,10 +2,6 @@
 // condition. Nothing here is ever compiled.
 
 import ./four_point
-import ./fraction { Fraction }
-import ./joining
-import ./naming { position_of }
-import ./paths
 import ./tables { Table }
 import ./tree { Tree }
 
@@ -125,61 +121,4 @@ proof fn sums_compare_alike(
   claim (in_tree <= 0) == (in_table <= 0)
 
   prove in_tree * given.scale.value() == in_table * source.scale.value()
-}
-
-// What `reproduces` says of units is what a caller sees in fractions.
-pub proof fn fractions_agree(
-  found: Tree,
-  given: Table,
-  a: Size,
-  b: Size,
-  in_tree: Fraction,
-  in_table: Fraction,
-) {
-  require joining.reproduces(found, given), a < given.names.size, b < given.names.size
-  require in_tree.is_ratio(found.path(a, b), found.scale.value()),
-    given.has_distance(a, b, in_table)
-  claim in_tree.is_ratio(in_table.numerator.value(), in_table.denominator.value())
-}
-
-pub proof fn lookups_agree(found: Tree, given: Table, from: Text, to: Text) {
-  require joining.reproduces(found, given), given.names.has(from), given.names.has(to)
-  claim if found.distance(from, to) returns in_tree and given.distance(from, to) returns in_table {
-    in_tree is some(ours) and in_table is some(theirs) and ours.has_value_of(theirs)
-  }
-
-  if given.names.find(from) is some(a)
-      and given.names.find(to) is some(b)
-      and found.distance(from, to) returns some(ours)
-      and given.distance(from, to) returns some(theirs) {
-    fractions_agree(found, given, a, b, ours, theirs)
-  }
-}
-
-// Whether `length` is the total of the branches that separate two named leaves.
-pub spec fn adds_up(tree: Tree, from: Text, to: Text, length: Fraction) -> Bool {
-  tree.names.find(from) is some(a)
-    and tree.names.find(to) is some(b)
-    and length.is_ratio(
-      paths.separating_length(tree.parents, tree.lengths(), a, b, 0),
-      tree.scale.value(),
-    )
-}
-
-pub proof fn both_add_up(tree: Tree, rooted: Tree, from: Text, to: Text, length: Fraction) {
-  spec (a, b) = (position_of(tree.names, from), position_of(tree.names, to))
-
-  require rooted.has_same_distances(tree), 0 <= a < b
-  require length.is_ratio(tree.path(a, b), tree.scale.value())
-
-  claim adds_up(tree, from, to, length) and adds_up(rooted, from, to, length)
-
-  length.ratio_converts(
-    tree.path(a, b),
-    tree.scale.value(),
-    rooted.path(a, b),
-    rooted.scale.value(),
-  )
-  paths.path_is_what_separates(tree.parents, tree.lengths(), a, b, 0)
-  paths.path_is_what_separates(rooted.parents, rooted.lengths(), a, b, 0)
 }
