@@ -6,7 +6,7 @@ import ./src/branch_sums { adds_up }
 import ./src/firmness { leaves_of }
 import ./src/naming
 import ./src/nearness { is_within }
-import ./src/origins { came_from, items_came_from, condition_holds_for_names, source_is_tree_like }
+import ./src/origins { came_from, condition_holds_for_names, items_came_from, source_is_tree_like }
 import ./src/reproduction
 import ./trees { Evidence, Margin, Table, Tree }
 

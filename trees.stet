@@ -12,23 +12,24 @@ import ./src/conflicts
 import ./src/evidence as checking
 import ./src/firmness
 import ./src/fraction
-import ./src/joining
 import ./src/judging
 import ./src/margins
-import ./src/worst_fitting
-import ./src/outside_margin
 import ./src/naming
 import ./src/nearness
+import ./src/outside_margin
+import ./src/reconstructing
 import ./src/reproduction { reproduces }
 import ./src/splits
 import ./src/tables
 import ./src/tree as shape
+import ./src/worst_fitting
 
 pub type Fraction = fraction.Fraction
 pub type Table = tables.Table
 pub type Tree = shape.Tree
 pub type Branch = shape.Branch
 
+pub type Reconstruction = reconstructing.Reconstruction
 pub type Evidence = checking.Evidence
 pub type Triangle = bounds.Triangle
 pub type Quartet = bounds.Quartet
@@ -53,13 +54,6 @@ pub type OmissionError = tables.OmissionError
 pub type CsvError = tables.CsvError
 pub type ShapeError = shape.ShapeError
 pub type MarginError = margins.MarginError
-
-pub data Reconstruction {
-  tree: Tree,    // The root of this one means nothing. It's just the last junction to be found.
-  rooted: Tree,  // The same tree, hung from its midpoint.
-  worst_pairs: List<Misfit>,
-  evidence: Evidence?,  // This is none exactly when the table fits a tree.
-}
 
 // Finds a tree by neighbor joining, and says how well it fits. `pair_limit` is the most pairs to
 // list. The time grows as the cube of the number of items, or much faster if the distances have
@@ -90,14 +84,7 @@ pub fn reconstruct(given: Table, pair_limit: Size = 10, places: Size? = none) ->
       and result.rooted.has_no_negative_length()
   }
 
-  tree = joining.find_tree(given, places)
-  worst = worst_pairs(given, tree, pair_limit) catch _ { panic("each item is a leaf") }
-  Reconstruction {
-    rooted: tree.rooted_at_midpoint(),
-    tree,
-    worst_pairs: worst,
-    evidence: checking.find_evidence(given),
-  }
+  reconstructing.reconstruct(given, pair_limit, places)
 }
 
 // Finds the same tree as `reconstruct`, and judges the table within a margin of error, which can't

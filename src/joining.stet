@@ -3,7 +3,6 @@
 part proofs/exactness, proofs/joining
 
 import big { Integer }
-import ./evidence
 import ./four_point { holds_among, is_tree_like }
 import ./fraction { Fraction }
 import ./grid { Grid }
@@ -28,19 +27,6 @@ spec fn Clusters.is_sound(self) -> Bool {
     and is_ascending(@active)
     and @units.has_all(@active)
     and @scale.value() > 0
-}
-
-// Returns the tree that callers are given. It's rounded to any number of `places`, unless the table
-// fits a tree. Such distances have to be reproduced exactly, and no other lengths would do that.
-pub fn find_tree(given: Table, places: Size?) -> Tree {
-  claim result.names == given.names
-  claim if given.is_tree_like() {
-    reproduces(result, given) and result.has_no_negative_length()
-  }
-
-  exact = join_neighbors(given)
-  count = places else return exact
-  if evidence.find_evidence(given) is none { exact } else { exact.rounded(count) }
 }
 
 // Returns the tree that neighbor joining finds. Its root is just the last junction to be made.

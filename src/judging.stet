@@ -2,10 +2,10 @@
 
 import ./conflicts { Conflict, Suspect }
 import ./firmness { JudgedSplit }
-import ./joining
 import ./margins { Margin, MarginError, Ranges }
-import ./outside_margin { MissedPair }
 import ./nearness
+import ./outside_margin { MissedPair }
+import ./reconstructing
 import ./tables { Table }
 import ./tree { Tree }
 
@@ -76,7 +76,7 @@ pub fn judge(given: Table, margin: Margin, pair_limit: Size, places: Size?) -> J
   }
 
   ranges = Ranges(given, margin)
-  tree = joining.find_tree(given, places)
+  tree = reconstructing.find_tree(given, places)
   survey = conflicts.survey(ranges)
   missed = outside_margin.find_misses(ranges, tree)
   is_within = missed.is_empty() and not has_negative_length(tree)

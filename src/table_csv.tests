@@ -96,7 +96,7 @@ const names_are_missing =
 // Returns the tree that a text gives, or why it's refused.
 fn outcome(text: Str) -> Text {
   given = Table.from_csv(text) catch problem { return "{problem}" }
-  joining.find_tree(given, none).to_newick()
+  joining.join_neighbors(given).to_newick()
 }
 
 test "a square with no names is refused" {
@@ -244,7 +244,7 @@ test "blanks don't hide that the names are missing" {
 
 test "blanks are skipped and names are needed whatever the separator" {
   tabbed = Table.from_csv("\t\t\t\n" + three.replace(",", "\t").replace("\n", "\t\n"), '\t')
-  expect joining.find_tree(tabbed, none).to_newick() == "(a:1,b:2,c:5);"
+  expect joining.join_neighbors(tabbed).to_newick() == "(a:1,b:2,c:5);"
   expect Table.from_csv("0\t3\t6\n3\t0\t7\n6\t7\t0\n", '\t') fails CsvError.missing_names
 }
 
