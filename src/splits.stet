@@ -108,7 +108,8 @@ pub fn splits_of(tree: Tree) -> Set<Split> {
   claim every split: Split { result.has(split) == split.is_in(tree) }
   claim has_each_side(tree)
 
-  // A tree whose only junction is its root has no splits.
+  // This only saves time. A tree whose only junction is its root has no splits, and the rest would
+  // sort all of its leaves to find that out.
   if tree.root() <= tree.names.size {
     proof splits_are_complete(tree, [])
     return Set()

@@ -93,6 +93,31 @@ proof fn far_side_is_split(tree: Tree, leaves: [Int], center: Int, junction: Int
 
   // The heavy nodes are just the center and those above it.
   prove is_heavy(tree, leaves, junction) == is_under(tree.parents, center, junction)
-  sides_keep_order(tree, leaves, junction, true)
-  smaller_side_is_split(tree, leaves, junction, split)
+  lighter_side_is_split(tree, leaves, junction, split)
+}
+
+// The lighter side has fewer leaves, or else half of them and the one that weighs less.
+proof fn lighter_side_is_split(tree: Tree, leaves: [Int], junction: Int, split: Split) {
+  spec is_below = not is_heavy(tree, leaves, junction)
+  spec side = on_side(tree, leaves, junction, is_below)
+
+  require are_leaves_by_name(tree, leaves), split.side == names_of(tree, side)
+
+  claim split.is_side_of(tree.names) and cuts_off(tree, junction, split.side)
+
+  sides_keep_order(tree, leaves, junction, is_below)
+  prove every leaf, name in tree.names { split.side.has(name) == side.has(leaf) }
+  prove every leaf in 0..tree.names.size {
+    side.has(leaf) == (is_under(tree.parents, leaf, junction) == is_below)
+  }
+
+  if 2 * side.size == leaves.size {
+    prove side[0] == leaves[0]
+    prove every leaf, name in tree.names { split.side[0] <= name } by {
+      prove leaves.has(leaf)
+      if leaves.find(leaf) is some(at) {
+        prove names_of(tree, leaves)[0] <= names_of(tree, leaves)[at]
+      }
+    }
+  }
 }

@@ -348,36 +348,6 @@ proof fn sides_keep_order(tree: Tree, leaves: [Int], junction: Int, is_below: Bo
   }
 }
 
-proof fn smaller_side_is_split(tree: Tree, leaves: [Int], junction: Int, split: Split) {
-  require are_leaves_by_name(tree, leaves)
-
-  spec first_is_below = is_under(tree.parents, leaves[0], junction)
-  spec has_first = on_side(tree, leaves, junction, first_is_below).size
-    <= on_side(tree, leaves, junction, not first_is_below).size
-  spec side = on_side(tree, leaves, junction, first_is_below == has_first)
-
-  require split.side == names_of(tree, side)
-
-  claim split.is_side_of(tree.names) and cuts_off(tree, junction, split.side)
-
-  sides_keep_order(tree, leaves, junction, first_is_below == has_first)
-
-  prove every leaf, name in tree.names { split.side.has(name) == side.has(leaf) }
-  prove every leaf in 0..tree.names.size {
-    side.has(leaf) == (is_under(tree.parents, leaf, junction) == (first_is_below == has_first))
-  }
-
-  if has_first {
-    prove side.size > 0 and side[0] == leaves[0]
-    prove every leaf, name in tree.names { split.side[0] <= name } by {
-      prove leaves.has(leaf)
-      if leaves.find(leaf) is some(at) {
-        prove names_of(tree, leaves)[0] <= names_of(tree, leaves)[at]
-      }
-    }
-  }
-}
-
 proof fn side_is_shared(first: Tree, second: Tree, split: Split) {
   require naming.are_same(first.names, second.names)
   claim split.is_side_of(first.names) == split.is_side_of(second.names)
