@@ -173,8 +173,8 @@ fn Tree.rooted_above(self, node: Size, offset: Integer) -> Tree {
   // If the old root is left with one child, it's no longer a junction.
   nodes = List<Size>.filled_by(old_root, at => at)
   prove nodes == range_list(0, old_root)
-  tops = nodes.filter(child => branches[child].parent == old_root)
-  prove tops == @tops(turned) by {
+  old_root_children = nodes.filter(child => branches[child].parent == old_root)
+  prove old_root_children == @old_root_children(turned) by {
     filter_same(
       range_list(0, old_root),
       child => 0 <= child < old_root and turned[child].parent == old_root,
@@ -182,8 +182,8 @@ fn Tree.rooted_above(self, node: Size, offset: Integer) -> Tree {
     )
   }
 
-  if tops is [child] {
-    prove tops.has(child) and child < old_root
+  if old_root_children is [child] {
+    prove old_root_children.has(child) and child < old_root
     above = branches[old_root]
     branches[child] = Branch { ..above, length: above.length.add(branches[child].length) }
     proof @bypassing_root(spot, turned, branches, child)

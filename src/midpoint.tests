@@ -46,10 +46,12 @@ test "the root is halfway along a longest path" (seed: Int, count: LeafCount) {
   paths.sort_with((left, right) => left.2.compare(right.2) > 0)
   longest = paths[0].2
   half = longest.div(Fraction(2))
-  tops = tree.children()[tree.root()]
+  root_children = tree.children()[tree.root()]
   expect paths.any(
     ((a, b, length)) => length == longest
       and [a, b].all(leaf => samples.plain_distance(branches, leaf, tree.root()) == half)
-      and not tops.any(top => [a, b].all(leaf => samples.is_under(branches, leaf, top)))
+      and not root_children.any(
+        child => [a, b].all(leaf => samples.is_under(branches, leaf, child))
+      )
   )
 }

@@ -229,9 +229,10 @@ fn is_canceled_across_root(tree: Tree) -> Bool {
     is_canceled(tree, node) == (result and parent == tree.root())
   }
 
-  tops =
-    List<Size>.filled_by(tree.root(), top => top).filter(top => tree.parents[top] == tree.root())
-  prove tops == tops_of(tree)
-  proof tops_are_siblings(tree)
-  tops is [left, right] and tree.between(left, right).is_zero()
+  root_children = List<Size>
+    .filled_by(tree.root(), node => node)
+    .filter(node => tree.parents[node] == tree.root())
+  prove root_children == root_children_of(tree)
+  proof root_children_are_opposite(tree)
+  root_children is [left, right] and tree.between(left, right).is_zero()
 }

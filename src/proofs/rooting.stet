@@ -265,13 +265,13 @@ proof fn Tree.other_children_stay(self, spot: Spot, turned: [Branch], child: Int
   }
 }
 
-spec fn Tree.tops(self, turned: [Branch]) -> [Int] {
+spec fn Tree.old_root_children(self, turned: [Branch]) -> [Int] {
   range_list(0, @root()).filter(child => parents_of(turned).get(child) == @root())
 }
 
-proof fn Tree.tops_are_counted(self, spot: Spot, turned: [Branch]) {
+proof fn Tree.old_root_children_are_counted(self, spot: Spot, turned: [Branch]) {
   require @are_turned(spot, turned)
-  claim @tops(turned).size == parents_of(turned).count_of(@root())
+  claim @old_root_children(turned).size == parents_of(turned).count_of(@root())
     and turned[@root()].parent != @root()
 
   @turned_branch_hangs(spot, turned, @root(), 0)
@@ -279,10 +279,10 @@ proof fn Tree.tops_are_counted(self, spot: Spot, turned: [Branch]) {
 }
 
 proof fn Tree.keeping_root(self, spot: Spot, turned: [Branch]) {
-  require @are_turned(spot, turned), @tops(turned).size != 1
+  require @are_turned(spot, turned), @old_root_children(turned).size != 1
   claim @all_hang(spot, turned, true)
 
-  @tops_are_counted(spot, turned)
+  @old_root_children_are_counted(spot, turned)
   prove every node in 0..@root() + 1 {
     every other in 0..@root() + 2 {
       @hangs(spot, node, turned[node], other) and turned[node].parent <= @root() + 1
@@ -302,7 +302,7 @@ proof fn Tree.keeping_root(self, spot: Spot, turned: [Branch]) {
 spec fn Tree.is_bypassed(self, turned: [Branch], branches: [Branch], child: Int) -> Bool {
   turned.size == @root() + 1
     and 0 <= child < @root()
-    and @tops(turned) == [child]
+    and @old_root_children(turned) == [child]
     and branches.size == turned.size
     and branches == turned.with_item_at(child, branches[child])
     and branches[child].parent == turned[@root()].parent
@@ -321,7 +321,7 @@ proof fn Tree.bypass_hangs(
   claim @hangs(spot, child, branches[child], other)
 
   root = @root()
-  prove @tops(turned).has(child)
+  prove @old_root_children(turned).has(child)
   paths.all_are_under_root(@parents, spot.node)
   @turned_branch_hangs(spot, turned, child, other)
   @turned_branch_hangs(spot, turned, root, other)
@@ -333,9 +333,9 @@ proof fn Tree.bypass_hangs(
   @turned_branch_leads_down(spot, turned, toward, other)
   if child < other < root {
     paths.all_are_under_root(@parents, other)
-    top = paths.child_toward(@parents, root, other)
-    @other_children_stay(spot, turned, top)
-    prove top == toward or @tops(turned).has(top)
+    above = paths.child_toward(@parents, root, other)
+    @other_children_stay(spot, turned, above)
+    prove above == toward or @old_root_children(turned).has(above)
   }
 }
 
@@ -343,7 +343,7 @@ proof fn Tree.bypassing_root(self, spot: Spot, turned: [Branch], branches: [Bran
   require @are_turned(spot, turned), @is_bypassed(turned, branches, child)
   claim @all_hang(spot, branches, false)
 
-  @tops_are_counted(spot, turned)
+  @old_root_children_are_counted(spot, turned)
   prove every node in 0..@root() {
     every other in 0..@root() + 2 {
       if @is_used(false, other) {
@@ -353,7 +353,7 @@ proof fn Tree.bypassing_root(self, spot: Spot, turned: [Branch], branches: [Bran
   } by {
     @turned_branch_hangs(spot, turned, node, other)
     @bypass_hangs(spot, turned, branches, child, other)
-    prove turned[node].parent != @root() or @tops(turned).has(node)
+    prove turned[node].parent != @root() or @old_root_children(turned).has(node)
   }
 
   before = parents_of(turned)[..@root()]

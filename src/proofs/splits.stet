@@ -103,7 +103,7 @@ spec fn are_opposite(tree: Tree, a: Int, b: Int) -> Bool {
   }
 }
 
-proof fn opposite_is_top(tree: Tree, node: Int, other: Int) {
+proof fn opposite_hangs_from_root(tree: Tree, node: Int, other: Int) {
   require 0 <= node < tree.root(), 0 <= other < tree.root(), are_opposite(tree, node, other)
   claim tree.parents[node] == tree.root()
 
@@ -124,32 +124,32 @@ proof fn opposite_is_top(tree: Tree, node: Int, other: Int) {
   }
 }
 
-spec fn tops_of(tree: Tree) -> [Int] {
-  range_list(0, tree.root()).filter(top => tree.parents.get(top) == tree.root())
+spec fn root_children_of(tree: Tree) -> [Int] {
+  range_list(0, tree.root()).filter(node => tree.parents.get(node) == tree.root())
 }
 
 spec fn is_canceled(tree: Tree, node: Int) -> Bool {
-  tops_of(tree) is [left, right]
+  root_children_of(tree) is [left, right]
     and (node == left or node == right)
     and (tree.lengths().get(left) else 0) + (tree.lengths().get(right) else 0) == 0
 }
 
-proof fn tops_are_siblings(tree: Tree) {
-  claim if tops_of(tree) is [left, right] {
+proof fn root_children_are_opposite(tree: Tree) {
+  claim if root_children_of(tree) is [left, right] {
     0 <= left < right < tree.root()
-      and (every top in 0..tree.root() {
-        (tree.parents[top] == tree.root()) == (top == left or top == right)
+      and (every node in 0..tree.root() {
+        (tree.parents[node] == tree.root()) == (node == left or node == right)
       })
       and tree.path(left, right) == tree.lengths()[left] + tree.lengths()[right]
       and are_opposite(tree, left, right)
   }
 
-  if tops_of(tree) is [left, right] {
-    prove tops_of(tree).has(left) and tops_of(tree).has(right) and left < right
-    prove every top in 0..tree.root() {
-      (tree.parents[top] == tree.root()) == (top == left or top == right)
+  if root_children_of(tree) is [left, right] {
+    prove root_children_of(tree).has(left) and root_children_of(tree).has(right) and left < right
+    prove every node in 0..tree.root() {
+      (tree.parents[node] == tree.root()) == (node == left or node == right)
     } by {
-      prove tops_of(tree).has(top) == (tree.parents[top] == tree.root())
+      prove root_children_of(tree).has(node) == (tree.parents[node] == tree.root())
     }
 
     unfold paths.path_length(tree.parents, tree.lengths(), left, right) 3
@@ -168,20 +168,22 @@ proof fn cut_twice(tree: Tree, a: Int, b: Int, group: [Text]) {
   require 0 <= min(a, b) < max(a, b) < tree.root(),
     cuts_off(tree, a, group),
     cuts_off(tree, b, group)
-  claim tops_of(tree).size == 2 and tops_of(tree).has(a) and tops_of(tree).has(b)
+  claim root_children_of(tree).size == 2
+    and root_children_of(tree).has(a)
+    and root_children_of(tree).has(b)
 
   unfold cuts_off(tree, a, group)
   unfold cuts_off(tree, b, group)
   leaves_differ(tree, min(a, b), max(a, b))
   prove are_opposite(tree, a, b)
-  opposite_is_top(tree, a, b)
-  opposite_is_top(tree, b, a)
-  prove every top in tops_of(tree) { top == a or top == b } by {
-    siblings_share_nothing(tree, top, a, tree.leaf_under(top))
-    siblings_share_nothing(tree, top, b, tree.leaf_under(top))
+  opposite_hangs_from_root(tree, a, b)
+  opposite_hangs_from_root(tree, b, a)
+  prove every child in root_children_of(tree) { child == a or child == b } by {
+    siblings_share_nothing(tree, child, a, tree.leaf_under(child))
+    siblings_share_nothing(tree, child, b, tree.leaf_under(child))
   }
 
-  same_members_same_size(tops_of(tree), [a, b])
+  same_members_same_size(root_children_of(tree), [a, b])
 }
 
 proof fn length_of_cuts(tree: Tree, group: [Text], a: Int, b: Int, end: Int) {
@@ -199,10 +201,10 @@ proof fn junction_has_length(tree: Tree, junction: Int, group: [Text]) {
   require tree.names.size <= junction < tree.root(), cuts_off(tree, junction, group)
   claim (length_around(tree, group, tree.root()) == 0) == is_canceled(tree, junction)
 
-  tops_are_siblings(tree)
+  root_children_are_opposite(tree)
   prove every node in 0..tree.root() {
     if node != junction and cuts_off(tree, node, group) {
-      tops_of(tree) is [left, right]
+      root_children_of(tree) is [left, right]
         and min(node, junction) == left
         and max(node, junction) == right
     }
@@ -210,7 +212,7 @@ proof fn junction_has_length(tree: Tree, junction: Int, group: [Text]) {
     cut_twice(tree, node, junction, group)
   }
 
-  if tops_of(tree) is [left, right] and (junction == left or junction == right) {
+  if root_children_of(tree) is [left, right] and (junction == left or junction == right) {
     length_of_cuts(tree, group, left, right, tree.root())
   } else {
     // No other branch cuts the group off, and a junction's own is never zero.
