@@ -199,26 +199,22 @@ fn add_along_path(edit sides: List<List<Size>>, tree: Tree, leaf: Size, center: 
       }
   }
 
-  // The lower of two nodes can't be the other's ancestor, so its branch is on the path.
-  var low = min(leaf, center), high = max(leaf, center)
-  while low != high {
-    invariant 0 <= low <= high <= tree.root() and sides.size == tree.root()
-    invariant every node in low..tree.root() {
-      separates(tree, node, low, high) == separates(tree, node, leaf, center)
+  for node in tree.walk(leaf, center) {
+    invariant _rest.is_in(tree) and sides.size == tree.root()
+    invariant every later in _rest.low..tree.root() {
+      separates(tree, later, _rest.low, _rest.high) == separates(tree, later, leaf, center)
     }
 
     invariant every junction in tree.names.size..tree.root() {
       sides[junction]
-        == if junction < low and separates(tree, junction, leaf, center) {
+        == if junction < _rest.low and separates(tree, junction, leaf, center) {
           (old sides)[junction] + [leaf]
         } else {
           (old sides)[junction]
         }
     }
 
-    if not tree.is_leaf(low) { sides[low].push(leaf) }
-    parent = tree.parents[low]
-    (low, high) = (min(parent, high), max(parent, high))
+    if not tree.is_leaf(node) { sides[node].push(leaf) }
   }
 }
 

@@ -218,17 +218,38 @@ pub fn Tree.between(self, a: Size, b: Size) -> Fraction {
   claim never panics except [fraction.gcd_is_no_factor, "deep recursion"]
   claim result.is_ratio(@path(a, b), @scale.value())
 
-  // The lower of two nodes can't be the other's ancestor, so its branch is on the path.
-  var low = min(a, b), high = max(a, b), total = Integer.from_int(0)
-  while low != high {
-    invariant 0 <= low <= high <= @root() and total.value() + @path(low, high) == @path(a, b)
+  var total = Integer.from_int(0)
+  for node in @walk(a, b) {
+    invariant _rest.is_in(self) and total.value() + @path(_rest.low, _rest.high) == @path(a, b)
 
-    total = total.add(@units[low])
-    parent = @parents[low]
-    (low, high) = (min(parent, high), max(parent, high))
+    total = total.add(@units[node])
   }
 
   Fraction.from_big(total, @scale)
+}
+
+// The nodes whose branches make the path between two nodes, in ascending order. What's left of the
+// path is from `low` to `high`.
+internal data Walk { parents: [Size], low: Size, high: Size }
+
+internal spec fn Walk.is_in(self, tree: Tree) -> Bool {
+  @parents == tree.parents and @low <= @high <= tree.root()
+}
+
+internal fn Tree.walk(self, a: Size, b: Size) -> Walk {
+  Walk { parents: @parents, low: min(a, b), high: max(a, b) }
+}
+
+pub Walk is Iterator {
+  fn next(edit self) -> Size? {
+    if @low == @high { return none }
+
+    // The lower of two nodes can't be the other's ancestor, so its branch is on the path.
+    node = @low
+    parent = @parents[node]
+    (@low, @high) = (min(parent, @high), max(parent, @high))
+    node
+  }
 }
 
 // The distance between two nodes is the total of the branches that separate them, as `branches()`
