@@ -96,11 +96,11 @@ test "a name that only one tree has is reported" {
 
 test "README.md's example judges, drops a suspect and judges again" {
   margin = Margin { amount: Fraction(1, 2) }
-  first = judge(samples.six(), margin)
+  first = judge(samples.manuscripts(), margin)
   expect first.conflict_count == 9 and first.widest_conflict?.width == Fraction(2)
   expect "{first.suspects[0]}" == "Ely is in 9 conflicts"
 
-  second = judge(samples.six().without([first.suspects[0].name]), margin)
+  second = judge(samples.manuscripts().without([first.suspects[0].name]), margin)
   expect "{second.verdict}: {second.rooted}"
     == "fits: ((Cluny:4,Durham:4):1,(Fulda:2,(Arras:2,Bern:3):1):1);"
   expect second.splits.map(split => "{split}") == [

@@ -7,7 +7,7 @@ fn surveyed(given: Table, amount: Str, share: Str) -> Survey {
 }
 
 test "four items conflict until the margin covers the gap" {
-  found = surveyed(samples.four(), "0", "0.03")
+  found = surveyed(samples.uneven_quartet(), "0", "0.03")
   widest = found.widest else panic("there's a conflict")
   expect found.count == 1
     and widest.items == ["a", "b", "c", "d"]
@@ -19,22 +19,23 @@ test "four items conflict until the margin covers the gap" {
   expect "{found.suspects}"
     == "[a is in 1 conflict, b is in 1 conflict, c is in 1 conflict, d is in 1 conflict]"
 
-  expect surveyed(samples.four(), "0", "0.04") == Survey { count: 0, widest: none, suspects: [] }
+  expect surveyed(samples.uneven_quartet(), "0", "0.04")
+    == Survey { count: 0, widest: none, suspects: [] }
 }
 
 test "three items conflict if a low is more than the other two highs, and not if it's equal" {
-  found = surveyed(samples.three(), "0.5", "0.1")
+  found = surveyed(samples.broken_triangle(), "0.5", "0.1")
   widest = found.widest else panic("there's a conflict")
   expect found.count == 1 and widest.items == ["x", "y", "z"] and widest.width == number("0.8")
   expect "{widest}"
     == "even allowing for the margin, d(x, z) is at least 4, "
       + "but d(x, y) + d(y, z) is at most 3.2, which leaves a gap of 0.8"
 
-  expect surveyed(samples.three(), "1", "0").count == 0
+  expect surveyed(samples.broken_triangle(), "1", "0").count == 0
 }
 
 test "the contaminated manuscript is in the most conflicts" {
-  found = surveyed(samples.six(), "0.25", "0")
+  found = surveyed(samples.manuscripts(), "0.25", "0")
   expect found.count == 9
   expect found.widest == Conflict {
     items: ["Arras", "Bern", "Cluny", "Ely"],

@@ -9,8 +9,8 @@ fn judged(given: Table, amount: Str) -> List<Text> {
 }
 
 test "a split is doubtful as soon as the sums can be equal" {
-  expect judged(samples.four(), "1.49") == ["a, b | the rest is firm"]
-  expect judged(samples.four(), "1.5") == [
+  expect judged(samples.uneven_quartet(), "1.49") == ["a, b | the rest is firm"]
+  expect judged(samples.uneven_quartet(), "1.5") == [
     "a, b | the rest is doubtful, since d(a, b) + d(d, c) may be 13, and d(a, d) + d(b, c) may be 13",
   ]
 }

@@ -1,6 +1,6 @@
 import random
 import ./fraction { Fraction }
-import ./samples { LeafCount, four, margin, six, three }
+import ./samples { LeafCount, broken_triangle, manuscripts, margin, uneven_quartet }
 import /trees
 
 fn firm_sides(found: Judgment) -> List<Text> {
@@ -12,7 +12,7 @@ fn doubtful_sides(found: Judgment) -> List<Text> {
 }
 
 test "a conflict makes a table unlike a tree" {
-  found = trees.judge(four(), margin("0", "0.03"))
+  found = trees.judge(uneven_quartet(), margin("0", "0.03"))
   expect "{found.verdict}" == "unlike a tree" and found.conflict_count == 1
   expect found.widest_conflict?.width == Fraction(1, 100)
   expect found.suspects == ["a", "b", "c", "d"].map(name => Suspect { name, conflict_count: 1 })
@@ -25,7 +25,7 @@ test "a conflict makes a table unlike a tree" {
 
 test "a missed pair leaves it undecided, even if none is listed" {
   limit = each(0, 10)
-  found = trees.judge(four(), margin("0", "0.04"), limit)
+  found = trees.judge(uneven_quartet(), margin("0", "0.04"), limit)
   expect "{found.verdict}" == "undecided" and found.conflict_count == 0
   expect found.widest_conflict is none and found.suspects.is_empty()
   expect found.missed_pairs.map(pair => "{pair.first} {pair.second} {pair.outside}").join(", ")
@@ -33,33 +33,33 @@ test "a missed pair leaves it undecided, even if none is listed" {
 }
 
 test "a table fits a wide enough margin, and a wider one leaves its split in doubt" {
-  close = trees.judge(four(), margin("0.25", "0"))
+  close = trees.judge(uneven_quartet(), margin("0.25", "0"))
   expect "{close.verdict}" == "fits" and close.missed_pairs.is_empty()
   expect firm_sides(close) == ["a b"]
 
-  loose = trees.judge(four(), margin("1.5", "0"))
+  loose = trees.judge(uneven_quartet(), margin("1.5", "0"))
   expect loose.verdict == :fits and doubtful_sides(loose) == ["a b"]
 }
 
 test "three items can conflict, and a negative branch leaves them undecided" {
-  close = trees.judge(three(), margin("0.5", "0.1"))
+  close = trees.judge(broken_triangle(), margin("0.5", "0.1"))
   expect close.verdict == :unlike_a_tree and close.conflict_count == 1
 
-  loose = trees.judge(three(), margin("1", "0"))
+  loose = trees.judge(broken_triangle(), margin("1", "0"))
   expect loose.verdict == :undecided and loose.conflict_count == 0
   expect loose.missed_pairs.is_empty() and loose.splits.is_empty()
   expect loose.tree.branches()[1].length == Fraction(-3, 2)
 }
 
 test "splits are judged even where there are conflicts" {
-  found = trees.judge(six(), margin("0.25", "0"))
+  found = trees.judge(manuscripts(), margin("0.25", "0"))
   expect found.verdict == :unlike_a_tree and found.conflict_count == 9
   expect firm_sides(found) == ["Arras Bern"]
   expect doubtful_sides(found) == ["Durham Ely", "Arras Bern Fulda"]
 }
 
 test "the rest fit once the suspect is left out" {
-  rest = six().without(["Ely"])
+  rest = manuscripts().without(["Ely"])
   exact = trees.judge(rest)
   expect exact.verdict == :fits and firm_sides(exact) == ["Arras Bern", "Cluny Durham"]
 
@@ -71,13 +71,13 @@ test "the rest fit once the suspect is left out" {
 }
 
 test "one item fits any margin" (seed: Int) {
-  found = trees.judge(three().without(["y", "z"]), samples.random_margin(seed))
+  found = trees.judge(broken_triangle().without(["y", "z"]), samples.random_margin(seed))
   expect found.verdict == :fits and found.conflict_count == 0 and found.widest_conflict is none
   expect found.suspects.is_empty() and found.missed_pairs.is_empty() and found.splits.is_empty()
 }
 
-expect trees.judge(four(), Margin { amount: Fraction(-1) }) fails :negative_amount
-expect trees.judge(four(), Margin { share: Fraction(-1, 100) }) fails :negative_share
+expect trees.judge(uneven_quartet(), Margin { amount: Fraction(-1) }) fails :negative_amount
+expect trees.judge(uneven_quartet(), Margin { share: Fraction(-1, 100) }) fails :negative_share
 
 test "ten missed pairs are listed by default" {
   expect trees.judge(samples.noisy_table(1, 8)).missed_pairs.size == 10
@@ -144,15 +144,15 @@ test "a table fits exactly when its tree is within the margin" (seed: Int, count
 }
 
 test "the verdict and the missed pairs are the rounded tree's" {
-  close = trees.judge(four(), margin("0.25", "0"), places: 1)
+  close = trees.judge(uneven_quartet(), margin("0.25", "0"), places: 1)
   expect close.verdict == :undecided and close.conflict_count == 0
   expect "{close.missed_pairs}"
     == "[b to d is 11, but 10.6 in the tree, which is 0.15 outside the margin]"
 
-  loose = trees.judge(four(), margin("0.4", "0"), places: 1)
+  loose = trees.judge(uneven_quartet(), margin("0.4", "0"), places: 1)
   expect loose.verdict == :fits and loose.missed_pairs.is_empty()
 
-  plain = trees.reconstruct(four(), places: 1)
+  plain = trees.reconstruct(uneven_quartet(), places: 1)
   for found in [close, loose] {
     expect found.tree == plain.tree and found.rooted == plain.rooted
     expect firm_sides(found) == ["a b"]
@@ -160,10 +160,10 @@ test "the verdict and the missed pairs are the rounded tree's" {
 }
 
 test "a split whose branch rounds to zero isn't listed" {
-  rounded = trees.judge(samples.close(), margin("0.5", "0"), places: 0)
+  rounded = trees.judge(samples.almost_star(), margin("0.5", "0"), places: 0)
   expect rounded.verdict == :fits and rounded.splits.is_empty()
 
-  exact = trees.judge(samples.close(), margin("0.5", "0"))
+  exact = trees.judge(samples.almost_star(), margin("0.5", "0"))
   expect exact.verdict == :fits and doubtful_sides(exact) == ["p q"]
 }
 

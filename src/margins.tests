@@ -1,14 +1,17 @@
 import ./samples { LeafCount }
 
 test "a negative margin is refused" {
-  expect Ranges(samples.three(), Margin { amount: Fraction(-1) }) fails :negative_amount
-  expect Ranges(samples.three(), Margin { share: Fraction(-1, 100) }) fails :negative_share
+  expect Ranges(samples.broken_triangle(), Margin { amount: Fraction(-1) }) fails :negative_amount
+  expect Ranges(samples.broken_triangle(), Margin {
+    share: Fraction(-1, 100),
+  }) fails :negative_share
+
   expect "{MarginError.negative_amount}" == "the margin's amount is negative"
   expect "{MarginError.negative_share}" == "the margin's share is negative"
 }
 
 fn range_of_five(amount: Str, share: Str) -> Text {
-  ranges = Ranges(samples.three(), samples.margin(amount, share))
+  ranges = Ranges(samples.broken_triangle(), samples.margin(amount, share))
   "{ranges.to_fraction(ranges.low(0, 2))} to {ranges.to_fraction(ranges.high(0, 2))}"
 }
 

@@ -1,4 +1,4 @@
-import ./samples { LeafCount, close, four, thirds }
+import ./samples { LeafCount, almost_star, broken_thirds, uneven_quartet }
 import ./tables { Table }
 import /trees
 
@@ -28,7 +28,7 @@ test "a rounded tree is the one that Newick is written for" (seed: Int, count: L
 }
 
 test "the rooted tree and the worst pairs are the rounded tree's, but the evidence isn't" {
-  found = trees.reconstruct(four(), places: 1)
+  found = trees.reconstruct(uneven_quartet(), places: 1)
   expect "{found.tree}" == "(c:1.8,d:5.2,(a:0.8,b:2.2):3.2);"
   expect "{found.rooted}" == "((a:0.8,b:2.2):3.1,(c:1.8,d:5.2):0.1);"
   expect found.worst_pairs.map(pair => "{pair}") == [
@@ -42,24 +42,25 @@ test "the rooted tree and the worst pairs are the rounded tree's, but the eviden
 }
 
 test "zero places gives whole lengths" {
-  found = trees.reconstruct(four(), places: 0)
+  found = trees.reconstruct(uneven_quartet(), places: 0)
   expect "{found.tree}" == "(c:2,d:5,(a:1,b:2):3);"
   expect "{found.worst_pairs}" == "[b to d is 11, but 10 in the tree]"
 }
 
 test "enough places change nothing" {
-  expect trees.reconstruct(four(), places: each(2, 30)) == trees.reconstruct(four())
+  expect trees.reconstruct(uneven_quartet(), places: each(2, 30))
+    == trees.reconstruct(uneven_quartet())
 }
 
 test "a merged tree is rooted, and the root's branches may need one more place" {
-  found = trees.reconstruct(close(), places: 0)
+  found = trees.reconstruct(almost_star(), places: 0)
   expect "{found.tree}" == "(p:0,q:2,r:3,s:4);"
   expect "{found.rooted}" == "(s:3.5,(p:0,q:2,r:3):0.5);"
   expect "{found.worst_pairs[0]}" == "p to r is 3.5, but 3 in the tree"
 }
 
 test "a negative length is rounded, and the table isn't" {
-  found = trees.reconstruct(thirds(), places: 2)
+  found = trees.reconstruct(broken_thirds(), places: 2)
   expect "{found.tree}" == "(x:0.5,y:-0.17,z:0.5);"
   expect "{found.worst_pairs}"
     == "[x to y is 1/3, but 0.33 in the tree, y to z is 1/3, but 0.33 in the tree]"

@@ -100,11 +100,21 @@ pub fn noisy_table(seed: Int, count: Size) -> Table {
   Table.measure(source.names, (a, b) => source.between(a, b).add(long_decimal(edit rng)))
 }
 
-// These three are the worked examples of judging within a margin.
-pub fn three() -> Table { Table.from_csv(",x,y,z\nx\ny,1\nz,5,1") }
-pub fn four() -> Table { Table.from_csv(",a,b,c,d\na\nb,3\nc,6,7\nd,9,11,7") }
+// x to z is 5, but only 2 by way of y. So y's branch is negative.
+pub fn broken_triangle() -> Table { Table.from_csv(",x,y,z\nx\ny,1\nz,5,1") }
 
-pub fn six() -> Table {
+// Another shortcut by way of y, whose distances and negative branch aren't decimals.
+pub fn broken_thirds() -> Table { Table.from_csv(",x,y,z\nx\ny,1/3\nz,1,1/3") }
+
+// Its pairings add up to 10, 16 and 17. So a and b are plainly split from c and d, but it just
+// fails to fit a tree.
+pub fn uneven_quartet() -> Table { Table.from_csv(",a,b,c,d\na\nb,3\nc,6,7\nd,9,11,7") }
+
+// It fits no tree, and the branch that splits p and q from r and s is short enough to round to 0.
+pub fn almost_star() -> Table { Table.from_csv(",p,q,r,s\np\nq,2.2\nr,3.5,5.3\ns,4.4,6.4,7") }
+
+// Ely is contaminated, and the other five fit a tree exactly. README.md judges these.
+pub fn manuscripts() -> Table {
   Table.from_csv("""
     ,Arras,Bern,Cluny,Durham,Ely,Fulda
     Arras
@@ -115,10 +125,6 @@ pub fn six() -> Table {
     Fulda,5,6,8,8,3
     """)
 }
-
-// These two, and `four`, are the worked examples of rounding.
-pub fn close() -> Table { Table.from_csv(",p,q,r,s\np\nq,2.2\nr,3.5,5.3\ns,4.4,6.4,7") }
-pub fn thirds() -> Table { Table.from_csv(",x,y,z\nx\ny,1/3\nz,1,1/3") }
 
 pub fn any_table(seed: Int, count: Size) -> Table {
   var rng = random.stream(seed, 4)

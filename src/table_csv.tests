@@ -87,8 +87,11 @@ test "the memory to read a table goes by its text, whichever part is filled in" 
     }
 }
 
-const bare = "0,3,6,9\n3,0,7,11\n6,7,0,7\n9,11,7,0\n"
-const three = ",a,b,c\na,0,3,6\nb,3,0,7\nc,6,7,0\n"
+// Its first row could pass for the heading of three items named 3, 6 and 9.
+const nameless_square = "0,3,6,9\n3,0,7,11\n6,7,0,7\n9,11,7,0\n"
+
+// A valid table, whose tree is (a:1,b:2,c:5);
+const named_square = ",a,b,c\na,0,3,6\nb,3,0,7\nc,6,7,0\n"
 
 const names_are_missing =
   "the names are missing, since the first row is all numbers and begins with zero"
@@ -100,12 +103,12 @@ fn outcome(text: Str) -> Text {
 }
 
 test "a square with no names is refused" {
-  text = each(bare, bare.replace("0", "0.0e+00"), "0")
+  text = each(nameless_square, nameless_square.replace("0", "0.0e+00"), "0")
   expect outcome(text) == names_are_missing
 }
 
 test "numbers are fair names, and the corner may hold anything, unless it's a zero before numbers" {
-  expect outcome(each("", "0", "3") + three) == "(a:1,b:2,c:5);"
+  expect outcome(each("", "0", "3") + named_square) == "(a:1,b:2,c:5);"
 
   numbered = ",0,1,2\n0,0,3,6\n1,3,0,7\n2,6,7,0"
   expect outcome(each("", "3") + numbered) == "(0:1,1:2,2:5);"
@@ -113,7 +116,7 @@ test "numbers are fair names, and the corner may hold anything, unless it's a ze
 }
 
 test "a nameless square with a blank diagonal can't be told from a table of numbered items" {
-  expect Table.from_csv(bare.replace("0", "")).names == ["3", "6", "9"]
+  expect Table.from_csv(nameless_square.replace("0", "")).names == ["3", "6", "9"]
 }
 
 type Layout = square | lower | upper
@@ -176,8 +179,8 @@ test "a stray comma doesn't pass for the diagonal" {
 }
 
 test "the diagonal is filled in for every item or for none" {
-  expect outcome(three.replace("b,3,0,7", "b,3,,7")) == uneven_diagonal("b")
-  expect outcome(three.replace("0", "")) == "(a:1,b:2,c:5);"
+  expect outcome(named_square.replace("b,3,0,7", "b,3,,7")) == uneven_diagonal("b")
+  expect outcome(named_square.replace("0", "")) == "(a:1,b:2,c:5);"
 }
 
 fn uneven_diagonal(name: Str) -> Text {
@@ -229,21 +232,22 @@ test "a stray comma can't be caught if it leaves a valid table" {
 
 test "blank lines, and blank cells at the end of a line, are skipped" {
   text = each(
-    three.replace("\n", ",\n"),
-    three.replace("b,3,0,7", "b,3,0,7,"),
-    ",,,\n{three}",
-    "{three},,,\n",
-    three.replace("\n", "\n  \n"),
+    named_square.replace("\n", ",\n"),
+    named_square.replace("b,3,0,7", "b,3,0,7,"),
+    ",,,\n{named_square}",
+    "{named_square},,,\n",
+    named_square.replace("\n", "\n  \n"),
   )
   expect outcome(text) == "(a:1,b:2,c:5);"
 }
 
 test "blanks don't hide that the names are missing" {
-  expect outcome(each(bare.replace("\n", ",\n"), ",,,\n{bare}")) == names_are_missing
+  expect outcome(each(nameless_square.replace("\n", ",\n"), ",,,\n{nameless_square}"))
+    == names_are_missing
 }
 
 test "blanks are skipped and names are needed whatever the separator" {
-  tabbed = Table.from_csv("\t\t\t\n" + three.replace(",", "\t").replace("\n", "\t\n"), '\t')
+  tabbed = Table.from_csv("\t\t\t\n" + named_square.replace(",", "\t").replace("\n", "\t\n"), '\t')
   expect joining.join_neighbors(tabbed).to_newick() == "(a:1,b:2,c:5);"
   expect Table.from_csv("0\t3\t6\n3\t0\t7\n6\t7\t0\n", '\t') fails CsvError.missing_names
 }
@@ -253,10 +257,10 @@ test "a blank column that's before a filled one isn't skipped" {
 }
 
 test "a row that's too long, extra or missing is named" {
-  expect outcome(three.replace("b,3,0,7", "b,3,0,7,5")) == "the row for b is too long"
-  expect outcome("{three}d,1,1,1") == "there's an extra row for d"
-  expect outcome("{three},9,10,13") == "there's a row with no name after the last item's"
-  expect outcome(three.replace("c,6,7,0\n", "")) == "the row for c is missing"
+  expect outcome(named_square.replace("b,3,0,7", "b,3,0,7,5")) == "the row for b is too long"
+  expect outcome("{named_square}d,1,1,1") == "there's an extra row for d"
+  expect outcome("{named_square},9,10,13") == "there's a row with no name after the last item's"
+  expect outcome(named_square.replace("c,6,7,0\n", "")) == "the row for c is missing"
 }
 
 fn some_blanks(edit rng: random.Rng) -> List<Text> {

@@ -87,15 +87,15 @@ test "a failure to measure is passed on" {
 }
 
 test "an item can be left out, and naming it twice is harmless" {
-  rest = samples.six().without(each(["Ely"], ["Ely", "Ely"]))
+  rest = samples.manuscripts().without(each(["Ely"], ["Ely", "Ely"]))
   expect rest.names == ["Arras", "Bern", "Cluny", "Durham", "Fulda"]
   expect rest.distance("Bern", "Fulda") == Fraction(6)
-  expect samples.three().without(["z", "y"]).names == ["x"]
-  expect samples.three().without([]) == samples.three()
+  expect samples.broken_triangle().without(["z", "y"]).names == ["x"]
+  expect samples.broken_triangle().without([]) == samples.broken_triangle()
 }
 
 fn omission_refusal(omitted: [Text]) -> Text {
-  _ = samples.three().without(omitted) catch problem { return "{problem}" }
+  _ = samples.broken_triangle().without(omitted) catch problem { return "{problem}" }
   "accepted"
 }
 
@@ -106,7 +106,7 @@ test omission_refusal {
   ["x", "y", "z", "w"] => "the table has no item named w"
 }
 
-expect samples.six().without(["Ghent"]) fails OmissionError.unknown_item("Ghent")
+expect samples.manuscripts().without(["Ghent"]) fails OmissionError.unknown_item("Ghent")
 
 test "what's left equals a table that never had the other items" (
   seed: Int,

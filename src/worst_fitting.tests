@@ -10,7 +10,7 @@ test "errors in both directions are ranked by size, and exact pairs are left out
 
 test "in a tree with no lengths, each branch counts as 1, so its root matters" {
   (text, in_tree) = each(("((a,b),(c,d));", 4), ("(a,b,(c,d));", 3))
-  expect "{worst_pairs(samples.four(), Tree.from_newick(text), 1)}"
+  expect "{worst_pairs(samples.uneven_quartet(), Tree.from_newick(text), 1)}"
     == "[b to d is 11, but {in_tree} in the tree]"
 }
 
