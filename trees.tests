@@ -56,40 +56,6 @@ test "identical items stay separate leaves" {
   expect "{found.rooted}" == "(a:0,b:0,c:0,d:0);" and found.evidence is none
 }
 
-fn table_refusal(text: Str) -> Text {
-  _ = Table.from_csv(text) catch problem { return "{problem}" }
-  "accepted"
-}
-
-test table_refusal {
-  ""                 => "there are no items"
-  ",,a\n,,1\na"      => "an item has no name"
-  ",a,a\na\na,1"     => "two items are named a"
-  ",a,b\na"          => "the row for b is missing"
-  ",a,b\nb\na,1"     => "the row for a should come next, and not b"
-  ",a,b\na\nb,far"   => "the distance from b to a isn't a number"
-  ",a,b\na\nb"       => "no distance is given between a and b"
-  ",a,b\na,0\nb,1,1" => "the distance from b to itself isn't zero"
-  ",a,b\na,,2\nb,1"  => "the distance from a to b isn't the same as the distance back"
-  ",a,b\na\nb,-1"    => "the distance from a to b is negative"
-}
-
-test "rows that aren't a square are refused in words" {
-  expect "{TableError.not_square}" == "the table needs one row and one column for each item"
-}
-
-fn shape_refusal(parents: [Size]) -> Text {
-  branches = parents.map(parent => Branch { parent, length: Fraction(1) })
-  _ = Tree.from_branches(["a", "b"], branches) catch problem { return "{problem}" }
-  "accepted"
-}
-
-test shape_refusal {
-  [2]       => "leaf 1 has no branch"
-  [2, 1]    => "the parent of node 1 isn't a junction that comes after it"
-  [2, 2, 3] => "junction 3 has fewer than two children"
-}
-
 test "a name that only one tree has is reported" {
   expect "{Unmatched { name: "c" }}" == "only one of the two has an item named c"
 }

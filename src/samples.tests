@@ -135,6 +135,11 @@ pub fn any_table(seed: Int, count: Size) -> Table {
   }
 }
 
+// Returns the text of what an attempt gives, or the reason that it's refused.
+pub fn outcome<E: Shown>(attempt: fn() -> Text fails E) -> Text {
+  attempt() catch problem { "{problem}" }
+}
+
 pub fn number(text: Str) -> Fraction { Fraction.parse(text) else panic("{text} is a number") }
 
 pub fn margin(amount: Str, share: Str) -> Margin {

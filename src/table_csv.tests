@@ -39,6 +39,24 @@ test "text of the wrong shape is refused" {
   expect Table.from_csv(",\"a") fails CsvError.malformed(_)
 }
 
+// Returns the tree that a text gives, or why it's refused.
+fn outcome(text: Str) -> Text {
+  samples.outcome(() => joining.join_neighbors(Table.from_csv(text)).to_newick())
+}
+
+test outcome {
+  ""                 => "there are no items"
+  ",,a\n,,1\na"      => "an item has no name"
+  ",a,a\na\na,1"     => "two items are named a"
+  ",a,b\na"          => "the row for b is missing"
+  ",a,b\nb\na,1"     => "the row for a should come next, and not b"
+  ",a,b\na\nb,far"   => "the distance from b to a isn't a number"
+  ",a,b\na\nb"       => "no distance is given between a and b"
+  ",a,b\na,0\nb,1,1" => "the distance from b to itself isn't zero"
+  ",a,b\na,,2\nb,1"  => "the distance from a to b isn't the same as the distance back"
+  ",a,b\na\nb,-1"    => "the distance from a to b is negative"
+}
+
 test "no text causes a panic" (text: Text) {
   _ = Table.from_csv(text) catch _ { return }
 }
@@ -95,12 +113,6 @@ const named_square = ",a,b,c\na,0,3,6\nb,3,0,7\nc,6,7,0\n"
 
 const names_are_missing =
   "the names are missing, since the first row is all numbers and begins with zero"
-
-// Returns the tree that a text gives, or why it's refused.
-fn outcome(text: Str) -> Text {
-  given = Table.from_csv(text) catch problem { return "{problem}" }
-  joining.join_neighbors(given).to_newick()
-}
 
 test "a square with no names is refused" {
   text = each(nameless_square, nameless_square.replace("0", "0.0e+00"), "0")

@@ -28,6 +28,7 @@ test "a table has to be square" {
   zero = Fraction(0)
   expect Table.from_rows(["a", "b"], [[zero, zero]]) fails TableError.not_square
   expect Table.from_rows(["a", "b"], [[zero, zero], [zero]]) fails TableError.not_square
+  expect "{TableError.not_square}" == "the table needs one row and one column for each item"
 }
 
 test "each item needs a name of its own" {
@@ -94,14 +95,13 @@ test "an item can be left out, and naming it twice is harmless" {
   expect samples.broken_triangle().without([]) == samples.broken_triangle()
 }
 
-fn omission_refusal(omitted: [Text]) -> Text {
-  _ = samples.broken_triangle().without(omitted) catch problem { return "{problem}" }
-  "accepted"
+fn names_left_without(omitted: [Text]) -> Text {
+  samples.outcome(() => samples.broken_triangle().without(omitted).names.join(" "))
 }
 
-test omission_refusal {
+test names_left_without {
   ["x", "y", "z"]      => "no item would be left"
-  ["x", "x", "y"]      => "accepted"
+  ["x", "x", "y"]      => "z"
   ["x", "Y", "w"]      => "the table has no item named Y"
   ["x", "y", "z", "w"] => "the table has no item named w"
 }

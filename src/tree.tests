@@ -30,6 +30,16 @@ test "branches that aren't a tree with these leaves are refused" {
   expect build(0, []) fails NameError.no_names
 }
 
+fn pair_with_parents(parents: [Size]) -> Text {
+  samples.outcome(() => build(2, parents.map(parent => (parent, 1))).to_newick())
+}
+
+test pair_with_parents {
+  [2]       => "leaf 1 has no branch"
+  [2, 1]    => "the parent of node 1 isn't a junction that comes after it"
+  [2, 2, 3] => "junction 3 has fewer than two children"
+}
+
 test "a tree has the distances of its branches, whatever their signs" (
   seed: Int,
   count: LeafCount,
