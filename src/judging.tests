@@ -1,4 +1,3 @@
-import random
 import ./fraction { Fraction }
 import ./samples { LeafCount, broken_triangle, manuscripts, margin, uneven_quartet }
 import /trees
@@ -109,7 +108,7 @@ fn is_within(tree: Tree, given: Table, allowed: Margin) -> Bool {
 
 // Returns distances that have a tree's within the margin. Most are as far off as they can be.
 fn mismeasured(source: Tree, allowed: Margin, seed: Int) -> Table {
-  var rng = random.stream(seed, 6)
+  var rng = samples.stream(seed, :mismeasurement)
   Table.measure(source.names, (a, b) => {
     sign = Fraction(rng.below(3) - 1)
     divisor = Fraction(1).add(sign.mul(allowed.share))

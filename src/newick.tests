@@ -134,7 +134,7 @@ fn foreign_text(tokens: [Text], edit rng: random.Rng) -> Text {
 
 test "a tree reads the same however it's written" (seed: Int, count: LeafCount) {
   tree = samples.random_tree(seed, count, -2)
-  var rng = random.stream(seed, 1)
+  var rng = samples.stream(seed, :newick_spelling)
   var tokens = foreign_tokens(tree, tree.root(), edit rng)
   for _ in 0..rng.below(3) {
     tokens = ["("] + tokens + [one_of(edit rng, ["", ":5"]), ")"]
@@ -148,7 +148,7 @@ test "an item that's joined to a tree is never lost, whichever end of its branch
   count: LeafCount,
 ) {
   tree = samples.random_tree(seed, count, -2)
-  var rng = random.stream(seed, 1)
+  var rng = samples.stream(seed, :newick_spelling)
   var rest = foreign_tokens(tree, tree.root(), edit rng)
   for _ in 0..rng.below(3) {
     rest = ["("] + rest + [":1", ")", one_of(edit rng, ["", "x"])]
@@ -162,7 +162,7 @@ test "an item that's joined to a tree is never lost, whichever end of its branch
 
 test "a tree is refused if any one branch lacks its length" (seed: Int, count: LeafCount) {
   tree = samples.random_tree(seed, count + 1, -2)
-  var rng = random.stream(seed, 1)
+  var rng = samples.stream(seed, :newick_spelling)
   tokens = foreign_tokens(tree, tree.root(), edit rng)
   for at, token in tokens {
     if token != ":" { continue }

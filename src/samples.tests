@@ -9,12 +9,32 @@ import ./tree { Branch, Tree }
 
 pub type LeafCount = Int where 1 <= it <= 12
 
+// What a test may draw from its seed. Each has a stream of its own, so that no two are related, and
+// a new use needs a new case. Add that at the end, since a case's position picks its stream.
+pub type Draw =
+  | branches
+  | changed_distance
+  | long_lengths
+  | noise
+  | kind_of_table
+  | margin
+  | distances
+  | mismeasurement
+  | short_lengths
+  | leaf_order
+  | newick_spelling
+  | csv_spelling
+  | csv_blanks
+  | csv_damage
+
+pub fn stream(seed: Int, draw: Draw) -> random.Rng { random.stream(seed, Int(draw)) }
+
 pub fn names(count: Size) -> List<Text> { List.filled_by(count, at => "n{at}") }
 
 // Junctions have two to four children. A length is from `lowest` to 6, over 1, 2 or 3, so there are
 // many ties.
 pub fn random_branches(seed: Int, leaf_count: Size, lowest: Int) -> List<Branch> {
-  var rng = random.new(seed)
+  var rng = stream(seed, :branches)
   var loose = List.filled_by(leaf_count, leaf => leaf), parents = List.filled(leaf_count, 0)
   while loose.size > 1 {
     rng.shuffle(edit loose)
@@ -62,14 +82,14 @@ pub fn table_of(source: Tree) -> Table {
 
 // These distances seldom fit a tree.
 pub fn random_table(seed: Int, count: Size) -> Table {
-  var rng = random.new(seed)
+  var rng = stream(seed, :distances)
   Table.measure(names(count), (_, _) => Fraction(rng.below(9), 1 + rng.below(2)))
 }
 
 // Returns a tree's distances, with at most one of them changed.
 pub fn nearly_tree_table(seed: Int, count: Size) -> Table {
   exact = table_of(random_tree(seed, count, 0))
-  var rng = random.stream(seed, 1)
+  var rng = stream(seed, :changed_distance)
   changed = [rng.below(count), rng.below(count)].sorted()
   change = Fraction(rng.below(9) - 4, 2)
   Table.measure(exact.names, (a, b) => {
@@ -87,7 +107,7 @@ fn long_decimal(edit rng: random.Rng) -> Fraction {
 
 // Returns a tree whose lengths have many decimal places.
 pub fn measured_tree(seed: Int, leaf_count: Size) -> Tree {
-  var rng = random.stream(seed, 2)
+  var rng = stream(seed, :long_lengths)
   branches = random_branches(seed, leaf_count, 0)
     .map(branch => Branch { ..branch, length: branch.length.add(long_decimal(edit rng)) })
   Tree.from_branches(names(leaf_count), branches)
@@ -96,7 +116,7 @@ pub fn measured_tree(seed: Int, leaf_count: Size) -> Tree {
 // Returns a tree's distances, each with an error of its own, as real measurements have.
 pub fn noisy_table(seed: Int, count: Size) -> Table {
   source = measured_tree(seed, count)
-  var rng = random.stream(seed, 3)
+  var rng = stream(seed, :noise)
   Table.measure(source.names, (a, b) => source.between(a, b).add(long_decimal(edit rng)))
 }
 
@@ -127,7 +147,7 @@ pub fn manuscripts() -> Table {
 }
 
 pub fn any_table(seed: Int, count: Size) -> Table {
-  var rng = random.stream(seed, 4)
+  var rng = stream(seed, :kind_of_table)
   match rng.below(3) {
     0 => random_table(seed, count)
     1 => nearly_tree_table(seed, count)
@@ -148,7 +168,7 @@ pub fn margin(amount: Str, share: Str) -> Margin {
 
 // Most of these are small and simple, so that sums often tie. The largest cut lows off at zero.
 pub fn random_margin(seed: Int) -> Margin {
-  var rng = random.stream(seed, 5)
+  var rng = stream(seed, :margin)
   amounts = ["0", "0", "0.125", "0.25", "1/3", "0.5", "2", "1e-30"]
   shares = ["0", "0", "0", "0", "0.01", "1/7", "0.25", "1.5"]
   margin(amounts[rng.below(8)], shares[rng.below(8)])

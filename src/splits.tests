@@ -1,4 +1,3 @@
-import random
 import ./fraction { Fraction }
 import ./samples { LeafCount }
 import ./tree { Branch }
@@ -120,7 +119,7 @@ fn plain_splits(names: [Text], branches: [Branch]) -> List<Split> {
 
 // With lengths of -1, 0 and 1, many are zero, and a root's two often cancel.
 fn short_branches(seed: Int, count: Size) -> List<Branch> {
-  var rng = random.stream(seed, 1)
+  var rng = samples.stream(seed, :short_lengths)
   samples.random_branches(seed, count, 0)
     .map(branch => Branch { ..branch, length: Fraction(rng.below(3) - 1) })
 }
@@ -130,7 +129,7 @@ test "a comparison agrees with a plain one, whatever the lengths and the order o
   other_seed: Int,
   count: LeafCount,
 ) {
-  var rng = random.stream(seed, 2), names = samples.names(count)
+  var rng = samples.stream(seed, :leaf_order), names = samples.names(count)
   rng.shuffle(edit names)
   branches = each(short_branches(seed, count), samples.random_branches(seed, count, -2))
 

@@ -147,7 +147,7 @@ fn spelled(number: Fraction, edit rng: random.Rng) -> Text {
 
 // Returns a table's cells, with a blank corner. No line ends in a blank.
 fn cells_of(given: Table, layout: Layout, has_diagonal: Bool, seed: Int) -> List<List<Text>> {
-  var rng = random.stream(seed, 6), lines: List<List<Text>> = [[""] + given.names]
+  var rng = samples.stream(seed, :csv_spelling), lines: List<List<Text>> = [[""] + given.names]
   for a, name in given.names {
     var line: List<Text> = [name]
     for b in 0..given.names.size {
@@ -205,7 +205,7 @@ test "a comma in any one of a table's positive distances gets it refused" (
   layout: Layout,
   has_diagonal: Bool,
 ) {
-  var rng = random.new(seed)
+  var rng = samples.stream(seed, :distances)
   given = Table.measure(samples.names(count), (_, _) => Fraction(1_000 + 500 * rng.below(4)))
   lines = cells_of(given, layout, has_diagonal, seed)
   expect Table.from_csv(text_of(lines)) == given
@@ -283,7 +283,7 @@ fn some_blanks(edit rng: random.Rng) -> List<Text> {
 
 // Adds blank cells to the ends of some lines, and blank lines around them.
 fn padded(lines: [List<Text>], seed: Int) -> Text {
-  var rng = random.stream(seed, 7), all: List<List<Text>> = [some_blanks(edit rng)]
+  var rng = samples.stream(seed, :csv_blanks), all: List<List<Text>> = [some_blanks(edit rng)]
   for line in lines {
     all.push(line + some_blanks(edit rng))
     for _ in 0..rng.below(3) { all.push(some_blanks(edit rng)) }
@@ -305,7 +305,7 @@ test "blanks around a table change neither it nor the reason that it's refused" 
   nameless = lines[1..].map(line => copy line[1..])
   expect outcome(padded(nameless, seed)) == outcome(text_of(nameless))
 
-  var rng = random.new(seed)
+  var rng = samples.stream(seed, :csv_damage)
   edit line = lines[rng.below(count + 1)]
   line[rng.below(line.size)] = each("", "0", "-1", "n0", "1,000")
   expect outcome(padded(lines, seed)) == outcome(text_of(lines))
