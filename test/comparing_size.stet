@@ -3,15 +3,12 @@
 import random
 import tasks
 import trees { Tree }
+import ./support/checking { check }
 
 const leaf_count = 100_000
 
 // This is allowed for each leaf, and for each name in a listed split.
 const time_per_name = 10us
-
-fn check(is_true: Bool, rule: Str) {
-  if not is_true { panic("it should be that {rule}") }
-}
 
 // allow(deep-input): each call halves the names.
 fn balanced(names: [Text]) -> Text {

@@ -3,13 +3,10 @@
 
 import random
 import trees { Fraction, Margin, Table }
+import ./support/checking { check }
 
 const item_count = 200
 const million = 1_000_000
-
-fn check(is_true: Bool, rule: Str) {
-  if not is_true { panic("it should be that {rule}") }
-}
 
 // Each item is 5 from the spine, and 1 further along it than the one before. Each distance is off
 // by up to 0.01. The last item is contaminated, and so is 3 too near to the first.

@@ -3,15 +3,12 @@
 
 import random
 import trees { Branch, Evidence, Fraction, Misfit, Table, Tree }
+import ./support/checking { check }
 
 const item_count = 400
 const pair_limit = 25
 
 type Square = List<List<Fraction>>
-
-fn check(is_true: Bool, rule: Str) {
-  if not is_true { panic("it should be that {rule}") }
-}
 
 fn below_one(edit rng: random.Rng) -> Fraction {
   trillion = 1_000_000_000_000
