@@ -35,8 +35,7 @@
 
 ### Trees
 - When pairs tie to be joined, the pair whose later member comes first wins, and then the one whose
-  earlier member does. Junctions come after the items. So for data that fits no tree, the order of
-  the items can change the tree.
+  earlier member does. Junctions come after the items.
 - A negative length that neighbor joining gives is kept, since making it zero would hide the misfit.
 - Junctions that are no distance apart are one junction, which may have many branches. An item is
   never merged, even if its branch has length zero.
@@ -56,8 +55,7 @@
 - If both parts of a margin are negative, the refusal is for the amount.
 
 ### Newick
-- Newick needs a length on every branch or on none, and then each is 1. Only single quotes quote, so
-  "a,b" is two leaves.
+- Newick needs a length on every branch or on none.
 - Comments, a length above the root and a byte order mark at the start are skipped.
 - A group of one is no junction. Any label gets an outermost one refused, even a number, but the
   empty label '' is no label.

@@ -1,10 +1,15 @@
 # trees
 
-Reconstructs a branching network, hidden junctions included, from the distances between its leaves,
-and shows where the data fits no tree. The leaves might be manuscripts, languages or network
-endpoints. It uses neighbor joining, with exact fractions of any size.
+This package reconstructs a branching network, hidden junctions included, from the distances between
+its leaves, and shows where the data fits no tree. The leaves might be manuscripts, languages or
+network endpoints. It uses neighbor joining, with exact fractions of any size. If your distances
+came from a tree with no negative lengths, it's proved that the result reproduces every one.
 
-Add it to a Stet program with `stet add DIR local/trees`, where DIR is this folder.
+## Reconstructing a tree
+
+Add the package to a Stet program with `stet add DIR local/trees`, where DIR is this folder. Then
+make a `Table` of your distances, and pass it to `reconstruct`. This program does that for four
+items, and compares the tree with another:
 
 ```stet
 import local/trees { Table, Tree }
@@ -35,11 +40,12 @@ d(a, c) + d(b, d) = 17 is more than both d(a, b) + d(c, d) = 10 and d(a, d) + d(
 2 splits differ
 ```
 
-In a tree, the two largest of those three sums would be equal. demo/main.stet is a longer example.
+The first line is the tree in Newick, where parentheses group what hangs from one junction, and a
+branch's length follows each colon. The next two lines are the pairs that it fits worst. The fourth
+is the evidence that no tree fits exactly, since in a tree the two largest of those three sums would
+be equal. demo/main.stet is a longer example.
 
-## The calls
-
-`reconstruct(table)` returns:
+The answer from `reconstruct` has four fields.
 
 | Field | What it is |
 |-|-|
@@ -48,74 +54,10 @@ In a tree, the two largest of those three sums would be equal. demo/main.stet is
 | `worst_pairs` | The pairs whose distance in the tree is most wrong, worst first. There are at most `pair_limit`, which is 10 by default. |
 | `evidence` | Three or four items whose distances no tree could have, or none if the table fits a tree. If there's evidence, some lengths may be negative. |
 
-| To | Use |
-|-|-|
-| Make a table | `Table.from_csv(text)` for a square or either triangle, `Table.from_rows(names, rows)`, or `Table.measure(names, (a, b) => …)`, which asks for each pair of positions |
-| Leave items out of a table | `table.without(["a", "b"])`, which is refused if a name is unknown or no item would be left |
-| Make a number | `Fraction(3)`, `Fraction(1, 3)`, `Fraction.parse("2.5e-3")`, `Fraction.from_float(0.1)` |
-| Use a number | `add`, `sub`, `mul`, `div`, `compare`, `to_float()`, `to_fixed(places)` |
-| Make a tree of your own | `Tree.from_newick(text)`, `Tree.from_branches(names, branches)`, `tree.rooted_at_midpoint()` |
-| Measure a tree or a table | `distance("a", "b")` by name, or `between(0, 1)` by number |
-| Walk a tree | `root()`, `children()` and `branches()`. Nodes are numbered, with the leaves first, in the order of `names` |
-| Write a tree | `to_newick()` is exact, so it may write 1/3. For other programs, round with `to_newick(6)` |
-| Compare two trees | `compare(first, second)` lists the splits that are in both and those in only one. Its `distance()` is the Robinson-Foulds distance |
-| Try your own tree on a table | `worst_pairs(table, tree)` |
-
-With whole numbers or decimals, the time grows as the cube of the number of items. In our runs, 250
-took 0.1 s, 1,000 took 5 s, and 2,000 took 50 s and 400 MB.
-
-Careful: all of a table's distances are kept over one common denominator, so unrelated ratios cost
-far more. With denominators of up to 1,000, 250 items took 0.3 s. With up to a million, 100 took
-1.4 s, and 200 took 25 s and 860 MB. Round such ratios to decimals first. One number with thousands
-of decimal places also slows the whole table, so limit the time and memory for input that you don't
-trust, as with `tasks.isolated`.
-
-Comparing two trees takes time and memory about in proportion to their leaves plus the names in the
-listed splits. In our runs, a balanced tree of 100,000 leaves, whose splits hold 1.5 million names,
-took 0.4 s and 280 MB to compare with itself. 200,000 leaves took 0.8 s and 580 MB.
-
-Careful: the splits of a ladder, such as `(((a,b),c),d);`, hold far more names, about a quarter of
-the square of its leaves. One of 10,000 leaves took 4 s and 4 GB.
-
-## Reading CSV
-
-The first row and the first column name the items, in the same order. A distance may be blank if the
-distance back is given, so either triangle is enough.
-
-- **Blanks around the table are skipped,** before the other rules apply. That's each line whose
-  cells are all blank, and the blank cells at the end of any line. A cell of spaces is blank. One
-  that has a filled cell after it still counts, so a blank column at the left or in the middle gets
-  the table refused.
-- **Each item has one row.** If a row is too long, extra or missing, the refusal names its item.
-  Only the first such row is reported.
-- **The names have to be there.** A first row that's all numbers and begins with zero is refused,
-  however they're written, since that's how a square with no names begins. Otherwise numbers are
-  fair names, and the corner may hold anything. So a nameless square with a blank diagonal isn't
-  caught, and loses its first item.
-- **The diagonal is filled in for every item or for none.** Otherwise the refusal names the first
-  item whose row differs in this from the first item's. That catches a lower triangle's row such as
-  `c,900,1,000`, whose `000` lands on the diagonal. A stray comma isn't caught if it leaves a valid
-  table, as `b,1,000,0` does where the diagonal is filled in and the next item is at zero from b.
-
-A text with several mistakes may be refused for any of them.
-
-## Reading Newick
-
-A text is refused if its outermost group has a label and just one member, and the refusal names the
-label. In `((b:1,c:2,d:3):4)a;`, a could be either of two things:
-
-| If a is | Write |
-|-|-|
-| An item that the tree is rooted at | `((b:1,c:2,d:3):4,a:0);`, or with no lengths, `(a,b,c,d);` |
-| Only the root's name | `((b:1,c:2,d:3):4);` |
-
-Every other group's label is skipped. So an item that's written as one is still lost, as a is in
-`(b:1,c:2,d:3)a;` and in `(((b:1,c:2,d:3):4)a);`. Write it as a leaf whose length is 0.
-
 ## Judging within a margin
 
 Measured distances almost never fit a tree exactly. `judge(table, margin)` allows for their error.
-This judges a table, drops the chief suspect and judges again:
+This program judges a table, drops the chief suspect and judges again:
 
 ```stet
 import local/trees { Fraction, Margin, Table }
@@ -160,6 +102,8 @@ Three items *conflict* if one distance's low is more than the sum of the other t
 conflict if one pairing's sum of lows is more than each other pairing's sum of highs. A conflict's
 *width* is how much more, taking the larger sum of highs.
 
+The answer from `judge` has these fields.
+
 | Field | What it is |
 |-|-|
 | `tree`, `rooted` | The trees that `reconstruct` gives, with the same `places`. |
@@ -170,13 +114,20 @@ conflict if one pairing's sum of lows is more than each other pairing's sum of h
 | `missed_pairs` | The pairs that the tree puts outside their range, with both distances and how far `outside`, farthest first. There are at most `pair_limit`, which is 10 by default. |
 | `splits` | The tree's splits, as `compare` lists them. One `is_firm()` if, for every two items a, b on one side and c, d on the other, high(a, b) + high(c, d) is less than both low(a, c) + low(b, d) and low(a, d) + low(b, c). Otherwise its `doubt` has four items for which that fails. |
 
-A firm split is in every tree that's within the margin. If the verdict is `:unlike_a_tree`, there's
-no such tree, so deal with the suspects before you rely on one.
+A *split* is the two groups of leaves that an edge divides. A firm split is in every tree that's
+within the margin. If the verdict is `:unlike_a_tree`, there's no such tree, so deal with the
+suspects before you rely on one.
 
-Judging tries every four items, so its time grows as the fourth power of their number. In our runs
-on noisy tables with six decimal places, 100 items took 0.5 s, 200 took 5 to 13 s, and 400 took 200
-s. Memory grows as the square of the number of items, and not with the conflicts: 200 items took
-under 15 MB, with no conflict or with 65 million. Unrelated ratios cost more here too.
+Take care over three things when you read a judgment.
+
+- **The first suspect may be innocent,** as when a contaminated item has a copy. If you add an exact
+  copy of Ely to the table above, Durham comes first, with 14 conflicts to each Ely's 11. Yet the
+  table fits without the two Elys.
+- **Undecided with no pair missed means that the tree has a negative length,** however small that is
+  and however wide the margin. Rounding the lengths may take it to zero. With a `pair_limit` of 0,
+  no missed pair is listed even if there are some.
+- **The order of the items can change the verdict between fits and undecided.** For data that fits
+  no tree exactly, the order can change which tree is found.
 
 ## Rounding the lengths
 
@@ -224,15 +175,110 @@ fits
 - The table and the margin aren't rounded, so the evidence, conflicts and suspects don't change.
 
 Careful: **if a table fits a tree exactly, that tree isn't rounded,** since no other lengths would
-reproduce its distances. That's when there's no `evidence`, as with any table of one or two items.
-Its lengths may then have more places than you asked for, or be ratios such as 1/3. For a program
-that can't read ratios, write that tree with `to_newick(places)`. To 2 places,
-`(x:1/6,y:1/6,z:1/6);` becomes `(x:0.17,y:0.17,z:0.17);`. That rounds only the text, which then no
-longer has your exact distances.
+reproduce its distances. That's when there's no `evidence`, as with any table of one or two items,
+and the margin makes no difference. Its lengths may then have more places than you asked for, or be
+ratios such as 1/3. For a program that can't read ratios, write that tree with `to_newick(places)`.
+To 2 places, `(x:1/6,y:1/6,z:1/6);` becomes `(x:0.17,y:0.17,z:0.17);`. That rounds only the text,
+which then no longer has your exact distances.
 
-Rounding takes little time. In our runs, 250 items took 0.1 to 0.3 s, with no rounding or with
-anything from 4 to 5,000 places. Each length holds that many digits, so limit a number of places
-that you don't trust.
+## Comparing two trees
+
+`compare(first, second)` lists the splits that are in both trees, and those that are in only one.
+Its `distance()` is how many are in only one, which is the Robinson-Foulds distance. The two trees
+have to have the same names.
+
+A split only counts if each of its groups has two leaves or more, and its edge's length isn't zero.
+So two trees whose lengths are all zero have no splits, and compare as the same whatever their
+shapes.
+
+## The other calls
+
+| To | Use |
+|-|-|
+| Make a table | `Table.from_csv(text)` for a square or either triangle, `Table.from_rows(names, rows)`, or `Table.measure(names, (a, b) => …)`, which asks for each pair of positions |
+| Leave items out of a table | `table.without(["a", "b"])`, which is refused if a name is unknown or no item would be left |
+| Make a number | `Fraction(3)`, `Fraction(1, 3)`, `Fraction.parse("2.5e-3")`, `Fraction.from_float(0.1)` |
+| Use a number | `add`, `sub`, `mul`, `div`, `compare`, `to_float()`, `to_fixed(places)` |
+| Make a tree of your own | `Tree.from_newick(text)`, `Tree.from_branches(names, branches)`, `tree.rooted_at_midpoint()` |
+| Measure a tree or a table | `distance("a", "b")` by name, or `between(0, 1)` by number |
+| Walk a tree | `root()`, `children()` and `branches()`. Nodes are numbered, with the leaves first, in the order of `names` |
+| Write a tree | `to_newick()` is exact, so it may write 1/3. For other programs, round with `to_newick(6)` |
+| Try your own tree on a table | `worst_pairs(table, tree)` |
+
+## Reading CSV
+
+The first row and the first column name the items, in the same order. A distance may be blank if the
+distance back is given, so either triangle is enough.
+
+- **Blanks around the table are skipped,** before the other rules apply. That's each line whose
+  cells are all blank, and the blank cells at the end of any line. A cell of spaces is blank. One
+  that has a filled cell after it still counts, so a blank column at the left or in the middle gets
+  the table refused.
+- **Each item has one row.** If a row is too long, extra or missing, the refusal names its item.
+  Only the first such row is reported.
+- **The names have to be there.** A first row that's all numbers and begins with zero is refused,
+  however they're written, since that's how a square with no names begins. Otherwise numbers are
+  fair names, and the corner may hold anything. So a nameless square with a blank diagonal isn't
+  caught, and loses its first item.
+- **The diagonal is filled in for every item or for none.** Otherwise the refusal names the first
+  item whose row differs in this from the first item's. That catches a lower triangle's row such as
+  `c,900,1,000`, whose `000` lands on the diagonal. A stray comma isn't caught if it leaves a valid
+  table, as `b,1,000,0` does where the diagonal is filled in and the next item is at zero from b.
+
+A text with several mistakes may be refused for any of them.
+
+## Reading Newick
+
+Two things may not be read as you expect.
+
+- **If a text has no lengths, every length is 1,** and `worst_pairs` goes by those too. So the root
+  matters: a is 4 from c in `((a,b),(c,d));`, but 3 in `(a,b,(c,d));`.
+- **Only single quotes quote.** So `("a,b",c,d);` has four leaves, two of which are `"a` and `b"`.
+
+A text is refused if its outermost group has a label and just one member, and the refusal names the
+label. In `((b:1,c:2,d:3):4)a;`, a could be either of two things:
+
+| If a is | Write |
+|-|-|
+| An item that the tree is rooted at | `((b:1,c:2,d:3):4,a:0);`, or with no lengths, `(a,b,c,d);` |
+| Only the root's name | `((b:1,c:2,d:3):4);` |
+
+Every other group's label is skipped. So an item that's written as one is still lost, as a is in
+`(b:1,c:2,d:3)a;` and in `(((b:1,c:2,d:3):4)a);`. Write it as a leaf whose length is 0.
+
+## Time and memory
+
+The figures here are from our own runs.
+
+**Reconstructing** from whole numbers or decimals takes time that grows as the cube of the number of
+items. 250 items took 0.1 s, 1,000 took 5 s, and 2,000 took 50 s and 400 MB.
+
+**Judging** tries every four items, so its time grows as the fourth power of their number. On noisy
+tables with six decimal places, 100 items took 0.5 s, 200 took 5 to 13 s, and 400 took 200 seconds.
+Memory grows as the square of the number of items, and not with the conflicts: 200 items took under
+15 MB, with no conflict or with 65 million.
+
+**Unrelated ratios cost far more than decimals,** since all of a table's distances are kept over one
+common denominator. Round such ratios to decimals first.
+
+- With denominators of up to 1,000, reconstructing 250 items took 0.3 s. With up to a million, 100
+  took 1.4 s, and 200 took 25 s and 860 MB.
+- Judging 100 items took 12 s with unrelated ratios, against 0.9 s with decimals. For 200 items it
+  was 272 s against 11 s.
+
+**One number with thousands of decimal places** also slows the whole table. So limit the time and
+memory for input that you don't trust, as with `tasks.isolated`.
+
+**Rounding** takes little time. 250 items took 0.1 to 0.3 s, with no rounding or with anything from
+4 to 5,000 places. Each length holds that many digits, so limit a number of places that you don't
+trust.
+
+**Comparing** two trees takes time and memory about in proportion to their leaves plus the names in
+the listed splits. A balanced tree of 100,000 leaves, whose splits hold 1.5 million names, took
+0.4 s and 280 MB to compare with itself. 200,000 leaves took 0.8 s and 580 MB.
+
+**A ladder is costly to compare.** The splits of a tree such as `(((a,b),c),d);` hold far more
+names, about a quarter of the square of its leaves. One of 10,000 leaves took 4 s and 4 GB.
 
 ## What's proved
 
@@ -240,10 +286,6 @@ These hold for every table and tree, of any size, and with any number of `places
 claims are in trees.stet and proved.stet, and on the methods of `Table`, `Tree`, `Margin` and
 `Fraction`. They cover the values that you're given. Reading Newick, and the text that any result
 prints as, are only tested.
-
-A *split* is the two groups of leaves that an edge divides. It only counts if each group has two
-leaves or more, and the edge's length isn't zero. So two trees whose lengths are all zero have no
-splits, and compare as the same whatever their shapes.
 
 **Making a table**
 - `Table.from_rows`, `Table.measure` and `Table.from_csv` accept every valid table and no other, and
@@ -313,6 +355,8 @@ proved, and these cases are left out:
   divides both numbers, and panics if it doesn't.
 
 ## What's only tested
+
+These have tests, but no proof:
 
 - Which tree is found for data that fits none, and that a tree's own shape is found from its
   distances.
