@@ -30,11 +30,13 @@ pub spec fn are_headings(names: [Text], lines: [List<Text>]) -> Bool {
     and are_rows_for(names, lines[1..])
 }
 
-// The rows begin with these names, in order, and none is too long.
 pub spec fn are_rows_for(names: [Text], rows: [List<Text>]) -> Bool {
-  rows.size == names.size and every a, row in rows {
-    1 <= row.size <= names.size + 1 and row[0].trim() == names[a]
-  }
+  rows.size == names.size and every a, row in rows { is_row_for(names, a, row) }
+}
+
+// The row begins with a's name, and isn't too long.
+pub spec fn is_row_for(names: [Text], a: Int, row: [Text]) -> Bool {
+  1 <= row.size <= names.size + 1 and names.get(a) is some(name) and row[0].trim() == name
 }
 
 // Whether a heading could be the first item's distances, as it is in a table that has no names.

@@ -111,6 +111,8 @@ fn check_rows(rows: [List<Text>], names: [Text]) {
   claim succeeds == are_rows_for(names, rows)
 
   for at, name in names {
+    invariant at <= rows.size and every done in 0..at { is_row_for(names, done, rows[done]) }
+
     row = rows.get(at) else fail CsvError.missing_row(name)
     found = row[0].trim()
     if found != name { fail CsvError.wrong_row(name, found) }
