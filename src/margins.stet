@@ -144,9 +144,8 @@ pub fn Ranges.bounds(self) -> Bounds {
       }
     }
   } by {
+    // The claims on `low` and `high` say what's in the two grids.
     prove @low(a, b).value() <= @high(a, b).value()
-    unfold @lows.cell(max(a, b), min(a, b))
-    unfold @highs.cell(max(a, b), min(a, b))
   }
 
   Bounds { names: @given.names, lows: @lows, highs: @highs, scale: @scale }

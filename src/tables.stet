@@ -158,8 +158,6 @@ fn check_signs(names: [Text], rows: [List<Fraction>]) {
   claim succeeds == none_is_negative(rows, rows.size)
 
   for later, name in names {
-    invariant none_is_negative(rows, later)
-
     if rows[later][..later].find_where(distance => distance.is_negative()) is some(earlier) {
       fail TableError.negative(names[earlier], name)
     }

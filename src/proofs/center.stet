@@ -107,17 +107,9 @@ proof fn lighter_side_is_split(tree: Tree, leaves: [Int], junction: Int, split: 
 
   sides_keep_order(tree, leaves, junction, is_below)
   prove every leaf, name in tree.names { split.side.has(name) == side.has(leaf) }
-  prove every leaf in 0..tree.names.size {
-    side.has(leaf) == (is_under(tree.parents, leaf, junction) == is_below)
-  }
 
   if 2 * side.size == leaves.size {
     prove side[0] == leaves[0]
-    prove every leaf, name in tree.names { split.side[0] <= name } by {
-      prove leaves.has(leaf)
-      if leaves.find(leaf) is some(at) {
-        prove names_of(tree, leaves)[0] <= names_of(tree, leaves)[at]
-      }
-    }
+    prove every leaf, name in tree.names { split.side[0] <= name }
   }
 }
