@@ -4,7 +4,7 @@ part proofs/center, proofs/splits
 
 import ./naming { Unmatched }
 import ./paths { is_under }
-import ./tree { Tree }
+import ./tree { Tree, Walk }
 
 // The leaves that an edge cuts off from the rest, sorted by name. `side` is the smaller side, or if
 // the two are the same size, the one with the name that sorts first.
@@ -199,22 +199,24 @@ fn add_along_path(edit sides: List<List<Size>>, tree: Tree, leaf: Size, center: 
       }
   }
 
-  for node in tree.walk(leaf, center) {
-    invariant _rest.is_in(tree) and sides.size == tree.root()
-    invariant every later in _rest.low..tree.root() {
-      separates(tree, later, _rest.low, _rest.high) == separates(tree, later, leaf, center)
+  var walk = Walk(leaf, center)
+  while not walk.is_over() {
+    invariant walk.is_in(tree) and sides.size == tree.root()
+    invariant every later in walk.low..tree.root() {
+      separates(tree, later, walk.low, walk.high) == separates(tree, later, leaf, center)
     }
 
     invariant every junction in tree.names.size..tree.root() {
       sides[junction]
-        == if junction < _rest.low and separates(tree, junction, leaf, center) {
+        == if junction < walk.low and separates(tree, junction, leaf, center) {
           (old sides)[junction] + [leaf]
         } else {
           (old sides)[junction]
         }
     }
 
-    if not tree.is_leaf(node) { sides[node].push(leaf) }
+    if not tree.is_leaf(walk.low) { sides[walk.low].push(leaf) }
+    walk.step(tree)
   }
 }
 

@@ -218,39 +218,28 @@ pub fn Tree.between(self, a: Size, b: Size) -> Fraction {
   claim never panics except [fraction.gcd_is_no_factor, "deep recursion"]
   claim result.is_ratio(@path(a, b), @scale.value())
 
-  var total = Integer.from_int(0)
-  for node in @walk(a, b) {
-    invariant _rest.is_in(self) and total.value() + @path(_rest.low, _rest.high) == @path(a, b)
+  var walk = Walk(a, b), total = Integer.from_int(0)
+  while not walk.is_over() {
+    invariant walk.is_in(self) and total.value() + @path(walk.low, walk.high) == @path(a, b)
 
-    total = total.add(@units[node])
+    total = total.add(@units[walk.low])
+    walk.step(self)
   }
 
   Fraction.from_big(total, @scale)
 }
 
-// The nodes whose branches make the path between two nodes, in ascending order. What's left of the
-// path is from `low` to `high`.
-internal data Walk { parents: [Size], low: Size, high: Size }
+// What's left of the path between two nodes. The lower of two can't be the other's ancestor, so the
+// branch above `low` is on the path. This isn't an Iterator, since that made `between` slower.
+internal data Walk { low: Size, high: Size }
 
-internal spec fn Walk.is_in(self, tree: Tree) -> Bool {
-  @parents == tree.parents and @low <= @high <= tree.root()
-}
+internal spec fn Walk.is_in(self, tree: Tree) -> Bool { @low <= @high <= tree.root() }
 
-internal fn Tree.walk(self, a: Size, b: Size) -> Walk {
-  Walk { parents: @parents, low: min(a, b), high: max(a, b) }
-}
+internal fn Walk.new(a: Size, b: Size) -> Walk { Walk { low: min(a, b), high: max(a, b) } }
+internal fn Walk.is_over(self) -> Bool { @low == @high }
 
-pub Walk is Iterator {
-  fn next(edit self) -> Size? {
-    if @low == @high { return none }
-
-    // The lower of two nodes can't be the other's ancestor, so its branch is on the path.
-    node = @low
-    parent = @parents[node]
-    (@low, @high) = (min(parent, @high), max(parent, @high))
-    node
-  }
-}
+// Moves on past the branch above `low`.
+internal fn Walk.step(edit self, tree: Tree) { self = Walk(tree.parents[@low], @high) }
 
 // The distance between two nodes is the total of the branches that separate them, as `branches()`
 // gives those.
